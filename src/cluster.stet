@@ -21,3 +21,18 @@ pub spec fn processors_at(all_uses: [Use], time: Int) -> Int {
 pub spec fn memory_at(all_uses: [Use], time: Int) -> Int {
   all_uses.sum(use => if use.period.covers(time) { Int(use.resources.memory) } else { 0 })
 }
+
+pub data Machine { capacity: Resources, running: List<Use>, maintenance: List<Period> }
+
+// What a job asks for: the same resources on each of its machines, all at once, for `length`
+// seconds.
+pub data Job { machine_count: Positive = 1, resources: Resources, length: Positive }
+  where resources.processors >= 1
+
+pub fn Resources.can_hold(self, need: Resources) -> Bool {
+  need.processors <= @processors and need.memory <= @memory
+}
+
+pub fn Job.use_from(self, start: Time) -> Use {
+  Use { period: Period { start, end: start + @length }, resources: @resources }
+}

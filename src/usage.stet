@@ -96,6 +96,7 @@ pub fn Usage.first_gap(self, limit: Resources, length: Positive, not_before: Tim
         @is_within_at(limit, time)
       }
     }
+
     invariant index == @steps.size or index + 1 == @steps.size or start < @steps[index + 1].from
     invariant every early in not_before..start { not @stays_within(limit, early, length) }
 
@@ -105,6 +106,7 @@ pub fn Usage.first_gap(self, limit: Resources, length: Positive, not_before: Tim
       prove every early in start..@steps[index + 1].from {
         not @is_within_at(limit, max(early, step.from))
       }
+
       start = @steps[index + 1].from
     }
   }
