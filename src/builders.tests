@@ -1,5 +1,8 @@
 // Short ways to write a cluster in a test.
 import ./cluster { Job, Machine, Period, Positive, Resources, Time, Use }
+import ./queue { MachineNames, RunningJob, WaitingJob }
+
+pub const now = Moment.from_seconds(1_800_000_000)
 
 pub fn machine(
   processors: u32,
@@ -25,4 +28,27 @@ pub fn job(
   machine_count: Positive = 1,
 ) -> Job {
   Job { machine_count, resources: Resources { processors, memory }, length }
+}
+
+pub fn waiting_job(id: Int, priority: Int = 0, waited: Duration = 0s) -> WaitingJob {
+  WaitingJob {
+    id,
+    priority,
+    submitted: now - waited,
+    machine_count: 1,
+    processors: 2,
+    memory_mb: 50,
+    time_limit_seconds: 600,
+  }
+}
+
+pub fn running_job(id: Int, machines: MachineNames = ["a"], ran: Duration = 0s) -> RunningJob {
+  RunningJob {
+    id,
+    started: now - ran,
+    machines,
+    processors: 2,
+    memory_mb: 50,
+    time_limit_seconds: 600,
+  }
 }
