@@ -1,0 +1,65 @@
+import ./builders { busy, job, machine, now, running_job, waiting_job }
+import ./queue { reconcile }
+
+const two_machines: List<ListedMachine> = [
+  ListedMachine { name: "a", processors: 4, memory_mb: 100 },
+  ListedMachine { name: "b", processors: 8, memory_mb: 200 },
+]
+
+fn machines_with(running: [RunningJob] = [], maintenance: [Maintenance] = []) -> List<Machine> {
+  Snapshot(reconcile([], running), two_machines, maintenance, now).machines
+}
+
+test "a running job holds each of its machines until its time limit" {
+  running = [running_job(1, ["a", "b"], ran: 100.5s), running_job(2, ["b"])]
+  expect machines_with(running) == [
+    machine(4, 100, [busy(2, until: 500, memory: 50)]),
+    machine(8, 200, [busy(2, until: 500, memory: 50), busy(2, until: 600, memory: 50)]),
+  ]
+}
+
+test "a job that's past its limit gets a minute to stop" {
+  running = [running_job(1, ran: each(600s, 9h))]
+  expect machines_with(running)[0].running == [busy(2, until: 60, memory: 50)]
+}
+
+test "a job that seems to start in the future holds its machine already" {
+  running = [running_job(1, ran: -5s)]
+  expect machines_with(running)[0].running == [busy(2, until: 605, memory: 50)]
+}
+
+test "maintenance covers the machines that it names, or else all of them" {
+  maintenance = [
+    Maintenance { start: now + 10.5s, end: now + 20.5s, machines: ["b"] },
+    Maintenance { start: now - 1h, end: now + 5s },
+    Maintenance { start: now - 1h, end: now, machines: ["a", "retired"] },
+  ]
+  expect machines_with(maintenance: maintenance)
+    == [machine(4, 100, maintenance: [(0, 5)]), machine(8, 200, maintenance: [(10, 21), (0, 5)])]
+}
+
+test "a machine that's down is left out, even if a job is on it" {
+  listed = [ListedMachine { ..two_machines[0], is_down: true }, two_machines[1]]
+  expect Snapshot(reconcile([], [running_job(1)]), listed, [], now).machines == [machine(8, 200)]
+}
+
+test "waiting jobs come in the scheduler's order" {
+  wide = WaitingJob { ..waiting_job(2, priority: 7), machine_count: 3 }
+  expect Snapshot(reconcile([waiting_job(1), wide], []), [], [], now).waiting == [
+    QueuedJob { priority: 7, job: job(2, 600, memory: 50, machine_count: 3) },
+    QueuedJob { priority: 0, job: job(2, 600, memory: 50) },
+  ]
+}
+
+test "servers that disagree about the machines are refused" {
+  expect machines_with([running_job(7, ["c"])]) fails Mismatch.job_on_unknown_machine(7, "c")
+  expect machines_with(maintenance: [
+    Maintenance { start: now, end: now + 1s, machines: ["c"] },
+  ]) fails Mismatch.maintenance_on_unknown_machine("c")
+  expect Snapshot(
+    reconcile([], []),
+    two_machines + two_machines,
+    [],
+    now,
+  ) fails Mismatch.repeated_machine("a")
+}
