@@ -1,0 +1,70 @@
+// When the students would finish an exercise, if they all submitted it now.
+import ./cluster { Job, Positive, Time }
+import ./schedule { Schedule }
+import ./snapshot { Snapshot }
+
+// The waiting jobs that go before the class. Those behind it can't delay it, so they aren't placed.
+pub data Backlog { schedule: Schedule, placed: Int, too_large: Int }
+
+// The class submits last, so it loses a tie. With no priority, it's behind every job.
+pub fn Backlog.new(snapshot: Snapshot, class_priority: Int?) -> Backlog {
+  var backlog = Backlog { schedule: Schedule(snapshot.machines), placed: 0, too_large: 0 }
+  for queued in snapshot.waiting {
+    if class_priority is some(priority) and queued.priority < priority { break }
+    if backlog.schedule.place(queued.job) is none {
+      backlog.too_large += 1
+    } else {
+      backlog.placed += 1
+    }
+  }
+
+  backlog
+}
+
+pub data Finishes { first: Time, middle: Time, last: Time }
+
+pub type Verdict = recommended(Finishes) | too_slow(Finishes) | too_large
+
+// Each exercise is tried on its own copy of the schedule, since the class will run only one.
+pub fn Backlog.forecast(self, exercise: Job, students: Positive, lesson: Duration) -> Verdict {
+  var schedule = copy @schedule
+  times = submit_class(edit schedule, exercise, students) else return :too_large
+  judge(times, lesson)
+}
+
+// Places a job for each student, and returns when each would finish.
+fn submit_class(edit schedule: Schedule, exercise: Job, students: Positive) -> List<Time>? {
+  var times = List<Time>()
+  for _ in 0..students {
+    placement = try schedule.place(exercise)
+    times.push(placement.start + exercise.length)
+  }
+
+  times
+}
+
+fn judge(times: [Time], lesson: Duration) -> Verdict {
+  require times.size > 0
+  claim (result is :recommended(_)) == every time in times { time * 1_000_000 <= lesson.micros() }
+
+  finishes = summarize(times)
+  if finishes.last <= lesson.micros().floor_div(1_000_000) {
+    :recommended(finishes)
+  } else {
+    :too_slow(finishes)
+  }
+}
+
+// The middle student is the one who brings the class to half done, such as the 15th of 30.
+fn summarize(times: [Time]) -> Finishes {
+  require times.size > 0
+  claim times.has(result.first) and times.has(result.middle) and times.has(result.last)
+  claim every time in times { result.first <= time <= result.last }
+
+  in_order = times.sorted()
+  Finishes {
+    first: in_order[0],
+    middle: in_order[(times.size - 1) / 2],
+    last: in_order[times.size - 1],
+  }
+}

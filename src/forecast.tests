@@ -1,0 +1,58 @@
+import ./builders { busy, job, machine }
+import ./snapshot { QueuedJob }
+
+fn idle(processors: u32) -> Backlog {
+  Backlog(Snapshot { machines: [machine(processors)], waiting: [] }, none)
+}
+
+test "a class runs in waves, and its last finish decides" {
+  finishes = Finishes { first: 10, middle: 20, last: 30 }
+  expect idle(10).forecast(job(1, 10), 30, lesson: 30s) == :recommended(finishes)
+  expect idle(10).forecast(job(1, 10), 30, lesson: 29.9s) == :too_slow(finishes)
+}
+
+test "the middle student brings the class to half done" {
+  for (students, middle) in [(1, 1), (2, 1), (3, 2), (30, 15), (31, 16)] {
+    expect idle(1).forecast(job(1, 1), Positive(students), 1h)
+      == :recommended(Finishes { first: 1, middle, last: students })
+  }
+}
+
+test "an exercise that no machine can hold isn't recommended" {
+  expect idle(4).forecast(each(job(5, 1), job(1, 1, memory: 101)), 30, 1h) == :too_large
+}
+
+test "one student held back by maintenance spoils the exercise" {
+  snapshot = Snapshot { machines: [machine(29, maintenance: [(19, 5000)])], waiting: [] }
+  expect Backlog(snapshot, none).forecast(job(1, 10), 30, 1h)
+    == :too_slow(Finishes { first: 10, middle: 10, last: 5010 })
+}
+
+fn first_finish(class_priority: Int?, exercise: Job) -> Time {
+  waiting = [
+    QueuedJob { priority: 9, job: job(4, 100) },
+    QueuedJob { priority: 5, job: job(4, 1000) },
+  ]
+  snapshot = Snapshot { machines: [machine(4, running: [busy(3, until: 20)])], waiting }
+  :recommended(finishes) =
+    Backlog(snapshot, class_priority).forecast(exercise, 1, 1h) else panic("an hour is enough")
+  finishes.first
+}
+
+test "the class goes behind jobs of its own priority or higher" {
+  expect first_finish(10, job(4, 10)) == 30
+  expect first_finish(each(9, 6), job(4, 10)) == 130
+  expect first_finish(5, job(4, 10)) == 1130
+  expect first_finish(none, job(4, 10)) == 1130
+}
+
+test "a small exercise slips past the whole queue" {
+  expect first_finish(none, job(1, 20)) == 20
+  expect first_finish(none, job(1, 21)) == 1141
+}
+
+test "jobs that can never run are counted apart" {
+  waiting = [QueuedJob { priority: 1, job: job(5, 1) }, QueuedJob { priority: 1, job: job(4, 1) }]
+  expect Backlog(Snapshot { machines: [machine(4)], waiting }, none)
+    is Backlog { placed: 1, too_large: 1, .. }
+}
