@@ -1,0 +1,74 @@
+import ./builders { running_job, waiting_job }
+
+fn page<T: Json + Copy + Owned>(jobs: [T]) -> Text { json.encode(JobPage<T> { jobs }) }
+
+const no_jobs = `{"jobs": []}`
+const no_maintenance = `{"maintenance": []}`
+const one_machine = `{"machines": [{"name": "a", "processors": 4, "memory_mb": 100, "rack": 3}]}`
+
+fn replying(bodies: [Text]) -> web.FakeHttp {
+  web.FakeHttp { replies: bodies.map(body => web.reply(200, body)) }
+}
+
+fn read_from(edit http: web.FakeHttp) -> Snapshot {
+  servers = Servers {
+    queue: client_for("https://queue.example"),
+    machines: client_for("https://machines.example"),
+  }
+
+  with Http = edit http { servers.read_cluster() }
+}
+
+fn failure_of(bodies: [Text]) -> Text {
+  var http = replying(bodies)
+  _ = read_from(edit http) catch e { return "{e}" }
+  "it was read"
+}
+
+test "every page is read, with the waiting jobs first" {
+  var http = replying([
+    page([waiting_job(1), waiting_job(4)]),
+    page([waiting_job(9)]),
+    no_jobs,
+    page([running_job(4)]),
+    no_jobs,
+    no_maintenance,
+    one_machine,
+  ])
+  cluster = read_from(edit http)
+  expect cluster.waiting.size == 2 and cluster.machines[0].running.size == 1
+  expect http.sent.map(request => "{request.url}") == [
+    "https://queue.example/jobs?state=waiting",
+    "https://queue.example/jobs?state=waiting&after=4",
+    "https://queue.example/jobs?state=waiting&after=9",
+    "https://queue.example/jobs?state=running",
+    "https://queue.example/jobs?state=running&after=4",
+    "https://machines.example/maintenance",
+    "https://machines.example/machines",
+  ]
+}
+
+test "a server that doesn't page by id is refused" {
+  expect failure_of([page([waiting_job(1)]), page([waiting_job(1)])])
+    == "can't read the waiting jobs: the ids aren't rising: job 1 came after job 1"
+  expect failure_of([no_jobs, page([running_job(2), running_job(1)])])
+    == "can't read the running jobs: the ids aren't rising: job 1 came after job 2"
+}
+
+test "a reply without its list isn't taken for an empty one" {
+  expect failure_of([`{}`]).starts_with("can't read the waiting jobs")
+  expect failure_of([no_jobs, `{}`]).starts_with("can't read the running jobs")
+  expect failure_of([no_jobs, no_jobs, `{}`]).starts_with("can't read the maintenance periods")
+  expect failure_of([no_jobs, no_jobs, no_maintenance, `{}`]).starts_with("can't read the machines")
+}
+
+test "a value that's out of range is refused by name" {
+  no_time = page([waiting_job(1)]).replace(`"time_limit_seconds":600`, `"time_limit_seconds":0`)
+  expect failure_of([no_time]).contains("jobs[0].time_limit_seconds")
+
+  nowhere = page([running_job(1)]).replace(`["a"]`, "[]")
+  expect failure_of([no_jobs, nowhere]).contains("jobs[0].machines")
+
+  backward = `{"maintenance": [{"start": "2027-03-02T00:00:00Z", "end": "2027-03-01T00:00:00Z"}]}`
+  expect failure_of([no_jobs, no_jobs, backward]).contains("must end after it starts")
+}
