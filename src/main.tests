@@ -1,0 +1,143 @@
+// These tests run the real main against fakes of the two servers. Each begins on 2027-03-01 at
+// 09:00 UTC.
+import json { Json }
+import server/scenarios {
+  Behavior, CommandResult, FakeResponse, PeerRequest, Peers, checkpoint, peer_address, run_command,
+  set_peer, set_peer_behavior,
+}
+import ./queue { RunningJob, WaitingJob }
+
+with scenarios
+
+// Two machines with 16 processors each, and three jobs that each take a whole machine for 30
+// minutes. Job 1 is running on "a", and the others are waiting. The queue sends one job to a page.
+shared type Cluster { maintenance: Text = "[]" }
+
+Cluster is Peers {
+  fn respond(edit self, request: PeerRequest) -> FakeResponse {
+    match (request.peer, request.route) {
+      ("queue", ["GET", "jobs"]) => FakeResponse { body: @job_page(request) }
+      ("machines", ["GET", "machines"]) => FakeResponse { body: machine_list }
+      ("machines", ["GET", "maintenance"]) => FakeResponse {
+        body: "\{\"maintenance\": {@maintenance}\}",
+      }
+      else => FakeResponse { status: 404 }
+    }
+  }
+}
+
+const machine_list = `
+  {"machines": [
+    {"name": "a", "processors": 16, "memory_mb": 65536},
+    {"name": "b", "processors": 16, "memory_mb": 65536}
+  ]}
+  `
+
+fn Cluster.job_page(self, request: PeerRequest) -> Text {
+  after = request.query.get("after")?.to_int() else 0
+  is_running = request.query.get("state") == "running"
+  ids = if is_running { [1][..] } else { [2, 3][..] }
+  id = ids.first_where(each => each > after) else return `{"jobs": []}`
+  job = if is_running { running_json(id, request.at) } else { waiting_json(id, request.at) }
+  "\{\"jobs\": [{job}]\}"
+}
+
+fn waiting_json(id: Int, at: Moment) -> Text {
+  json.encode(WaitingJob {
+    id,
+    priority: 100,
+    submitted: at - 1h,
+    machine_count: 1,
+    processors: 16,
+    memory_mb: 1024,
+    time_limit_seconds: 1800,
+  })
+}
+
+fn running_json(id: Int, at: Moment) -> Text {
+  json.encode(RunningJob {
+    id,
+    started: at - 10m,
+    machines: [if id == 1 { "a" } else { "b" }],
+    processors: 16,
+    memory_mb: 1024,
+    time_limit_seconds: 1800,
+  })
+}
+
+with Peers = Cluster {}
+
+fn with_servers(more_settings: [Str] = [], story: fn()) {
+  urls: [Str] = ["QUEUE_URL={peer_address("queue")}", "MACHINES_URL={peer_address("machines")}"]
+  scenarios.run(main, autostart: false, settings: urls + more_settings, story)
+}
+
+// Job 2 has "b" until 30m, and job 3 has "a" from 20m to 50m.
+test "it prints the first, middle and last finish for each size" {
+  with_servers(story: () => {
+    expected = """
+      2 machines up, 2 jobs waiting, 2 ahead of the class.
+      Time from now until each finish, for 30 students and a lesson of 1h00m:
+
+      EXERCISE   FIRST  MIDDLE   LAST  VERDICT
+      1:1G:10m     40m     40m    50m  recommended
+      1:16G:10m    40m   1h00m  1h20m  ends after the lesson
+      32:1G:10m      -       -      -  too large for any machine that's up
+
+      """
+    expect run_command("--lesson 1h 1:1G:10m 1:16G:10m 32:1G:10m")
+      == CommandResult { exit_code: 0, stdout: expected }
+  })
+}
+
+test "it exits with 1 if the last finish is after the lesson" {
+  with_servers(story: () => {
+    expect run_command("--lesson 50m 1:1G:10m").exit_code == 0
+    expect run_command("--lesson 49m 1:1G:10m").exit_code == 1
+  })
+}
+
+test "a smaller class or a higher priority finishes sooner" {
+  with_servers(story: () => {
+    expect run_command("--lesson 40m --students 16 1:1G:10m").exit_code == 0
+
+    run = run_command("--lesson 20m --priority 101 1:1G:10m")
+    expect run.stdout.contains("2 jobs waiting, 0 ahead of the class")
+    expect run.stdout.ends_with("1:1G:10m    10m     10m   20m  recommended\n")
+  })
+}
+
+test "nothing runs into maintenance" {
+  with_servers(story: () => {
+    // Job 3 no longer fits before it, so "a" is free from 20m to 45m, and "b" from 30m.
+    Peers.maintenance = `[{"start": "2027-03-01T09:45:00Z", "end": "2027-03-01T13:00:00Z"}]`
+    expect run_command("--lesson 1h 1:1G:20m").stdout
+      .ends_with("1:1G:20m    40m     40m  4h20m  ends after the lesson\n")
+  })
+}
+
+test "a wrong command line is refused before any call" {
+  with_servers(story: () => {
+    since = checkpoint()
+    for (line, message) in [
+      ("--lesson 1h", "EXERCISE"),
+      ("1:1G:10m", "--lesson"),
+      ("--lesson 1h 1:1:10m", "PROCESSORS:MEMORY:TIME"),
+      ("--lesson 90s 1:1G:10m", "whole minutes"),
+      ("--lesson 0m 1:1G:10m", "whole minutes"),
+      ("--lesson 1h --students 0 1:1G:10m", "--students"),
+    ] {
+      run = run_command(line)
+      expect run.exit_code == 2 and run.stdout == "" and run.stderr.contains(message)
+    }
+
+    expect since.outgoing_calls("GET").is_empty()
+  })
+}
+
+test "a missing address is named" {
+  scenarios.run(main, autostart: false, () => {
+    expect run_command("--lesson 1h 1:1G:10m")
+      == CommandResult { exit_code: 2, stderr: "classjobs: QUEUE_URL isn't set\n" }
+  })
+}

@@ -1,0 +1,48 @@
+// What the instructor reads.
+import unicode
+import ./cluster { Time }
+import ./forecast { Backlog, Finishes, Verdict }
+import ./snapshot { Snapshot }
+
+pub data Row { label: Text, verdict: Verdict }
+
+pub fn describe_cluster(snapshot: Snapshot, backlog: Backlog) -> Text {
+  machines = snapshot.machines.size.with_noun("machine", "machines")
+  waiting = snapshot.waiting.size.with_noun("job", "jobs")
+  var text =
+    "{machines} up, {waiting} waiting, {backlog.placed.with_commas()} ahead of the class.\n"
+  if backlog.too_large > 0 {
+    jobs = backlog.too_large.with_noun("waiting job", "waiting jobs")
+    text.add("Left out: {jobs} too large for the machines that are up.\n")
+  }
+
+  text
+}
+
+pub fn describe_forecasts(rows: [Row], students: Int, lesson: Duration) -> Text {
+  class = students.with_noun("student", "students")
+  header: List<Text> = ["EXERCISE", "FIRST", "MIDDLE", "LAST", "VERDICT"]
+  lines =
+    unicode.format_table([header] + rows.map(row => cells(row)), [:left, :right, :right, :right])
+  "Time from now until each finish, for {class} and a lesson of {hours_and_minutes(lesson.seconds())}:\n\n{lines}"
+}
+
+fn cells(row: Row) -> List<Text> {
+  match row.verdict {
+    :recommended(finishes) => [row.label] + time_cells(finishes) + ["recommended"]
+    :too_slow(finishes) => [row.label] + time_cells(finishes) + ["ends after the lesson"]
+    :too_large => [row.label, "-", "-", "-", "too large for any machine that's up"]
+  }
+}
+
+fn time_cells(finishes: Finishes) -> List<Text> {
+  [finishes.first, finishes.middle, finishes.last].map(time => hours_and_minutes(time))
+}
+
+// This rounds up, so a finish just after the lesson never looks as if it fits.
+fn hours_and_minutes(seconds: Time) -> Text {
+  minutes = seconds.ceil_div(60)
+  if minutes < 60 { return "{minutes}m" }
+
+  "{minutes / 60}h{(minutes % 60).zero_pad(2)}m"
+}
