@@ -11,7 +11,12 @@ with scenarios
 
 // Two machines with 16 processors each, and three jobs that each take a whole machine for 30
 // minutes. Job 1 is running on "a", and the others are waiting. The queue sends one job to a page.
-shared type Cluster { maintenance: Text = "[]" }
+shared type Cluster {
+  maintenance: Text = "[]",
+  pages_sent: Int = 0,
+  pages_before_job_2_starts: Int? = none,
+  has_job_2_started: Bool = false,
+}
 
 Cluster is Peers {
   fn respond(edit self, request: PeerRequest) -> FakeResponse {
@@ -33,11 +38,15 @@ const machine_list = `
   ]}
   `
 
-fn Cluster.job_page(self, request: PeerRequest) -> Text {
+fn Cluster.job_page(edit self, request: PeerRequest) -> Text {
+  if @pages_before_job_2_starts == @pages_sent { @has_job_2_started = true }
+  @pages_sent += 1
+
   after = request.query.get("after")?.to_int() else 0
   is_running = request.query.get("state") == "running"
-  ids = if is_running { [1][..] } else { [2, 3][..] }
-  id = ids.first_where(each => each > after) else return `{"jobs": []}`
+  last_running = if @has_job_2_started { 2 } else { 1 }
+  id = [1, 2, 3].first_where(each => each > after and (each <= last_running) == is_running)
+    else return `{"jobs": []}`
   job = if is_running { running_json(id, request.at) } else { waiting_json(id, request.at) }
   "\{\"jobs\": [{job}]\}"
 }
@@ -57,7 +66,7 @@ fn waiting_json(id: Int, at: Moment) -> Text {
 fn running_json(id: Int, at: Moment) -> Text {
   json.encode(RunningJob {
     id,
-    started: at - 10m,
+    started: if id == 1 { at - 10m } else { at },
     machines: [if id == 1 { "a" } else { "b" }],
     processors: 16,
     memory_mb: 1024,
@@ -139,5 +148,88 @@ test "a missing address is named" {
   scenarios.run(main, autostart: false, () => {
     expect run_command("--lesson 1h 1:1G:10m")
       == CommandResult { exit_code: 2, stderr: "classjobs: QUEUE_URL isn't set\n" }
+  })
+}
+
+// ## A cluster that changes, and servers that fail
+
+// If job 2 were missed the last finish would be at 20m, and if it were counted twice, at 1h00m.
+test "a job that starts at any point of the reading is counted once" {
+  with_servers(story: () => {
+    Peers.pages_before_job_2_starts = each(0..5)
+    run = run_command("--lesson 1h 1:1G:10m")
+    expect Peers.has_job_2_started
+    expect run.stdout.ends_with("1:1G:10m    40m     40m   50m  recommended\n")
+  })
+}
+
+test "no forecast is printed if any list can't be read" {
+  with_servers(story: () => {
+    (peer, path, what) = each(
+      ("queue", "/jobs", "waiting jobs"),
+      ("machines", "/maintenance", "maintenance periods"),
+      ("machines", "/machines", "machines"),
+    )
+    set_peer_behavior(
+      peer,
+      each(
+        Behavior { path, response: :status(404) },
+        Behavior { path, response: :status(503) },
+        Behavior { path, body: "<html>" },
+        Behavior { path, delay: 5m },
+      ),
+    )
+    run = run_command("--lesson 1h 1:1G:10m")
+    expect run.exit_code == 3 and run.stdout == ""
+    expect run.stderr.contains("classjobs: can't read the {what}: ")
+  })
+}
+
+test "no forecast is printed if a job runs on a machine that isn't listed" {
+  with_servers(story: () => {
+    set_peer_behavior("machines", Behavior { path: "/machines", body: `{"machines": []}` })
+    expect run_command("--lesson 1h 1:1G:10m") == CommandResult {
+      exit_code: 3,
+      stderr: "classjobs: job 1 runs on machine a, which isn't listed\n",
+    }
+  })
+}
+
+test "a server that keeps failing is tried three times" {
+  with_servers(story: () => {
+    set_peer("queue", :status(500))
+    since = checkpoint()
+    expect run_command("--lesson 1h 1:1G:10m").exit_code == 3
+    expect since.outgoing_calls("GET /jobs").size == 3
+  })
+}
+
+// The last finish depends on both waiting jobs and on the maintenance, and not on how long the
+// reading takes.
+test "whatever fails, the forecast is whole or there is none" {
+  with_servers(story: () => {
+    Peers.maintenance =
+      `[{"start": "2027-03-01T09:00:00Z", "end": "2027-03-09T00:00:00Z", "machines": ["a"]}]`
+    run = simulate(() => run_command("--lesson 2h 1:1G:10m"))
+    is_whole = run.stdout.ends_with("1:1G:10m  1h10m   1h10m  1h20m  recommended\n")
+    match run.exit_code {
+      0 => expect is_whole
+      137 => expect is_whole or run.stdout == ""  // The simulation killed it.
+      else => expect run.exit_code == 3 and run.stdout == ""
+    }
+  })
+}
+
+test "each token goes only to its own server" {
+  with_servers(["QUEUE_TOKEN=queue-placeholder", "MACHINES_TOKEN=machines-placeholder"], () => {
+    since = checkpoint()
+    expect run_command("--lesson 1h 1:1G:10m").exit_code == 0
+
+    calls = since.outgoing_calls("GET")
+    expect calls.size == 7
+    for call in calls {
+      expect call.contains("Bearer queue-placeholder") == call.contains("/jobs")
+      expect call.contains("Bearer machines-placeholder") != call.contains("/jobs")
+    }
   })
 }
