@@ -1,0 +1,38 @@
+#!/usr/bin/env python3
+"""Runs the built program over real sockets, on the demo's cluster and on a large one."""
+import os
+import pathlib
+import sys
+
+sys.dont_write_bytecode = True
+sys.path.insert(0, str(pathlib.Path(__file__).resolve().parent.parent / "demo"))
+from cluster import make_cluster, run_against
+
+
+def forecast(cluster, arguments):
+    command = [os.environ["PROGRAM"], *arguments.split()]
+    run = run_against(cluster, command, capture_output=True, text=True, timeout=300)
+    assert run.returncode == 0 and run.stderr == "", run
+    return run.stdout.splitlines()
+
+
+def verdicts(lines):
+    return [line.split(maxsplit=4)[4] for line in lines[4:]]
+
+
+# The times move with the real clock, but none of these verdicts is close.
+sizes = "1:1G:5m 4:8G:10m 16:32G:30m 128:8G:5m"
+expected = [
+    "recommended",
+    "recommended",
+    "ends after the lesson",
+    "too large for any machine that's up",
+]
+
+lines = forecast(make_cluster(40, 300), f"--lesson 90m {sizes}")
+assert lines[0] == "40 machines up, 300 jobs waiting, 300 ahead of the class.", lines
+assert verdicts(lines) == expected, lines
+
+lines = forecast(make_cluster(1000, 10_000), f"--lesson 80m {sizes}")
+assert lines[0] == "1,000 machines up, 10,000 jobs waiting, 10,000 ahead of the class.", lines
+assert verdicts(lines) == expected, lines
