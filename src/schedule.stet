@@ -11,26 +11,102 @@ pub type Schedule { pub readonly timelines: List<Timeline> }
 pub data Placement { start: Time, machines: List<Size> }
 
 pub fn Schedule.new(machines: [Machine]) -> Schedule {
+  claim result.timelines.size == machines.size
+  claim every index, timeline in result.timelines {
+    timeline.machine == machines[index] and timeline.planned.is_empty()
+  }
+
   Schedule { timelines: machines.map(machine => Timeline(machine)) }
 }
 
 // Places a job behind all that are placed already. Returns none if the cluster is too small for it.
 pub fn Schedule.place(edit self, job: Job) -> Placement? {
+  claim if result is none { @timelines == old @timelines }
+  claim if result is some(placement) { is_complete(placement, job, @timelines.size) }
+
+  // The job is added to the machines that the result names, and nothing else changes.
+  claim @timelines.size == (old @timelines).size
+  claim if result is some(placement) {
+    every index in 0..@timelines.size {
+      is_updated(
+        (old @timelines)[index],
+        @timelines[index],
+        placement.machines.has(index),
+        job,
+        placement.start,
+      )
+    }
+  }
+
   placement = try first_placement(@timelines, job)
-  for index in placement.machines { @timelines[index].plan(job, placement.start) }
+  for at, chosen in placement.machines {
+    invariant @timelines.size == (old @timelines).size
+    invariant every index in 0..@timelines.size {
+      is_updated(
+        (old @timelines)[index],
+        @timelines[index],
+        placement.machines[..at].has(index),
+        job,
+        placement.start,
+      )
+    }
+
+    @timelines[chosen].plan(job, placement.start)
+  }
+
   placement
 }
 
+spec fn is_updated(
+  before: Timeline,
+  after: Timeline,
+  is_chosen: Bool,
+  job: Job,
+  start: Time,
+) -> Bool {
+  after.machine == before.machine
+    and after.planned
+      == if is_chosen { before.planned + [job.use_from(start)] } else { before.planned }
+}
+
+// The job has as many machines as it asked for, and they're all different.
+spec fn is_complete(placement: Placement, job: Job, machine_count: Int) -> Bool {
+  placement.machines.size == job.machine_count
+    and are_distinct_below(placement.machines, machine_count)
+}
+
+spec fn are_distinct_below(indexes: [Size], limit: Int) -> Bool {
+  every i in 0..indexes.size {
+    indexes[i] < limit and every j in 0..i { indexes[j] != indexes[i] }
+  }
+}
+
+spec fn all_have_room(timelines: [Timeline], job: Job, starts: [Time?]) -> Bool {
+  starts.size == timelines.size and every index in 0..starts.size {
+    if starts[index] is some(start) { timelines[index].has_room(job, start) }
+  }
+}
+
 fn first_placement(timelines: [Timeline], job: Job) -> Placement? {
+  claim if result is some(placement) {
+    is_complete(placement, job, timelines.size)
+      and every index in placement.machines { timelines[index].has_room(job, placement.start) }
+  }
+
   // Each machine's first possible start, from `start` on.
   var starts = timelines.map(timeline => timeline.first_start(job, 0))
   loop {
+    invariant all_have_room(timelines, job, starts)
+
     // The job needs all of its machines at once, so it can't start before that many are ready.
     start = try nth_earliest(starts, job.machine_count)
 
     // Those that were ready sooner may be taken by then.
     var machines = List<Size>()
     for index, timeline in timelines {
+      invariant all_have_room(timelines, job, starts) and are_distinct_below(machines, index)
+      invariant every chosen in machines { timelines[chosen].has_room(job, start) }
+
       if starts[index] is some(ready) and ready < start {
         starts[index] = timeline.first_start(job, start)
       }
