@@ -1,8 +1,7 @@
 // Plays the scheduler forward by conservative backfilling. Jobs are placed in order of priority,
 // and each takes the earliest room that's left. A placed job never moves, so a later one can only
 // slip into a gap that delays nobody ahead of it.
-import sorted
-import ./cluster { Job, Machine, Time }
+import ./cluster { Job, Machine, Positive, Time }
 import ./timeline { Timeline }
 
 pub type Schedule { pub readonly timelines: List<Timeline> }
@@ -21,6 +20,11 @@ pub fn Schedule.new(machines: [Machine]) -> Schedule {
 
 // Places a job behind all that are placed already. Returns none if the cluster is too small for it.
 pub fn Schedule.place(edit self, job: Job) -> Placement? {
+  // The job starts as soon as enough machines have room, and is refused only if they never do.
+  claim every time: Time {
+    if is_before(time, result?.start) { not can_start(old @timelines, job, time) }
+  }
+
   claim if result is none { @timelines == old @timelines }
   claim if result is some(placement) { is_complete(placement, job, @timelines.size) }
 
@@ -93,18 +97,30 @@ fn first_placement(timelines: [Timeline], job: Job) -> Placement? {
       and every index in placement.machines { timelines[index].has_room(job, placement.start) }
   }
 
+  claim every time: Time {
+    if is_before(time, result?.start) { not can_start(timelines, job, time) }
+  }
+
   // Each machine's first possible start, from `start` on.
   var starts = timelines.map(timeline => timeline.first_start(job, 0))
   loop {
-    invariant all_have_room(timelines, job, starts)
+    invariant all_have_room(timelines, job, starts) and skip_no_chance(timelines, job, starts)
 
     // The job needs all of its machines at once, so it can't start before that many are ready.
-    start = try nth_earliest(starts, job.machine_count)
+    soonest = nth_earliest(starts, job.machine_count)
+    prove every time: Time {
+      if is_before(time, soonest) { not can_start(timelines, job, time) }
+    } by {
+      if can_start(timelines, job, time) { room_needs_readiness(timelines, job, starts, time) }
+    }
+
+    start = try soonest
 
     // Those that were ready sooner may be taken by then.
     var machines = List<Size>()
     for index, timeline in timelines {
       invariant all_have_room(timelines, job, starts) and are_distinct_below(machines, index)
+      invariant skip_no_chance(timelines, job, starts)
       invariant every chosen in machines { timelines[chosen].has_room(job, start) }
 
       if starts[index] is some(ready) and ready < start {
@@ -118,10 +134,61 @@ fn first_placement(timelines: [Timeline], job: Job) -> Placement? {
 }
 
 // Counts from 1, and returns none if there are fewer than `n` times.
-fn nth_earliest(starts: [Time?], n: Int) -> Time? {
-  var times = starts.filter_map(start => start)
-  if times.size < n { return none }
+fn nth_earliest(starts: [Time?], n: Positive) -> Time? {
+  claim every time: Int {
+    if is_before(time, result) { ready_count(starts, time) < n }
+  }
 
-  sorted.select_nth(edit times, n - 1, (a, b) => a < b)
+  var times = starts.filter_map(start => start)
+  prove every time: Int {
+    ready_count(starts, time) == times.count(each => each <= time)
+  }
+
+  if times.size < n { return none }
+  if n == 1 { return times.min() }  // Most jobs use one machine, and this saves them the sort.
+
+  times.sort()
+  prove every time: Int {
+    if time < times[n - 1] { times.count(each => each <= time) < n }
+  } by {
+    count_join(times[..n - 1], times[n - 1..], each => each <= time)
+  }
+
   times[n - 1]
+}
+
+// Here none means never.
+spec fn is_before(time: Int, start: Time?) -> Bool { not (start is some(known) and known <= time) }
+
+spec fn can_start(timelines: [Timeline], job: Job, time: Int) -> Bool {
+  timelines.count(timeline => timeline.has_room(job, time)) >= job.machine_count
+}
+
+spec fn ready_count(starts: [Time?], time: Int) -> Int {
+  starts.count(start => not is_before(time, start))
+}
+
+// No machine's start has moved past a time when it could have been one of the job's machines.
+spec fn skip_no_chance(timelines: [Timeline], job: Job, starts: [Time?]) -> Bool {
+  starts.size == timelines.size and every index in 0..starts.size {
+    every time: Time {
+      if is_before(time, starts[index]) and can_start(timelines, job, time) {
+        not timelines[index].has_room(job, time)
+      }
+    }
+  }
+}
+
+proof fn room_needs_readiness(timelines: [Timeline], job: Job, starts: [Time?], time: Int) {
+  require starts.size == timelines.size
+  require every index in 0..starts.size {
+    if timelines[index].has_room(job, time) { not is_before(time, starts[index]) }
+  }
+
+  claim timelines.count(timeline => timeline.has_room(job, time)) <= ready_count(starts, time)
+
+  last = starts.size - 1
+  if last >= 0 {
+    room_needs_readiness(timelines[..last], job, starts[..last], time)
+  }
 }

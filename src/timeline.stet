@@ -55,6 +55,12 @@ pub spec fn Timeline.has_room(self, job: Job, start: Int) -> Bool {
 // to the end. Returns none if the machine is too small.
 pub fn Timeline.first_start(self, job: Job, not_before: Time) -> Time? {
   claim (result is none) == not @machine.capacity.can_hold(job.resources)
+  claim if result is none {
+    every start: Int { not @has_room(job, start) }
+  } by {
+    prove not @has_room_at(job.resources, start)
+  }
+
   claim if result is some(found) { found >= not_before and @has_room(job, found) }
   claim if result is some(found) {
     every start in not_before..found { not @has_room(job, start) }
