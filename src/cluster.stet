@@ -34,5 +34,10 @@ pub fn Resources.can_hold(self, need: Resources) -> Bool {
 }
 
 pub fn Job.use_from(self, start: Time) -> Use {
+  claim result.resources == @resources
+  claim every time: Int {
+    result.period.covers(time) == (start <= time < start + @length)
+  }
+
   Use { period: Period { start, end: start + @length }, resources: @resources }
 }

@@ -27,6 +27,9 @@ pub type Verdict = recommended(Finishes) | too_slow(Finishes) | too_large
 
 // Each exercise is tried on its own copy of the schedule, since the class will run only one.
 pub fn Backlog.forecast(self, exercise: Job, students: Positive, lesson: Duration) -> Verdict {
+  claim if result is :recommended(finishes) { finishes.last * 1_000_000 <= lesson.micros() }
+  claim if result is :too_slow(finishes) { finishes.last * 1_000_000 > lesson.micros() }
+
   var schedule = copy @schedule
   times = submit_class(edit schedule, exercise, students) else return :too_large
   judge(times, lesson)
@@ -34,8 +37,14 @@ pub fn Backlog.forecast(self, exercise: Job, students: Positive, lesson: Duratio
 
 // Places a job for each student, and returns when each would finish.
 fn submit_class(edit schedule: Schedule, exercise: Job, students: Positive) -> List<Time>? {
+  claim if result is some(times) {
+    times.size == students and has_every_new_end(times, old schedule, schedule)
+  }
+
   var times = List<Time>()
-  for _ in 0..students {
+  for student in 0..students {
+    invariant times.size == student and has_every_new_end(times, old schedule, schedule)
+
     placement = try schedule.place(exercise)
     times.push(placement.start + exercise.length)
   }
@@ -43,9 +52,19 @@ fn submit_class(edit schedule: Schedule, exercise: Job, students: Positive) -> L
   times
 }
 
+// Whatever has been planned between the two schedules ends at one of these times.
+spec fn has_every_new_end(times: [Time], before: Schedule, after: Schedule) -> Bool {
+  after.timelines.size == before.timelines.size and every index, timeline in after.timelines {
+    every at, use in timeline.planned {
+      at < before.timelines[index].planned.size or times.has(use.period.end)
+    }
+  }
+}
+
 fn judge(times: [Time], lesson: Duration) -> Verdict {
   require times.size > 0
   claim (result is :recommended(_)) == every time in times { time * 1_000_000 <= lesson.micros() }
+  claim result is :recommended(shown) | :too_slow(shown) and shown == summarize(times)
 
   finishes = summarize(times)
   if finishes.last <= lesson.micros().floor_div(1_000_000) {
