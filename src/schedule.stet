@@ -44,7 +44,6 @@ pub fn Schedule.place(edit self, job: Job) -> Placement? {
 
   placement = try first_placement(@timelines, job)
   for at, chosen in placement.machines {
-    invariant @timelines.size == (old @timelines).size
     invariant every index in 0..@timelines.size {
       is_updated(
         (old @timelines)[index],
@@ -110,8 +109,6 @@ fn first_placement(timelines: [Timeline], job: Job) -> Placement? {
     soonest = nth_earliest(starts, job.machine_count)
     prove every time: Time {
       if is_before(time, soonest) { not can_start(timelines, job, time) }
-    } by {
-      if can_start(timelines, job, time) { room_needs_readiness(timelines, job, starts, time) }
     }
 
     start = try soonest
@@ -120,8 +117,6 @@ fn first_placement(timelines: [Timeline], job: Job) -> Placement? {
     var machines = List<Size>()
     for index, timeline in timelines {
       invariant all_have_room(timelines, job, starts) and are_distinct_below(machines, index)
-      invariant skip_no_chance(timelines, job, starts)
-      invariant every chosen in machines { timelines[chosen].has_room(job, start) }
 
       if starts[index] is some(ready) and ready < start {
         starts[index] = timeline.first_start(job, start)
@@ -176,19 +171,5 @@ spec fn skip_no_chance(timelines: [Timeline], job: Job, starts: [Time?]) -> Bool
         not timelines[index].has_room(job, time)
       }
     }
-  }
-}
-
-proof fn room_needs_readiness(timelines: [Timeline], job: Job, starts: [Time?], time: Int) {
-  require starts.size == timelines.size
-  require every index in 0..starts.size {
-    if timelines[index].has_room(job, time) { not is_before(time, starts[index]) }
-  }
-
-  claim timelines.count(timeline => timeline.has_room(job, time)) <= ready_count(starts, time)
-
-  last = starts.size - 1
-  if last >= 0 {
-    room_needs_readiness(timelines[..last], job, starts[..last], time)
   }
 }

@@ -90,14 +90,13 @@ pub fn Usage.first_gap(self, limit: Resources, length: Positive, not_before: Tim
 
   var start = not_before
   for index in step_at(@steps, not_before)..@steps.size {
-    invariant start >= not_before
     invariant every time: Int {
       if start <= time and (index == @steps.size or time < @steps[index].from) {
         @is_within_at(limit, time)
       }
     }
 
-    invariant index == @steps.size or index + 1 == @steps.size or start < @steps[index + 1].from
+    // Each start that was passed over would have run into a step that's over the limit.
     invariant every early in not_before..start { not @stays_within(limit, early, length) }
 
     step = @steps[index]
