@@ -233,3 +233,29 @@ test "each token goes only to its own server" {
     }
   })
 }
+
+test "the largest numbers and the farthest dates give a forecast" {
+  with_servers(story: () => {
+    most = "4294967295"
+    machines = `{"machines": [{"name": "a", "processors": MOST, "memory_mb": MOST}]}`
+    set_peer_behavior("machines", Behavior {
+      path: "/machines",
+      body: machines.replace("MOST", most),
+    })
+
+    Peers.maintenance = `[{"start": "0001-01-01T00:00:00Z", "end": "9999-03-01T09:00:00Z"}]`
+    run = run_command("--lesson 1h {most}:{most}M:{most}s")
+    expect run.exit_code == 1 and run.stdout.ends_with("ends after the lesson\n")
+  })
+}
+
+test "waiting jobs that can never run are reported" {
+  with_servers(story: () => {
+    machines = `{"machines": [{"name": "a", "processors": 8, "memory_mb": 65536}]}`
+    set_peer_behavior("machines", Behavior { path: "/machines", body: machines })
+    expect run_command("--lesson 1h 1:1G:10m").stdout.lines()[..2] == [
+      "1 machine up, 2 jobs waiting, 0 ahead of the class.",
+      "Left out: 2 waiting jobs too large for the machines that are up.",
+    ]
+  })
+}
