@@ -20,3 +20,23 @@
 4. A job starts as soon as it can without delaying any job ahead of it.
 5. An exercise is recommended only if the last student's forecast finish fits the lesson.
 6. Nothing is recommended from a partial reading of the cluster.
+
+## Other rules
+- The students all submit at the moment when the reading ends, by this computer's clock, and the
+  lesson counts from then. A finish exactly at its end fits.
+- Each exercise is forecast by itself, as the only one that the class runs.
+- The middle student is the one who brings the class to half done: the 15th of 30.
+- Jobs of equal priority go by submission time and then by id, and the class goes behind them all.
+  Priorities don't change as jobs wait, and partitions, quotas and dependencies aren't modeled.
+- Of the machines that can start a job soonest, it gets those that the server lists first.
+- A job may end just as maintenance starts.
+- A job that's running past its time limit holds its machines for one more minute.
+- A machine that's down stays down. A waiting job that the others could never hold is left out, and
+  the output says how many of those were ahead of the class.
+- There's no forecast if a machine is listed twice, or if a running job or unfinished maintenance
+  names a machine that isn't listed.
+- A job that's submitted, or sent back to the queue, after its place in the waiting list was read is
+  seen only if it's found running.
+- A call has 30 seconds, and three tries if the server is unreachable, busy or failing.
+- An exercise's memory and time need units, and 1G is 1,024M. They're rounded up to a megabyte and a
+  second, and printed finishes are rounded up to a minute.
