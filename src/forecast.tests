@@ -56,3 +56,11 @@ test "jobs that can never run are counted apart" {
   expect Backlog(Snapshot { machines: [machine(4)], waiting }, none)
     is Backlog { placed: 1, too_large: 1, .. }
 }
+
+test "the jobs behind one that can never run still go before the class" {
+  waiting = [job(4, 100), job(5, 1), job(4, 1000)].map(next => QueuedJob { priority: 1, job: next })
+  backlog = Backlog(Snapshot { machines: [machine(4)], waiting }, each(none, 1))
+  expect backlog is Backlog { placed: 2, too_large: 1, .. }
+  expect backlog.forecast(job(4, 10), 1, 1h)
+    == :recommended(Finishes { first: 1110, middle: 1110, last: 1110 })
+}

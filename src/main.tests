@@ -125,6 +125,17 @@ test "nothing runs into maintenance" {
   })
 }
 
+// With only "a", the waiting jobs have it from 20m to 1h20m, and the class needs two turns.
+test "no student is placed on a machine that the server says is down" {
+  with_servers(story: () => {
+    machines = machine_list.replace(`"name": "b"`, `"name": "b", "down": true`)
+    set_peer_behavior("machines", Behavior { path: "/machines", body: machines })
+    run = run_command("--lesson 1h 1:1G:10m")
+    expect run.exit_code == 1 and run.stdout.starts_with("1 machine up, ")
+    expect run.stdout.ends_with("1:1G:10m  1h30m   1h30m  1h40m  ends after the lesson\n")
+  })
+}
+
 test "a wrong command line is refused before any call" {
   with_servers(story: () => {
     since = checkpoint()

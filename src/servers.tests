@@ -1,4 +1,4 @@
-import ./builders { running_job, waiting_job }
+import ./builders { machine, running_job, waiting_job }
 
 fn page<T: Json + Copy + Owned>(jobs: [T]) -> Text { json.encode(JobPage<T> { jobs }) }
 
@@ -46,6 +46,24 @@ test "every page is read, with the waiting jobs first" {
     "https://machines.example/maintenance",
     "https://machines.example/machines",
   ]
+}
+
+test "a machine is up unless the server says that it's down" {
+  machines = `
+    {"machines": [
+      {"name": "a", "processors": 1, "memory_mb": 100, "down": false},
+      {"name": "b", "processors": 2, "memory_mb": 100, "down": true},
+      {"name": "c", "processors": 3, "memory_mb": 100}
+    ]}
+    `
+  var http = replying([no_jobs, no_jobs, no_maintenance, machines])
+  expect read_from(edit http).machines == [machine(1), machine(3)]
+}
+
+test "a state that's neither true nor false isn't taken for up" {
+  state = each(`"true"`, `"drained"`, "1")
+  machines = one_machine.replace(`"rack": 3`, "\"down\": {state}")
+  expect failure_of([no_jobs, no_jobs, no_maintenance, machines]).contains("machines[0].down")
 }
 
 test "a server that doesn't page by id is refused" {

@@ -18,6 +18,11 @@ test "a running job holds each of its machines until its time limit" {
   ]
 }
 
+test "the tasks of a job array each hold their share, though they look alike" {
+  task = busy(2, until: 600, memory: 50)
+  expect machines_with([running_job(1), running_job(2)])[0].running == [task, task]
+}
+
 test "a job that's past its limit gets a minute to stop" {
   running = [running_job(1, ran: each(600s, 9h))]
   expect machines_with(running)[0].running == [busy(2, until: 60, memory: 50)]
