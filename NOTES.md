@@ -31,6 +31,7 @@
 - Of the machines that can start a job soonest, it gets those that the server lists first.
 - A job may end just as maintenance starts.
 - A job that's running past its time limit holds its machines for one more minute.
+- A running job that names a machine twice holds its processors and memory there twice.
 - A machine that's down stays down. A waiting job that the others could never hold is left out, and
   the output says how many of those were ahead of the class.
 - There's no forecast if a machine is listed twice, or if a running job or unfinished maintenance

@@ -1,6 +1,6 @@
 // Joins what the two servers reported into one picture of the cluster, with times counted from now.
 import json { Json }
-import ./cluster { Job, Machine, Period, Resources, Time, Use }
+import ./cluster { Job, Machine, Period, Resources, Time, Use, memory_at, processors_at }
 import ./queue { Queue, RunningJob, WaitingJob }
 
 pub data ListedMachine { name: Text, processors: u32, memory_mb: u32, is_down: Bool = false }
@@ -42,32 +42,206 @@ pub fn Snapshot.new(
   maintenance: [Maintenance],
   now: Moment,
 ) -> Snapshot {
-  var machines = Map<Text, Machine>()
-  for entry in listed {
-    if machines.has(entry.name) { fail Mismatch.repeated_machine(entry.name) }
-    capacity = Resources { processors: entry.processors, memory: entry.memory_mb }
-    machines[entry.name] = Machine { capacity, running: [], maintenance: [] }
-  }
+  // The lists are refused exactly when they disagree about which machines there are.
+  claim succeeds
+    == (has_no_repeats(listed)
+      and every job in queue.running { are_listed(job.machines, listed) }
+      and every entry in maintenance { entry.end <= now or are_listed(entry.machines, listed) })
 
-  for job in queue.running {
-    for name in job.machines {
-      edit machine = machines.get(name) else fail Mismatch.job_on_unknown_machine(job.id, name)
-      machine.running.push(remaining_use(job, now))
+  // The machines are those that are up, and each has all of its own jobs and maintenance.
+  spec up = listed.filter(entry => not entry.is_down)
+  claim if succeeds {
+    result.machines.size == up.size and every index, machine in result.machines {
+      has_capacity(machine, up[index])
+        and carries_jobs(machine.running, up[index].name, queue.running, now)
+        and follows_maintenance(machine.maintenance, up[index].name, maintenance, now)
     }
   }
 
-  for entry in maintenance {
-    period = remaining_period(entry, now) else continue
-    names = if entry.machines.is_empty() { machines.keys() } else { entry.machines }
-    for name in names {
-      edit machine = machines.get(name) else fail Mismatch.maintenance_on_unknown_machine(name)
-      machine.maintenance.push(period)
+  var machines = idle_machines(listed)
+  for at, job in queue.running {
+    invariant are_those_listed(machines, listed)
+    invariant every earlier in queue.running[..at] { are_listed(earlier.machines, listed) }
+    invariant every name, machine in machines {
+      machine.maintenance.is_empty()
+        and carries_jobs(machine.running, name, queue.running[..at], now)
     }
+
+    add_job(edit machines, job, now)
+  }
+
+  for at, entry in maintenance {
+    invariant are_those_listed(machines, listed)
+    invariant every earlier in maintenance[..at] {
+      earlier.end <= now or are_listed(earlier.machines, listed)
+    }
+
+    invariant every name, machine in machines {
+      carries_jobs(machine.running, name, queue.running, now)
+        and follows_maintenance(machine.maintenance, name, maintenance[..at], now)
+    }
+
+    add_maintenance(edit machines, entry, now)
   }
 
   Snapshot {
     machines: listed.filter(entry => not entry.is_down).map(entry => machines[entry.name]),
     waiting: queue.waiting_in_order().map(job => queued(job)),
+  }
+}
+
+spec fn has_no_repeats(listed: [ListedMachine]) -> Bool {
+  every i in 0..listed.size {
+    every j in 0..i { listed[j].name != listed[i].name }
+  }
+}
+
+spec fn are_listed(names: [Text], listed: [ListedMachine]) -> Bool {
+  every name in names { listed.any(entry => entry.name == name) }
+}
+
+spec fn has_capacity(machine: Machine, entry: ListedMachine) -> Bool {
+  machine.capacity.processors == entry.processors and machine.capacity.memory == entry.memory_mb
+}
+
+// In each second from now on, the machine's load is the total of the jobs that are still on it.
+spec fn carries_jobs(load: [Use], name: Text, jobs: [RunningJob], now: Moment) -> Bool {
+  every time: Time {
+    processors_at(load, time) == jobs.sum(job => shares(job, name, now, time) * job.processors)
+      and memory_at(load, time) == jobs.sum(job => shares(job, name, now, time) * job.memory_mb)
+  }
+}
+
+spec fn shares(job: RunningJob, name: Text, now: Moment, time: Int) -> Int {
+  if is_running_at(job, now, time) { job.machines.count_of(name) } else { 0 }
+}
+
+// A job runs until its time limit, or for one more minute if that has passed.
+spec fn is_running_at(job: RunningJob, now: Moment, time: Int) -> Bool {
+  limit = job.started.micros() + job.time_limit_seconds * 1_000_000
+  if limit <= now.micros() { time < 60 } else { now.micros() + time * 1_000_000 < limit }
+}
+
+// The machine is closed in just those seconds that some of its maintenance touches.
+spec fn follows_maintenance(
+  closed: [Period],
+  name: Text,
+  maintenance: [Maintenance],
+  now: Moment,
+) -> Bool {
+  every time: Time {
+    closed.any(period => period.covers(time))
+      == maintenance.any(entry => entry.is_for(name) and entry.touches(now, time))
+  }
+}
+
+spec fn Maintenance.is_for(self, name: Text) -> Bool { @machines.is_empty() or @machines.has(name) }
+
+spec fn Maintenance.touches(self, now: Moment, time: Int) -> Bool {
+  second = now.micros() + time * 1_000_000
+  @start.micros() < second + 1_000_000 and second < @end.micros()
+}
+
+spec fn are_those_listed(machines: Map<Text, Machine>, listed: [ListedMachine]) -> Bool {
+  (every name, _ in machines { listed.any(entry => entry.name == name) })
+    and every entry in listed {
+      machines.get(entry.name) is some(machine) and has_capacity(machine, entry)
+    }
+}
+
+fn idle_machines(listed: [ListedMachine]) -> Map<Text, Machine> {
+  claim succeeds == has_no_repeats(listed)
+  claim if succeeds {
+    are_those_listed(result, listed) and every _, machine in result {
+      machine.running.is_empty() and machine.maintenance.is_empty()
+    }
+  }
+
+  var machines = Map<Text, Machine>()
+  for at, entry in listed {
+    invariant has_no_repeats(listed[..at]) and are_those_listed(machines, listed[..at])
+
+    if machines.has(entry.name) { fail Mismatch.repeated_machine(entry.name) }
+    capacity = Resources { processors: entry.processors, memory: entry.memory_mb }
+    machines[entry.name] = Machine { capacity, running: [], maintenance: [] }
+  }
+
+  machines
+}
+
+fn add_job(edit machines: Map<Text, Machine>, job: RunningJob, now: Moment) {
+  claim succeeds == every name in job.machines { (old machines).has(name) }
+  claim every name: Text { machines.has(name) == (old machines).has(name) }
+  claim if succeeds {
+    every name, before in old machines {
+      has_job_added(before, machines[name], job, job.machines.count_of(name), now)
+    }
+  }
+
+  use = remaining_use(job, now)
+  for at, name in job.machines {
+    invariant every each: Text { machines.has(each) == (old machines).has(each) }
+    invariant every each in job.machines[..at] { machines.has(each) }
+    invariant every each, before in old machines {
+      has_job_added(before, machines[each], job, job.machines[..at].count_of(each), now)
+    }
+
+    edit machine = machines.get(name) else fail Mismatch.job_on_unknown_machine(job.id, name)
+    machine.running.push(use)
+  }
+}
+
+spec fn has_job_added(
+  before: Machine,
+  after: Machine,
+  job: RunningJob,
+  copies: Int,
+  now: Moment,
+) -> Bool {
+  after.capacity == before.capacity
+    and after.maintenance == before.maintenance
+    and every time: Time {
+      held = if is_running_at(job, now, time) { copies } else { 0 }
+      processors_at(after.running, time)
+          == processors_at(before.running, time) + held * job.processors
+        and memory_at(after.running, time) == memory_at(before.running, time) + held * job.memory_mb
+    }
+}
+
+fn add_maintenance(edit machines: Map<Text, Machine>, entry: Maintenance, now: Moment) {
+  claim succeeds == (entry.end <= now or every name in entry.machines { (old machines).has(name) })
+  claim every name: Text { machines.has(name) == (old machines).has(name) }
+  claim if succeeds {
+    every name, before in old machines {
+      has_maintenance_added(before, machines[name], entry, entry.is_for(name), now)
+    }
+  }
+
+  period = remaining_period(entry, now) else return
+  names = if entry.machines.is_empty() { machines.keys() } else { entry.machines }
+  for at, name in names {
+    invariant every each: Text { machines.has(each) == (old machines).has(each) }
+    invariant every each in names[..at] { machines.has(each) }
+    invariant every each, before in old machines {
+      has_maintenance_added(before, machines[each], entry, names[..at].has(each), now)
+    }
+
+    edit machine = machines.get(name) else fail Mismatch.maintenance_on_unknown_machine(name)
+    machine.maintenance.push(period)
+  }
+}
+
+spec fn has_maintenance_added(
+  before: Machine,
+  after: Machine,
+  entry: Maintenance,
+  is_named: Bool,
+  now: Moment,
+) -> Bool {
+  after.capacity == before.capacity and after.running == before.running and every time: Time {
+    after.maintenance.any(period => period.covers(time))
+      == (before.maintenance.any(period => period.covers(time))
+        or (is_named and entry.touches(now, time)))
   }
 }
 
@@ -80,6 +254,9 @@ fn queued(job: WaitingJob) -> QueuedJob {
 }
 
 fn remaining_use(job: RunningJob, now: Moment) -> Use {
+  claim result.resources.processors == job.processors and result.resources.memory == job.memory_mb
+  claim every time: Time { result.period.covers(time) == is_running_at(job, now, time) }
+
   left = (job.started - now).micros().ceil_div(1_000_000) + job.time_limit_seconds
   Use {
     period: Period { start: 0, end: if left > 0 { left } else { overdue_seconds } },
@@ -93,6 +270,10 @@ fn remaining_period(maintenance: Maintenance, now: Moment) -> Period? {
   claim if result is some(period) {
     now.micros() + period.start * 1_000_000 <= max(maintenance.start, now).micros()
       and now.micros() + period.end * 1_000_000 >= maintenance.end.micros()
+  }
+
+  claim every time: Time {
+    (result is some(period) and period.covers(time)) == maintenance.touches(now, time)
   }
 
   if maintenance.end <= now { return none }

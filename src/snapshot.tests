@@ -23,6 +23,12 @@ test "the tasks of a job array each hold their share, though they look alike" {
   expect machines_with([running_job(1), running_job(2)])[0].running == [task, task]
 }
 
+test "a job that names a machine twice holds two shares of it" {
+  share = busy(2, until: 600, memory: 50)
+  expect machines_with([running_job(1, ["a", "b", "a"])]).map(each => each.running)
+    == [[share, share], [share]]
+}
+
 test "a job that's past its limit gets a minute to stop" {
   running = [running_job(1, ran: each(600s, 9h))]
   expect machines_with(running)[0].running == [busy(2, until: 60, memory: 50)]
