@@ -78,6 +78,17 @@ pub fn Queue.waiting_in_order(self) -> List<WaitingJob> {
     every j in i + 1..result.size { result[i].priority >= result[j].priority }
   }
 
+  claim every i in 0..result.size {
+    every j in i + 1..result.size {
+      if result[i].priority == result[j].priority { wins_tie(result[i], result[j]) }
+    }
+  }
+
   // `~` reverses the order as negation would, and can't overflow.
   @waiting.sorted_by(job => (~job.priority, job.submitted, job.id))
+}
+
+spec fn wins_tie(first: WaitingJob, second: WaitingJob) -> Bool {
+  first.submitted < second.submitted
+    or (first.submitted == second.submitted and first.id <= second.id)
 }

@@ -58,6 +58,13 @@ pub fn Snapshot.new(
     }
   }
 
+  // Every waiting job is there, in the scheduler's order, and asks for what the server said.
+  spec in_order = queue.waiting_in_order()
+  claim if succeeds {
+    result.waiting.size == in_order.size
+      and every index, entry in result.waiting { is_same_request(entry, in_order[index]) }
+  }
+
   var machines = idle_machines(listed)
   for at, job in queue.running {
     invariant are_those_listed(machines, listed)
@@ -140,6 +147,14 @@ spec fn Maintenance.is_for(self, name: Text) -> Bool { @machines.is_empty() or @
 spec fn Maintenance.touches(self, now: Moment, time: Int) -> Bool {
   second = now.micros() + time * 1_000_000
   @start.micros() < second + 1_000_000 and second < @end.micros()
+}
+
+spec fn is_same_request(entry: QueuedJob, reported: WaitingJob) -> Bool {
+  entry.priority == reported.priority
+    and entry.job.machine_count == reported.machine_count
+    and entry.job.resources.processors == reported.processors
+    and entry.job.resources.memory == reported.memory_mb
+    and entry.job.length == reported.time_limit_seconds
 }
 
 spec fn are_those_listed(machines: Map<Text, Machine>, listed: [ListedMachine]) -> Bool {
