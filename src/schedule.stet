@@ -25,7 +25,9 @@ pub fn Schedule.place(edit self, job: Job) -> Placement? {
     if is_before(time, result?.start) { not can_start(old @timelines, job, time) }
   }
 
+  claim (result is none) == is_too_large(job, (old @timelines).map(timeline => timeline.machine))
   claim if result is none { @timelines == old @timelines }
+  claim if result is some(placement) { takes_first_free(old @timelines, job, placement) }
   claim if result is some(placement) { is_complete(placement, job, @timelines.size) }
 
   // The job is added to the machines that the result names, and nothing else changes.
@@ -78,6 +80,20 @@ spec fn is_complete(placement: Placement, job: Job, machine_count: Int) -> Bool 
     and are_distinct_below(placement.machines, machine_count)
 }
 
+// Even if they were all idle, too few of the machines could hold the job.
+pub spec fn is_too_large(job: Job, machines: [Machine]) -> Bool {
+  machines.count(machine => machine.capacity.can_hold(job.resources)) < job.machine_count
+}
+
+// Each of the job's machines has room, and no machine with room was passed over for a later one.
+spec fn takes_first_free(timelines: [Timeline], job: Job, placement: Placement) -> Bool {
+  every index, timeline in timelines {
+    placement.machines.has(index)
+      == (timeline.has_room(job, placement.start)
+        and placement.machines.any(chosen => index <= chosen))
+  }
+}
+
 spec fn are_distinct_below(indexes: [Size], limit: Int) -> Bool {
   every i in 0..indexes.size {
     indexes[i] < limit and every j in 0..i { indexes[j] != indexes[i] }
@@ -100,10 +116,14 @@ fn first_placement(timelines: [Timeline], job: Job) -> Placement? {
     if is_before(time, result?.start) { not can_start(timelines, job, time) }
   }
 
+  claim (result is none) == is_too_large(job, timelines.map(timeline => timeline.machine))
+  claim if result is some(placement) { takes_first_free(timelines, job, placement) }
+
   // Each machine's first possible start, from `start` on.
   var starts = timelines.map(timeline => timeline.first_start(job, 0))
   loop {
     invariant all_have_room(timelines, job, starts) and skip_no_chance(timelines, job, starts)
+    invariant lack_only_small(timelines, job, starts)
 
     // The job needs all of its machines at once, so it can't start before that many are ready.
     soonest = nth_earliest(starts, job.machine_count)
@@ -111,12 +131,24 @@ fn first_placement(timelines: [Timeline], job: Job) -> Placement? {
       if is_before(time, soonest) { not can_start(timelines, job, time) }
     }
 
+    prove starts.count(start => start is not none)
+      == timelines
+        .map(timeline => timeline.machine)
+        .count(machine => machine.capacity.can_hold(job.resources))
+
     start = try soonest
 
     // Those that were ready sooner may be taken by then.
     var machines = List<Size>()
     for index, timeline in timelines {
       invariant all_have_room(timelines, job, starts) and are_distinct_below(machines, index)
+      invariant skip_no_chance(timelines, job, starts) and lack_only_small(timelines, job, starts)
+      invariant machines.size <= timelines[..index].count(each => each.has_room(job, start))
+      invariant if can_start(timelines, job, start) {
+        every earlier in 0..index {
+          machines.has(earlier) == timelines[earlier].has_room(job, start)
+        }
+      }
 
       if starts[index] is some(ready) and ready < start {
         starts[index] = timeline.first_start(job, start)
@@ -133,6 +165,8 @@ fn nth_earliest(starts: [Time?], n: Positive) -> Time? {
   claim every time: Int {
     if is_before(time, result) { ready_count(starts, time) < n }
   }
+
+  claim (result is none) == (starts.count(start => start is not none) < n)
 
   var times = starts.filter_map(start => start)
   prove every time: Int {
@@ -171,5 +205,12 @@ spec fn skip_no_chance(timelines: [Timeline], job: Job, starts: [Time?]) -> Bool
         not timelines[index].has_room(job, time)
       }
     }
+  }
+}
+
+// The machines that have no start are those that are too small.
+spec fn lack_only_small(timelines: [Timeline], job: Job, starts: [Time?]) -> Bool {
+  starts.size == timelines.size and every index in 0..starts.size {
+    (starts[index] is not none) == timelines[index].machine.capacity.can_hold(job.resources)
   }
 }
