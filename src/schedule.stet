@@ -1,31 +1,67 @@
 // Plays the scheduler forward by conservative backfilling. Jobs are placed in order of priority,
 // and each takes the earliest room that's left. A placed job never moves, so a later one can only
 // slip into a gap that delays nobody ahead of it.
-import ./cluster { Job, Machine, Positive, Time }
+import ./cluster { Job, Machine, Positive, Time, Use, memory_at, processors_at }
+import ./rules {
+  Booking, Placement, are_distinct_below, booked_memory, booked_processors, follow_rules,
+  free_count, is_complete, is_free, is_right_after, is_too_large,
+}
 import ./timeline { Timeline }
 
-pub type Schedule { pub readonly timelines: List<Timeline> }
+// `bookings` has every job that was given to `place`, in order. Only the proofs keep it.
+pub type Schedule {
+  pub readonly timelines: List<Timeline>,
+  pub readonly bookings: ProofOnly<List<Booking>>,
+}
+  claim follow_rules(machines_of(@timelines), @bookings)
+  claim carry_bookings(@timelines, @bookings)
 
-// `machines` has positions in the list that the schedule was made from.
-pub data Placement { start: Time, machines: List<Size> }
+pub spec fn Schedule.machines(self) -> [Machine] { machines_of(@timelines) }
+
+spec fn machines_of(timelines: [Timeline]) -> [Machine] {
+  timelines.map(timeline => timeline.machine)
+}
+
+// The work that's planned on each machine is just what was booked there.
+spec fn carry_bookings(timelines: [Timeline], bookings: [Booking]) -> Bool {
+  every index, timeline in timelines {
+    are_uses_of(timeline.planned, bookings.filter(booking => booking.is_on(index)))
+  }
+}
+
+spec fn are_uses_of(planned: [Use], bookings: [Booking]) -> Bool {
+  planned.size == bookings.size and every at, booking in bookings {
+    booking.placement is some(placement) and is_use_of(planned[at], booking.job, placement.start)
+  }
+}
+
+spec fn is_use_of(use: Use, job: Job, start: Int) -> Bool {
+  use.resources == job.resources
+    and use.period.start == start
+    and use.period.end == start + job.length
+}
 
 pub fn Schedule.new(machines: [Machine]) -> Schedule {
+  claim result.machines() == machines and result.bookings.is_empty()
   claim result.timelines.size == machines.size
   claim every index, timeline in result.timelines {
     timeline.machine == machines[index] and timeline.planned.is_empty()
   }
 
-  Schedule { timelines: machines.map(machine => Timeline(machine)) }
+  Schedule { timelines: machines.map(machine => Timeline(machine)), bookings: proof_only([]) }
 }
 
 // Places a job behind all that are placed already. Returns none if the cluster is too small for it.
 pub fn Schedule.place(edit self, job: Job) -> Placement? {
+  claim @machines() == (old self).machines()
+  claim @bookings == old @bookings + [Booking { job, placement: result }]
+
   // The job starts as soon as enough machines have room, and is refused only if they never do.
   claim every time: Time {
     if is_before(time, result?.start) { not can_start(old @timelines, job, time) }
   }
 
-  claim (result is none) == is_too_large(job, (old @timelines).map(timeline => timeline.machine))
+  claim (result is none) == is_too_large(job, @machines())
   claim if result is none { @timelines == old @timelines }
   claim if result is some(placement) { takes_first_free(old @timelines, job, placement) }
   claim if result is some(placement) { is_complete(placement, job, @timelines.size) }
@@ -44,7 +80,13 @@ pub fn Schedule.place(edit self, job: Job) -> Placement? {
     }
   }
 
-  placement = try first_placement(@timelines, job)
+  found = first_placement(@timelines, job)
+  prove is_right_after(machines_of(@timelines), @bookings, Booking { job, placement: found }) by {
+    room_is_free(@timelines, @bookings, job)
+  }
+
+  @bookings = proof_only(@bookings + [Booking { job, placement: found }])
+  placement = try found
   for at, chosen in placement.machines {
     invariant every index in 0..@timelines.size {
       is_updated(
@@ -70,19 +112,51 @@ spec fn is_updated(
   start: Time,
 ) -> Bool {
   after.machine == before.machine
-    and after.planned
-      == if is_chosen { before.planned + [job.use_from(start)] } else { before.planned }
+    and if is_chosen {
+      after.planned.last() is some(use)
+        and is_use_of(use, job, start)
+        and after.planned == before.planned + [use]
+    } else {
+      after.planned == before.planned
+    }
 }
 
-// The job has as many machines as it asked for, and they're all different.
-spec fn is_complete(placement: Placement, job: Job, machine_count: Int) -> Bool {
-  placement.machines.size == job.machine_count
-    and are_distinct_below(placement.machines, machine_count)
+proof fn planned_is_booked(planned: [Use], bookings: [Booking], index: Int, time: Int) {
+  require are_uses_of(planned, bookings.filter(booking => booking.is_on(index)))
+  claim processors_at(planned, time) == booked_processors(bookings, index, time)
+  claim memory_at(planned, time) == booked_memory(bookings, index, time)
+
+  last = bookings.last() else return
+  rest = if last.is_on(index) { planned[..planned.size - 1] } else { planned }
+  planned_is_booked(rest, bookings[..bookings.size - 1], index, time)
 }
 
-// Even if they were all idle, too few of the machines could hold the job.
-pub spec fn is_too_large(job: Job, machines: [Machine]) -> Bool {
-  machines.count(machine => machine.capacity.can_hold(job.resources)) < job.machine_count
+// The timelines and the rules agree on where there's room.
+proof fn room_is_free(timelines: [Timeline], bookings: [Booking], job: Job) {
+  require carry_bookings(timelines, bookings)
+  claim every index, timeline in timelines {
+    every start: Int {
+      timeline.has_room(job, start) == is_free(machines_of(timelines), bookings, index, job, start)
+    }
+  }
+
+  claim every start: Int {
+    can_start(timelines, job, start)
+      == (free_count(machines_of(timelines), bookings, job, start) >= job.machine_count)
+  }
+
+  prove every index, timeline in timelines {
+    every start: Int {
+      timeline.has_room(job, start) == is_free(machines_of(timelines), bookings, index, job, start)
+    }
+  } by {
+    prove every time in start..start + job.length {
+      processors_at(timeline.planned, time) == booked_processors(bookings, index, time)
+        and memory_at(timeline.planned, time) == booked_memory(bookings, index, time)
+    } by {
+      planned_is_booked(timeline.planned, bookings, index, time)
+    }
+  }
 }
 
 // Each of the job's machines has room, and no machine with room was passed over for a later one.
@@ -91,12 +165,6 @@ spec fn takes_first_free(timelines: [Timeline], job: Job, placement: Placement) 
     placement.machines.has(index)
       == (timeline.has_room(job, placement.start)
         and placement.machines.any(chosen => index <= chosen))
-  }
-}
-
-spec fn are_distinct_below(indexes: [Size], limit: Int) -> Bool {
-  every i in 0..indexes.size {
-    indexes[i] < limit and every j in 0..i { indexes[j] != indexes[i] }
   }
 }
 
@@ -116,7 +184,7 @@ fn first_placement(timelines: [Timeline], job: Job) -> Placement? {
     if is_before(time, result?.start) { not can_start(timelines, job, time) }
   }
 
-  claim (result is none) == is_too_large(job, timelines.map(timeline => timeline.machine))
+  claim (result is none) == is_too_large(job, machines_of(timelines))
   claim if result is some(placement) { takes_first_free(timelines, job, placement) }
 
   // Each machine's first possible start, from `start` on.

@@ -1,0 +1,121 @@
+// The scheduler's rules, stated on plain lists for the claims to use. They share no code with the
+// schedule that's proved to follow them.
+import ./cluster { Job, Machine, Time, memory_at, processors_at }
+
+// `machines` has positions in the list of machines.
+pub data Placement { start: Time, machines: List<Size> }
+
+// A job that has had its turn. It has no placement if it was refused.
+pub data Booking { job: Job, placement: Placement? }
+
+// Each job was placed by the rules, around those before it in the list.
+pub spec fn follow_rules(machines: [Machine], bookings: [Booking]) -> Bool {
+  every at, booking in bookings { is_right_after(machines, bookings[..at], booking) }
+}
+
+// The job starts as soon as enough machines are free, and is refused only if it's too large.
+pub spec fn is_right_after(machines: [Machine], earlier: [Booking], booking: Booking) -> Bool {
+  job = booking.job
+  placement = booking.placement else return is_too_large(job, machines)
+  is_complete(placement, job, machines.size)
+    and not is_too_large(job, machines)
+    and (every time in 0..placement.start {
+      free_count(machines, earlier, job, time) < job.machine_count
+    })
+    and every index in 0..machines.size {
+      // Each of its machines is free, and no free one was passed over for a later one.
+      placement.machines.has(index)
+        == (is_free(machines, earlier, index, job, placement.start)
+          and placement.machines.any(chosen => index <= chosen))
+    }
+}
+
+// Even if they were all idle, too few of the machines could hold the job.
+pub spec fn is_too_large(job: Job, machines: [Machine]) -> Bool {
+  machines.count(machine => {
+    job.resources.processors <= machine.capacity.processors
+      and job.resources.memory <= machine.capacity.memory
+  }) < job.machine_count
+}
+
+// The job has as many machines as it asked for, and they're all different.
+pub spec fn is_complete(placement: Placement, job: Job, machine_count: Int) -> Bool {
+  placement.machines.size == job.machine_count
+    and are_distinct_below(placement.machines, machine_count)
+}
+
+pub spec fn are_distinct_below(indexes: [Size], limit: Int) -> Bool {
+  every i in 0..indexes.size {
+    indexes[i] < limit and every j in 0..i { indexes[j] != indexes[i] }
+  }
+}
+
+pub spec fn free_count(machines: [Machine], bookings: [Booking], job: Job, start: Int) -> Int {
+  range_list(0, machines.size).count(index => is_free(machines, bookings, index, job, start))
+}
+
+// The machine at `index` could run its share of the job from `start` to the end.
+pub spec fn is_free(
+  machines: [Machine],
+  bookings: [Booking],
+  index: Int,
+  job: Job,
+  start: Int,
+) -> Bool {
+  machine = machines.get(index) else return false
+  every time in start..start + job.length {
+    processors_at(machine.running, time)
+          + booked_processors(bookings, index, time)
+          + job.resources.processors
+        <= machine.capacity.processors
+      and memory_at(machine.running, time)
+          + booked_memory(bookings, index, time)
+          + job.resources.memory
+        <= machine.capacity.memory
+      and every closed in machine.maintenance { not closed.covers(time) }
+  }
+}
+
+pub spec fn booked_processors(bookings: [Booking], index: Int, time: Int) -> Int {
+  bookings.sum(booking => if booking.holds(index, time) {
+    Int(booking.job.resources.processors)
+  } else {
+    0
+  })
+}
+
+pub spec fn booked_memory(bookings: [Booking], index: Int, time: Int) -> Int {
+  bookings.sum(booking => if booking.holds(index, time) {
+    Int(booking.job.resources.memory)
+  } else {
+    0
+  })
+}
+
+pub spec fn Booking.is_on(self, index: Int) -> Bool {
+  @placement is some(placement) and placement.machines.any(chosen => chosen == index)
+}
+
+pub spec fn Booking.holds(self, index: Int, time: Int) -> Bool {
+  @is_on(index)
+    and @placement is some(placement)
+    and placement.start <= time < placement.start + @job.length
+}
+
+// Whatever else the rules say, a machine that has a booked job has the processors and memory for
+// all that's on it, and isn't in maintenance.
+pub proof fn rules_do_no_harm(machines: [Machine], bookings: [Booking], index: Int, time: Int) {
+  require follow_rules(machines, bookings)
+  require bookings.any(booking => booking.holds(index, time))
+  claim machines.get(index) is some(machine)
+    and processors_at(machine.running, time) + booked_processors(bookings, index, time)
+      <= machine.capacity.processors
+    and memory_at(machine.running, time) + booked_memory(bookings, index, time)
+      <= machine.capacity.memory
+    and every closed in machine.maintenance { not closed.covers(time) }
+
+  last = bookings.size - 1
+  if not bookings[last].holds(index, time) {
+    rules_do_no_harm(machines, bookings[..last], index, time)
+  }
+}
