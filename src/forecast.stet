@@ -1,16 +1,35 @@
 // When the students would finish an exercise, if they all submitted it now.
 import ./cluster { Job, Positive, Time }
+import ./rules { is_too_large }
 import ./schedule { Schedule }
-import ./snapshot { Snapshot }
+import ./snapshot { QueuedJob, Snapshot }
 
 // The waiting jobs that go before the class. Those behind it can't delay it, so they aren't placed.
-pub data Backlog { schedule: Schedule, placed: Int, too_large: Int }
+pub type Backlog {
+  pub readonly schedule: Schedule,
+  pub readonly placed: Int,
+  pub readonly too_large: Int,
+}
 
 // The class submits last, so it loses a tie. With no priority, it's behind every job.
 pub fn Backlog.new(snapshot: Snapshot, class_priority: Int?) -> Backlog {
+  // Every job that's ahead of the class has had its turn, once and in order, and no other has.
+  spec ahead = jobs_ahead(snapshot.waiting, class_priority)
+  claim result.schedule.machines() == snapshot.machines
+  claim result.schedule.bookings.map(booking => booking.job) == ahead
+  claim result.too_large == ahead.count(job => is_too_large(job, snapshot.machines))
+  claim result.placed == ahead.size - result.too_large
+
   var backlog = Backlog { schedule: Schedule(snapshot.machines), placed: 0, too_large: 0 }
-  for queued in snapshot.waiting {
-    if class_priority is some(priority) and queued.priority < priority { break }
+  for at, queued in snapshot.waiting {
+    invariant backlog.schedule.machines() == snapshot.machines
+    invariant backlog.schedule.bookings.map(booking => booking.job)
+      == jobs_ahead(snapshot.waiting[..at], class_priority)
+    invariant backlog.too_large == jobs_ahead(snapshot.waiting[..at], class_priority)
+      .count(job => is_too_large(job, snapshot.machines))
+    invariant backlog.placed + backlog.too_large == backlog.schedule.bookings.size
+
+    if class_priority is some(priority) and queued.priority < priority { continue }
     if backlog.schedule.place(queued.job) is none {
       backlog.too_large += 1
     } else {
@@ -19,6 +38,12 @@ pub fn Backlog.new(snapshot: Snapshot, class_priority: Int?) -> Backlog {
   }
 
   backlog
+}
+
+spec fn jobs_ahead(waiting: [QueuedJob], class_priority: Int?) -> [Job] {
+  waiting
+    .filter(queued => queued.priority >= (class_priority else queued.priority))
+    .map(queued => queued.job)
 }
 
 pub data Finishes { first: Time, middle: Time, last: Time }

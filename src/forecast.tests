@@ -1,5 +1,4 @@
 import ./builders { busy, job, machine }
-import ./snapshot { QueuedJob }
 
 fn idle(processors: u32) -> Backlog {
   Backlog(Snapshot { machines: [machine(processors)], waiting: [] }, none)
