@@ -1,6 +1,6 @@
 // When the students would finish an exercise, if they all submitted it now.
 import ./cluster { Job, Positive, Time }
-import ./rules { is_too_large }
+import ./rules { Booking, follow_rules, is_too_large }
 import ./schedule { Schedule }
 import ./snapshot { QueuedJob, Snapshot }
 
@@ -54,21 +54,63 @@ pub type Verdict = recommended(Finishes) | too_slow(Finishes) | too_large
 pub fn Backlog.forecast(self, exercise: Job, students: Positive, lesson: Duration) -> Verdict {
   claim if result is :recommended(finishes) { finishes.last * 1_000_000 <= lesson.micros() }
   claim if result is :too_slow(finishes) { finishes.last * 1_000_000 > lesson.micros() }
+  claim (result is :too_large) == is_too_large(exercise, @schedule.machines())
+
+  // The finishes are those of a job for each student, placed by the rules behind the backlog. The
+  // exercise is recommended exactly when every one of those jobs ends within the lesson.
+  claim if result is :recommended(finishes) | :too_slow(finishes) {
+    any class: List<Booking> {
+      is_class_of(class, exercise, students)
+        and follow_rules(@schedule.machines(), @schedule.bookings + class)
+        and is_summary_of(finishes, ends_of(class))
+        and (result is :recommended(_)) == all_fit(ends_of(class), lesson)
+    }
+  }
 
   var schedule = copy @schedule
   times = submit_class(edit schedule, exercise, students) else return :too_large
+  spec class = schedule.bookings[@schedule.bookings.size..]
+  prove schedule.bookings == @schedule.bookings + class and times == ends_of(class)
   judge(times, lesson)
+}
+
+spec fn is_class_of(class: [Booking], exercise: Job, students: Int) -> Bool {
+  class.size == students
+    and every booking in class { booking.job == exercise and booking.placement is not none }
+}
+
+spec fn ends_of(class: [Booking]) -> [Int] {
+  class.map(booking => (booking.placement?.start else 0) + booking.job.length)
+}
+
+spec fn all_fit(times: [Int], lesson: Duration) -> Bool {
+  every time in times { time * 1_000_000 <= lesson.micros() }
+}
+
+// Half of the class is done by the middle finish, and less than half before it.
+spec fn is_summary_of(finishes: Finishes, times: [Int]) -> Bool {
+  times.has(finishes.first)
+    and times.has(finishes.middle)
+    and times.has(finishes.last)
+    and (every time in times { finishes.first <= time <= finishes.last })
+    and 2 * times.count(time => time < finishes.middle) < times.size
+    and 2 * times.count(time => time <= finishes.middle) >= times.size
 }
 
 // Places a job for each student, and returns when each would finish.
 fn submit_class(edit schedule: Schedule, exercise: Job, students: Positive) -> List<Time>? {
+  claim schedule.machines() == (old schedule).machines()
+  claim (result is none) == is_too_large(exercise, schedule.machines())
   claim if result is some(times) {
-    times.size == students and has_every_new_end(times, old schedule, schedule)
+    times.size == students and adds_class(old schedule.bookings, schedule.bookings, exercise, times)
   }
 
   var times = List<Time>()
   for student in 0..students {
-    invariant times.size == student and has_every_new_end(times, old schedule, schedule)
+    invariant schedule.machines() == (old schedule).machines()
+    invariant student == 0 or not is_too_large(exercise, schedule.machines())
+    invariant adds_class(old schedule.bookings, schedule.bookings, exercise, times)
+    invariant times.size == student
 
     placement = try schedule.place(exercise)
     times.push(placement.start + exercise.length)
@@ -77,18 +119,16 @@ fn submit_class(edit schedule: Schedule, exercise: Job, students: Positive) -> L
   times
 }
 
-// Whatever has been planned between the two schedules ends at one of these times.
-spec fn has_every_new_end(times: [Time], before: Schedule, after: Schedule) -> Bool {
-  after.timelines.size == before.timelines.size and every index, timeline in after.timelines {
-    every at, use in timeline.planned {
-      at < before.timelines[index].planned.size or times.has(use.period.end)
-    }
-  }
+// The new bookings are the students' jobs, which end at these times.
+spec fn adds_class(before: [Booking], after: [Booking], exercise: Job, times: [Time]) -> Bool {
+  before.is_prefix_of(after)
+    and is_class_of(after[before.size..], exercise, times.size)
+    and ends_of(after[before.size..]) == times
 }
 
 fn judge(times: [Time], lesson: Duration) -> Verdict {
   require times.size > 0
-  claim (result is :recommended(_)) == every time in times { time * 1_000_000 <= lesson.micros() }
+  claim (result is :recommended(_)) == all_fit(times, lesson)
   claim result is :recommended(shown) | :too_slow(shown) and shown == summarize(times)
 
   finishes = summarize(times)
@@ -102,8 +142,7 @@ fn judge(times: [Time], lesson: Duration) -> Verdict {
 // The middle student is the one who brings the class to half done, such as the 15th of 30.
 fn summarize(times: [Time]) -> Finishes {
   require times.size > 0
-  claim times.has(result.first) and times.has(result.middle) and times.has(result.last)
-  claim every time in times { result.first <= time <= result.last }
+  claim is_summary_of(result, times)
 
   in_order = times.sorted()
   Finishes {

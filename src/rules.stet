@@ -119,3 +119,44 @@ pub proof fn rules_do_no_harm(machines: [Machine], bookings: [Booking], index: I
     rules_do_no_harm(machines, bookings[..last], index, time)
   }
 }
+
+// The rules allow a job only one start and one set of machines, so they decide the whole forecast.
+pub proof fn rules_leave_no_choice(
+  machines: [Machine],
+  earlier: [Booking],
+  a: Booking,
+  b: Booking,
+) {
+  require a.job == b.job
+    and is_right_after(machines, earlier, a)
+    and is_right_after(machines, earlier, b)
+  claim a.placement?.start == b.placement?.start
+  claim every index: Int { a.is_on(index) == b.is_on(index) }
+
+  first = a.placement else return
+  second = b.placement else return
+  enough_are_free(machines, earlier, a.job, first)
+  enough_are_free(machines, earlier, a.job, second)
+  prove first.start == second.start
+
+  // One's machines are among the other's, and there are as many.
+  if every index in first.machines { second.machines.has(index) } {
+    pigeonhole(first.machines, index => index, second.machines)
+  } else {
+    pigeonhole(second.machines, index => index, first.machines)
+  }
+}
+
+proof fn enough_are_free(machines: [Machine], earlier: [Booking], job: Job, placement: Placement) {
+  require is_right_after(machines, earlier, Booking { job, placement })
+  claim free_count(machines, earlier, job, placement.start) >= job.machine_count
+
+  free = range_list(0, machines.size)
+    .filter(index => is_free(machines, earlier, index, job, placement.start))
+  prove every index in placement.machines { free.has(Int(index)) } by {
+    prove range_list(0, machines.size)[index] == index
+    prove is_free(machines, earlier, index, job, placement.start)
+  }
+
+  pigeonhole(placement.machines, index => Int(index), free)
+}
