@@ -40,8 +40,35 @@ MaintenanceList is Json
 
 // Fails unless all of the cluster was read, since any part that's missing would make it look free.
 pub fn Servers.read_cluster(self) -> Snapshot {
+  claim if succeeds { web.Client.get_json never failed }
+
   // The waiting list has to come first. A job that starts meanwhile is then seen at least once,
   // where in the other order it could be in neither list.
+  claim before Servers.read_jobs<RunningJob>(_, _, _) { Servers.read_jobs<WaitingJob> returned _ }
+  claim before Servers.read_jobs<WaitingJob>(_, _, _) { not Servers.read_jobs<RunningJob> called }
+
+  // The snapshot is made from the four lists, just as they were read.
+  claim before queue.reconcile(all_waiting, all_running) {
+    (any Servers.read_jobs<WaitingJob>(_, state, _) returned jobs {
+      state == "waiting" and jobs == all_waiting
+    })
+      and any Servers.read_jobs<RunningJob>(_, state, _) returned jobs {
+        state == "running" and jobs == all_running
+      }
+  }
+
+  claim before Snapshot.new(joined, all_machines, all_maintenance, _) {
+    (any queue.reconcile returned jobs { jobs == joined })
+      and (any web.Client.get_json<MachineList> returned reply { reply.machines == all_machines })
+      and any web.Client.get_json<MaintenanceList> returned reply {
+        reply.maintenance == all_maintenance
+      }
+  }
+
+  claim if succeeds {
+    any Snapshot.new returned made { made == result }
+  }
+
   waiting = @read_jobs<WaitingJob>("waiting", job => job.id) catch e {
     fail error.other("can't read the waiting jobs: {e}")
   }
@@ -63,7 +90,20 @@ pub fn Servers.read_cluster(self) -> Snapshot {
 }
 
 // Pages go by id and not by position, so a job that leaves the list can't make the next one skip.
-fn Servers.read_jobs<T: Json + Owned>(self, state: Str, id_of: fn(T) -> Int) -> List<T> {
+fn Servers.read_jobs<T: Json + Owned + Copy + Equal>(
+  self,
+  state: Str,
+  id_of: fn(T) -> Int,
+) -> List<T> {
+  // The list has every job of every page, and ends only at a page that's empty.
+  claim if succeeds {
+    web.Client.get_json never failed
+      and (last web.Client.get_json<JobPage<T>> returned final and final.jobs.is_empty())
+      and every web.Client.get_json<JobPage<T>> returned page {
+        every job in page.jobs { result.has(job) }
+      }
+  }
+
   var jobs = List<T>(), last_id: Int? = none
   loop {
     page = match last_id {

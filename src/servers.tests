@@ -80,6 +80,36 @@ test "a reply without its list isn't taken for an empty one" {
   expect failure_of([no_jobs, no_jobs, no_maintenance, `{}`]).starts_with("can't read the machines")
 }
 
+test "a page that fails partway through a list isn't taken for its end" {
+  what = each("waiting", "running")
+  var http = if what == "waiting" {
+    replying([page([waiting_job(1)])])
+  } else {
+    replying([no_jobs, page([running_job(1)])])
+  }
+
+  http.replies.push(web.reply(each(403, 404), no_jobs))
+  _ = read_from(edit http) catch e {
+    expect "{e}".starts_with("can't read the {what} jobs")
+    return
+  }
+
+  panic("it was read")
+}
+
+test "a machine that's listed twice or not at all is named" {
+  twice = one_machine.replace("}]", `}, {"name": "a", "processors": 8, "memory_mb": 100}]`)
+  expect failure_of([no_jobs, no_jobs, no_maintenance, twice]) == "machine a is listed twice"
+
+  elsewhere = `
+    {"maintenance": [
+      {"start": "2027-03-02T00:00:00Z", "end": "2027-03-03T00:00:00Z", "machines": ["b"]}
+    ]}
+    `
+  expect failure_of([no_jobs, no_jobs, elsewhere, one_machine])
+    == "machine b has maintenance, but isn't listed"
+}
+
 test "a value that's out of range is refused by name" {
   no_time = page([waiting_job(1)]).replace(`"time_limit_seconds":600`, `"time_limit_seconds":0`)
   expect failure_of([no_time]).contains("jobs[0].time_limit_seconds")
