@@ -31,6 +31,32 @@ table Exit         | code: u8 {
 }
 
 fn main() -> u8 {
+  // Nothing is forecast or printed unless all of the cluster was read.
+  claim before io.write_stdout(_) { Servers.read_cluster returned _ }
+  claim never uses Stdout except [io.write_stdout, cli.read, cli.report]
+
+  // The forecasts are for that cluster, and for the class that the instructor described.
+  claim before Backlog.new(cluster, priority) {
+    (any Servers.read_cluster returned read { read == cluster })
+      and any cli.read<Options> returned given { given.priority == priority }
+  }
+
+  claim before report.describe_forecasts(shown, students, lesson) {
+    any cli.read<Options> returned given {
+      any Backlog.new returned ahead {
+        students == given.students and lesson == given.lesson and are_forecasts(shown, ahead, given)
+      }
+    }
+  }
+
+  // Apart from --help, it exits with 0 exactly when it has printed a recommendation.
+  claim if cli.read<Options> returned _ {
+    (result == 0)
+      == (io.write_stdout returned _ and any report.describe_forecasts(shown, _, _) returned _ {
+        shown.any(row => row.verdict is :recommended(_))
+      })
+  }
+
   options = cli.read<Options>("classjobs") catch e { return cli.report(e) }
   sources = Servers.from_settings() catch e { return stop(:bad_setting, "{e}") }
   snapshot = sources.read_cluster() catch e { return stop(:no_forecast, "{e}") }
@@ -51,6 +77,14 @@ fn main() -> u8 {
     Exit.recommended.code
   } else {
     Exit.none_recommended.code
+  }
+}
+
+// Each exercise has a row, with its own label and its own forecast.
+spec fn are_forecasts(rows: [Row], backlog: Backlog, options: Options) -> Bool {
+  rows.size == options.exercises.size and every index, size in options.exercises {
+    rows[index].label == size.label
+      and rows[index].verdict == backlog.forecast(size.job, options.students, options.lesson)
   }
 }
 

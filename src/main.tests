@@ -162,6 +162,13 @@ test "a missing address is named" {
   })
 }
 
+test "the queue's address isn't enough" {
+  scenarios.run(main, autostart: false, settings: ["QUEUE_URL={peer_address("queue")}"], () => {
+    expect run_command("--lesson 1h 1:1G:10m")
+      == CommandResult { exit_code: 2, stderr: "classjobs: MACHINES_URL isn't set\n" }
+  })
+}
+
 // ## A cluster that changes, and servers that fail
 
 // If job 2 were missed the last finish would be at 20m, and if it were counted twice, at 1h00m.
