@@ -5,6 +5,7 @@ import server/scenarios {
   Behavior, CommandResult, FakeResponse, PeerRequest, Peers, checkpoint, peer_address, run_command,
   set_peer, set_peer_behavior,
 }
+import ./model { Class, World }
 import ./queue { RunningJob, WaitingJob }
 
 with scenarios
@@ -275,5 +276,40 @@ test "waiting jobs that can never run are reported" {
       "1 machine up, 2 jobs waiting, 0 ahead of the class.",
       "Left out: 2 waiting jobs too large for the machines that are up.",
     ]
+  })
+}
+
+// ## The whole command against a slow model
+
+shared type ModelCluster { world: World }
+
+ModelCluster is Peers {
+  fn respond(edit self, request: PeerRequest) -> FakeResponse {
+    after = request.query.get("after")?.to_int()
+    body = match (request.peer, request.route) {
+      ("queue", ["GET", "jobs"]) => @world.jobs_reply(request.query["state"], after, request.at)
+      ("machines", ["GET", "machines"]) => @world.machines_reply()
+      ("machines", ["GET", "maintenance"]) => @world.maintenance_reply(request.at)
+      else => return FakeResponse { status: 404 }
+    }
+
+    FakeResponse { body }
+  }
+}
+
+test "it prints what a slow model works out" (world: World, class: Class)
+    with Peers = ModelCluster { world } {
+  with_servers(story: () => {
+    answer = world.answer(class)
+    run = run_command(class.command_line())
+    expect run.stderr == ""
+    expect run.exit_code == if answer.rows.any(row => row.ends_with("recommended")) { 0 } else { 1 }
+
+    lines = run.stdout.lines().map(line => line.words().list().join(" "))
+    up = world.hosts.count(host => not host.is_down).with_noun("machine", "machines")
+    waiting = world.waiting.size.with_noun("job", "jobs")
+    expect lines[0] == "{up} up, {waiting} waiting, {answer.placed} ahead of the class."
+    expect lines[1].starts_with("Left out: {answer.left_out} waiting") == (answer.left_out > 0)
+    expect lines.last_items(2) == answer.rows
   })
 }
