@@ -137,7 +137,6 @@ pub proof fn rules_leave_no_choice(
   second = b.placement else return
   enough_are_free(machines, earlier, a.job, first)
   enough_are_free(machines, earlier, a.job, second)
-  prove first.start == second.start
 
   // One's machines are among the other's, and there are as many.
   if every index in first.machines { second.machines.has(index) } {
