@@ -65,22 +65,41 @@ machines is for all of them.
     {"maintenance": [{"start": "2027-03-01T18:00:00Z", "end": "2027-03-02T06:00:00Z", "machines": ["n1"]}]}
 
 ## What's proved, and what's tested
-Proved, for every input:
-- Joining the waiting and running lists keeps each job exactly once, as running if it was seen
-  running. The waiting jobs are then sorted by priority.
-- Wherever the forecast places a job, the machine has the processors and memory for it and for all
-  that's running or placed there, and has no maintenance until the job ends.
-- A job is placed at the earliest time when enough machines have room, and placing it moves no other.
-  It's refused only if they never will.
-- An exercise that fits the machines is recommended exactly when every student's forecast finish is
-  within the lesson. The first and last finishes are the earliest and the latest.
+Proved, for every input, from the lists that were read to the rows of the table:
+- **Reading.** Nothing is printed unless all four lists were read without a failure. A list of jobs
+  has every job of every page, and ends only at an empty page. The waiting list is read before the
+  running one.
+- **Each job once.** Joining those two lists keeps each job exactly once, as running if it was seen
+  running. The waiting jobs go by priority, then by submission time, and then by id.
+- **The machines.** Just those that were read as up are used. In every second, each carries all the
+  running jobs that name it and haven't reached their limit, or had their last minute, and it's
+  closed in just the seconds that its maintenance touches. The lists are refused exactly when they
+  disagree about which machines there are.
+- **No harm.** Wherever the forecast places a job, the machine has the processors and memory for it
+  and for all that's running or placed there, and has no maintenance until the job ends.
+- **The queue.** Every waiting job that's ahead of the class gets its turn, once and in order, and no
+  other does. It's placed at the earliest time when enough machines have room, on the first of them
+  in the list, and moves no other job. It's left out exactly when too few machines could hold it even
+  if they were idle.
+- **The class.** A job for each student is then placed in the same way. The first, middle and last
+  finishes are those of these jobs, and the exercise is recommended exactly when all of them end
+  within the lesson. It's called too large exactly when no machine that's up could hold it.
+- **The command.** Each exercise's row holds that forecast, for the cluster that was read and the
+  options that were given. Apart from `--help`, it exits with 0 exactly when the output was written
+  and some row is recommended.
+
+src/rules.stet states the scheduling rules that these claims use. The proofs stop at the values that
+were parsed and at the rows, and they don't say that a forecast ends or doesn't panic.
 
 Only tested:
-- Reading the servers, which includes that a job that starts meanwhile isn't missed, and that a
-  failed reading gives no forecast.
-- Matching the running jobs and the maintenance to machines by name, and working out how long a
-  running job has left.
-- Ties in the queue, the class's place in it, and which machines a job gets.
-- The middle student, the command line and the printed table.
+- Which requests are sent, their retries and tokens, and what the fields of a reply mean, including
+  `down`.
+- That a job that starts during the reading isn't missed, which also depends on the server's paging.
+- That times count from the end of the reading.
+- Parsing the command line, turning the rows into text, and the exit codes other than 0.
 
-The ranges of the numbers that come in are checked at run time, and so is arithmetic overflow.
+One test covers the whole command, from the servers' JSON to the printed table, by comparing it with
+a slow model on generated clusters of three machines (src/model.tests).
+
+The ranges of the numbers that come in are checked at run time, and so are the rising ids of the
+pages and arithmetic overflow.
