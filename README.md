@@ -66,9 +66,9 @@ machines is for all of them.
 
 ## What's proved, and what's tested
 Proved, for every input, from the lists that were read to the rows of the table:
-- **Reading.** Nothing is printed unless all four lists were read without a failure. A list of jobs
-  has every job of every page, and ends only at an empty page. The waiting list is read before the
-  running one.
+- **Reading.** No forecast is printed unless all four lists were read without a failure. A list of
+  jobs has every job of every page, and ends only at an empty page. The waiting list is read before
+  the running one.
 - **Each job once.** Joining those two lists keeps each job exactly once, as running if it was seen
   running. The waiting jobs go by priority, then by submission time, and then by id.
 - **The machines.** Just those that were read as up are used. In every second, each carries all the
@@ -85,8 +85,8 @@ Proved, for every input, from the lists that were read to the rows of the table:
   finishes are those of these jobs, and the exercise is recommended exactly when all of them end
   within the lesson. It's called too large exactly when no machine that's up could hold it.
 - **The command.** Each exercise's row holds that forecast, for the cluster that was read and the
-  options that were given. Apart from `--help`, it exits with 0 exactly when the output was written
-  and some row is recommended.
+  options that were given. Once those are accepted, it exits with 0 exactly when the output was
+  written and some row is recommended.
 
 src/rules.stet states the scheduling rules that these claims use. The proofs stop at the values that
 were parsed and at the rows, and they don't say that a forecast ends or doesn't panic.

@@ -49,7 +49,7 @@ fn main() -> u8 {
     }
   }
 
-  // Apart from --help, it exits with 0 exactly when it has printed a recommendation.
+  // Once the options are accepted, it exits with 0 exactly when it has printed a recommendation.
   claim if cli.read<Options> returned _ {
     (result == 0)
       == (io.write_stdout returned _ and any report.describe_forecasts(shown, _, _) returned _ {
