@@ -5,8 +5,10 @@ import server/scenarios {
   Behavior, CommandResult, FakeResponse, PeerRequest, Peers, checkpoint, peer_address, run_command,
   set_peer, set_peer_behavior,
 }
+import ./builders { running_job, waiting_job }
 import ./model { Class, World }
 import ./queue { RunningJob, WaitingJob }
+import ./snapshot { ListedMachine }
 
 with scenarios
 
@@ -277,6 +279,97 @@ test "waiting jobs that can never run are reported" {
       "Left out: 2 waiting jobs too large for the machines that are up.",
     ]
   })
+}
+
+// ## A queue that never stands still
+
+type PerCall = Int where 0 <= it <= 3
+type PageSize = Int where 1 <= it <= 8
+type IdStep = u32 where it >= 1
+type IdSteps = List<IdStep> where it.size <= 40
+
+// One of the two lists. It has a job for each of `steps` when its reading begins, and `per_call`
+// more join it during every call. A step is the distance from one id to the next.
+data Traffic { steps: IdSteps, per_call: PerCall, new_step: IdStep = 1, page_size: PageSize = 8 }
+
+fn Traffic.ids(self, first: Int, calls: Int) -> List<Int> {
+  var ids = List<Int>()
+  for step in @steps + List.filled(calls * @per_call, @new_step) {
+    ids.push((ids.last() else first) + step)
+  }
+
+  ids
+}
+
+// Only "a" has memory for the class. The jobs that were running from the start leave one of its
+// processors free, and all the others go to "b". New waiting jobs are behind the class.
+shared type BusyCluster { waiting: Traffic, running: Traffic, calls: Map<Text, Int> = Map() }
+
+BusyCluster is Peers {
+  fn respond(edit self, request: PeerRequest) -> FakeResponse {
+    match (request.peer, request.route) {
+      ("queue", ["GET", "jobs"]) => @job_page(request)
+      ("machines", ["GET", "maintenance"]) => FakeResponse { body: `{"maintenance": []}` }
+      ("machines", ["GET", "machines"]) => {
+        machines = [
+          ListedMachine { name: "b", processors: 10_000, memory_mb: 0 },
+          ListedMachine { name: "a", processors: u32(@running.steps.size + 1), memory_mb: 65536 },
+        ]
+        FakeResponse { body: "\{\"machines\": {json.encode(machines)}\}" }
+      }
+      else => FakeResponse { status: 404 }
+    }
+  }
+}
+
+// No list here needs 200 calls, so a reading that would never end is refused there.
+fn BusyCluster.job_page(edit self, request: PeerRequest) -> FakeResponse {
+  state = request.query["state"]
+  @calls.increment(state)
+  if @calls[state] > 200 { return FakeResponse { status: 403 } }
+
+  is_running = state == "running"
+  traffic = if is_running { @running } else { @waiting }
+  after = request.query.get("after")?.to_int() else 0
+  var jobs = List<Text>()
+  for at, id in traffic.ids(if is_running { 0 } else { 1 << 48 }, @calls[state]) {
+    if id <= after or jobs.size == traffic.page_size { continue }
+
+    is_new = at >= traffic.steps.size
+    jobs.push(
+      if is_running {
+        json.encode(RunningJob {
+          ..running_job(id, [if is_new { "b" } else { "a" }]),
+          started: request.at,
+          processors: 1,
+          memory_mb: 0,
+          time_limit_seconds: 86_400,
+        })
+      } else {
+        json.encode(WaitingJob { ..waiting_job(id, if is_new { 0 } else { 2 }), memory_mb: 0 })
+      }
+    )
+  }
+
+  FakeResponse { body: "\{\"jobs\": [{jobs.join(", ")}]\}" }
+}
+
+// If a running job were missed, the two students could run side by side.
+fn expect_whole_forecast(waiting: Traffic) {
+  run = run_command("--lesson 1h --students 2 --priority 1 1:1G:10m")
+  expect run.stderr == "" and run.exit_code == 0
+  expect run.stdout.contains(" waiting, {waiting.steps.size} ahead of the class.")
+  expect run.stdout.ends_with("1:1G:10m    10m     10m   20m  recommended\n")
+}
+
+const two_per_call = Traffic { steps: [1, 1, 1], per_call: 2 }
+
+test "there's a forecast though jobs are submitted during every call"
+    with Peers = BusyCluster {
+      waiting: two_per_call,
+      running: Traffic { steps: [1], per_call: 0 },
+    } {
+  with_servers(story: () => expect_whole_forecast(two_per_call))
 }
 
 // ## The whole command against a slow model
