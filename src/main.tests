@@ -291,6 +291,7 @@ type IdSteps = List<IdStep> where it.size <= 40
 // One of the two lists. It has a job for each of `steps` when its reading begins, and `per_call`
 // more join it during every call. A step is the distance from one id to the next.
 data Traffic { steps: IdSteps, per_call: PerCall, new_step: IdStep = 1, page_size: PageSize = 8 }
+  where page_size >= 2 * per_call  // The server sends jobs well faster than they come.
 
 fn Traffic.ids(self, first: Int, calls: Int) -> List<Int> {
   var ids = List<Int>()
@@ -370,6 +371,11 @@ test "there's a forecast though jobs are submitted during every call"
       running: Traffic { steps: [1], per_call: 0 },
     } {
   with_servers(story: () => expect_whole_forecast(two_per_call))
+}
+
+test "every job that was there is read, however the lists grow" (waiting: Traffic, running: Traffic)
+    with Peers = BusyCluster { waiting, running } {
+  with_servers(story: () => expect_whole_forecast(waiting))
 }
 
 // ## The whole command against a slow model
