@@ -44,8 +44,10 @@ with 50,000 about 25. The time grows with the square of the number of jobs ahead
 Times are RFC 3339, and other fields are ignored.
 
 The queue server lists jobs in rising order of id, as many at a time as it likes. The next page is
-asked for with `&after=ID`, until one is empty. A job's processors and memory are for each of its
-machines, and a higher priority goes first.
+asked for with `&after=ID`, which means every job with a higher id, whether or not a job has that
+one. A list ends at an empty page. Since a busy queue may never send one, every fifth page is
+followed by a request for an id further ahead, and if no job comes after that id, the list ends
+there. A job's processors and memory are for each of its machines, and a higher priority goes first.
 
     GET /jobs?state=waiting
     {"jobs": [{"id": 8, "priority": 100, "submitted": "2027-03-01T08:00:00Z", "machine_count": 1,
@@ -67,8 +69,8 @@ machines is for all of them.
 ## What's proved, and what's tested
 Proved, for every input, from the lists that were read to the rows of the table:
 - **Reading.** No forecast is printed unless all four lists were read without a failure. A list of
-  jobs has every job of every page, and ends only at an empty page. The waiting list is read before
-  the running one.
+  jobs has every job of every page, and ends only where the server said that no job came after. The
+  waiting list is read before the running one.
 - **Each job once.** Joining those two lists keeps each job exactly once, as running if it was seen
   running. The waiting jobs go by priority, then by submission time, and then by id.
 - **The machines.** Just those that were read as up are used. In every second, each carries all the
@@ -95,6 +97,7 @@ Only tested:
 - Which requests are sent, their retries and tokens, and what the fields of a reply mean, including
   `down`.
 - That a job that starts during the reading isn't missed, which also depends on the server's paging.
+- That the reading ends while jobs keep coming, if a page can hold twice as many as come in a call.
 - That times count from the end of the reading.
 - Parsing the command line, turning the rows into text, and the exit codes other than 0.
 

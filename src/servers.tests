@@ -48,6 +48,26 @@ test "every page is read, with the waiting jobs first" {
   ]
 }
 
+test "a list is read as far as an id that had no job after it" {
+  pages = [1, 2, 3, 4, 5].map(id => page([waiting_job(id)]))
+  rest = [page([waiting_job(6)]), page([waiting_job(7)])]
+  var http = replying(pages + [no_jobs] + rest + [no_jobs, no_maintenance, one_machine])
+  expect read_from(edit http).waiting.size == 7
+  expect http.sent[4..9].map(request => "{request.url}") == [
+    "https://queue.example/jobs?state=waiting&after=4",
+    "https://queue.example/jobs?state=waiting&after=7",
+    "https://queue.example/jobs?state=waiting&after=5",
+    "https://queue.example/jobs?state=waiting&after=6",
+    "https://queue.example/jobs?state=running",
+  ]
+}
+
+test "nothing is asked for beyond the largest id" {
+  pages = [1, 2, 3, 4, Int.max_value()].map(id => page([waiting_job(id)]))
+  var http = replying(pages + [no_jobs, no_jobs, no_maintenance, one_machine])
+  expect read_from(edit http).waiting.size == 5
+}
+
 test "a machine is up unless the server says that it's down" {
   machines = `
     {"machines": [
