@@ -68,6 +68,23 @@ test "nothing is asked for beyond the largest id" {
   expect read_from(edit http).waiting.size == 5
 }
 
+// A server may send all of its jobs at once, each with fields such as its script.
+test "a long reply is read, whichever list it holds" {
+  bodies: List<Text> = [
+    page([waiting_job(1)]),
+    no_jobs,
+    page([running_job(2)]),
+    no_jobs,
+    no_maintenance,
+    one_machine,
+  ]
+  at = each(0, 2, 4, 5)
+  var padded = copy bodies
+  padded[at] = "\{\"more\": \"{"x".repeat(20 << 20)}\", {bodies[at][1..]}"
+  var plain = replying(bodies), long = replying(padded)
+  expect read_from(edit long) == read_from(edit plain)
+}
+
 test "a machine is up unless the server says that it's down" {
   machines = `
     {"machines": [
