@@ -41,7 +41,7 @@ Against the demo's server, 1,000 machines with 10,000 waiting jobs take about 2 
 with 50,000 about 25. The time grows with the square of the number of jobs ahead of the class.
 
 ## What the servers send
-Times are RFC 3339, and other fields are ignored.
+Times are RFC 3339, and other fields are ignored. A reply may be gzipped, and may hold up to 1 GB.
 
 The queue server lists jobs in rising order of id, as many at a time as it likes. The next page is
 asked for with `&after=ID`, which means every job with a higher id, whether or not a job has that

@@ -30,6 +30,26 @@ fn client_for(url: Url) -> web.Client {
   web.Client { site: web.site(url), timeout: 30s, retry }
 }
 
+// Only a server that has gone wrong sends this much.
+const max_reply_bytes = 1 << 30
+
+// This does what get_json does, but that stops at 16 MB, which a few thousand jobs can fill.
+fn fetch<T: Json + Owned + Equal>(server: web.Client, path: Url) -> T {
+  claim if succeeds {
+    web.Client.request never failed
+      and any web.Response.parse_json<T> returned reply { reply == result }
+  }
+
+  request = web.Request {
+    headers: [("accept", "application/json")],
+    max_body: max_reply_bytes,
+    decompress: true,
+    allow_close_delimited: true,  // JSON that was cut off doesn't parse.
+  }
+
+  server.request(path, request).parse_json<T>()
+}
+
 data JobPage<T> { jobs: List<T> }
 data MachineList { machines: List<ListedMachine> }
 data MaintenanceList { maintenance: List<Maintenance> }
@@ -40,7 +60,7 @@ MaintenanceList is Json
 
 // Fails unless all of the cluster was read, since any part that's missing would make it look free.
 pub fn Servers.read_cluster(self) -> Snapshot {
-  claim if succeeds { web.Client.get_json never failed }
+  claim if succeeds { fetch never failed }
 
   // The waiting list has to come first. A job that starts meanwhile is then seen at least once,
   // where in the other order it could be in neither list.
@@ -59,10 +79,8 @@ pub fn Servers.read_cluster(self) -> Snapshot {
 
   claim before Snapshot.new(joined, all_machines, all_maintenance, _) {
     (any queue.reconcile returned jobs { jobs == joined })
-      and (any web.Client.get_json<MachineList> returned reply { reply.machines == all_machines })
-      and any web.Client.get_json<MaintenanceList> returned reply {
-        reply.maintenance == all_maintenance
-      }
+      and (any fetch<MachineList> returned reply { reply.machines == all_machines })
+      and any fetch<MaintenanceList> returned reply { reply.maintenance == all_maintenance }
   }
 
   claim if succeeds {
@@ -78,11 +96,11 @@ pub fn Servers.read_cluster(self) -> Snapshot {
   }
 
   // The machines come after the jobs, so that a new machine is listed if a job was seen on it.
-  maintenance = @machines.get_json<MaintenanceList>("/maintenance").maintenance catch e {
+  maintenance = fetch<MaintenanceList>(@machines, "/maintenance").maintenance catch e {
     fail error.other("can't read the maintenance periods: {e}")
   }
 
-  listed = @machines.get_json<MachineList>("/machines").machines catch e {
+  listed = fetch<MachineList>(@machines, "/machines").machines catch e {
     fail error.other("can't read the machines: {e}")
   }
 
@@ -103,7 +121,7 @@ fn Servers.read_jobs<T: Json + Owned + Copy + Equal>(
 ) -> List<T> {
   // The list has every job of every page.
   claim if succeeds {
-    web.Client.get_json never failed
+    fetch never failed
       and every Servers.read_page<T> returned page {
         every job in page { result.has(job) }
       }
@@ -154,20 +172,18 @@ fn two_pages_ahead(page_start: Int?, page_end: Int?) -> Int? {
 
 fn Servers.read_page<T: Json + Owned + Copy + Equal>(self, state: Str, after: Int?) -> List<T> {
   claim if succeeds {
-    web.Client.get_json never failed
-      and any web.Client.get_json<JobPage<T>> returned reply { reply.jobs == result }
+    fetch never failed and any fetch<JobPage<T>> returned reply { reply.jobs == result }
   }
 
-  @queue.get_json<JobPage<T>>(page_path(state, after)).jobs
+  fetch<JobPage<T>>(@queue, page_path(state, after)).jobs
 }
 
 fn Servers.has_jobs_after<T: Json + Owned + Copy + Equal>(self, state: Str, id: Int) -> Bool {
   claim if succeeds {
-    web.Client.get_json never failed
-      and any web.Client.get_json<JobPage<T>> returned reply { result == (reply.jobs.size > 0) }
+    fetch never failed and any fetch<JobPage<T>> returned reply { result == (reply.jobs.size > 0) }
   }
 
-  @queue.get_json<JobPage<T>>(page_path(state, id)).jobs.size > 0
+  fetch<JobPage<T>>(@queue, page_path(state, id)).jobs.size > 0
 }
 
 fn page_path(state: Str, after: Int?) -> Url {
