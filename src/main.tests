@@ -218,10 +218,24 @@ test "no forecast is printed if a job runs on a machine that isn't listed" {
 
 test "a server that keeps failing is tried three times" {
   with_servers(story: () => {
-    set_peer("queue", :status(500))
+    set_peer(
+      "queue",
+      if each(true, false) { :status(each(429, 500, 502, 503, 504)) } else { :stall },
+    )
     since = checkpoint()
     expect run_command("--lesson 1h 1:1G:10m").exit_code == 3
     expect since.outgoing_calls("GET /jobs").size == 3
+  })
+}
+
+test "a call has 30 seconds" {
+  with_servers(story: () => {
+    peer = each("queue", "machines")
+    set_peer(peer, :slow(29s))
+    expect run_command("--lesson 2h 1:1G:10m").exit_code == 0
+
+    set_peer(peer, :slow(31s))
+    expect run_command("--lesson 2h 1:1G:10m").exit_code == 3
   })
 }
 
