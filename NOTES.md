@@ -1,11 +1,25 @@
 # Notes
 
 ## Open questions
+- **With `--priority`, should a waiting job that could start right now count as running?** A job
+  that starts after its place in the running list was read is seen only as waiting, and if it's
+  behind the class, it holds nothing. A class that would wait ten hours for such a job's machine can
+  be told 20 minutes. No reading can close that gap. Giving such jobs their machines first would,
+  but it would also hold the class behind jobs that it could really have passed.
+- **Should a machine that's down come back when its maintenance ends?** Now it stays down. A wide
+  job that needs it is left out, with a line that says so, and the class may get machines that are
+  really kept for that job.
+- **Should this computer's clock be checked against the servers'?** Now it's trusted. If it's two
+  hours fast, a job with two hours left seems about to end, and an exercise can be recommended
+  without a warning. The replies' Date header could be compared with it.
+- **Should a slow run give up, or come off the lesson?** Now it does neither. The reading never ends
+  if jobs keep coming faster than the server pages them, and a queue of 100,000 can take about a
+  minute to play forward. A time limit would also refuse a large cluster that's only slow.
 - **What do the two servers speak?** SPEC.md names no protocol, so README.md defines a small JSON
   one. A real scheduler needs an adapter in front of it.
 - **How long does a job run?** Each is taken to use its whole time limit, since that's all that a
   scheduler knows. Real jobs often end early, and new ones arrive, so the forecast is an estimate
-  and not a bound.
+  and not a bound. One job with no time limit stops the forecast, since nothing says when it ends.
 - **Where does the class stand in the queue?** Behind every waiting job, unless the instructor
   gives its priority.
 - **What if the running jobs already break a rule?** A list that's read in pages can show a job that
@@ -14,7 +28,7 @@
 
 ## Rules that must always hold
 1. A job that's seen both waiting and running is counted once, and a job that starts during the
-   reading isn't missed.
+   reading is seen in at least one of the two lists.
 2. The forecast never gives a machine more processors or memory than it has.
 3. The forecast never runs a job into maintenance.
 4. A job starts as soon as it can without delaying any job ahead of it.
@@ -35,9 +49,11 @@
 - A machine that's down stays down. A waiting job that the others could never hold is left out, and
   the output says how many of those were ahead of the class.
 - There's no forecast if a machine is listed twice, or if a running job or unfinished maintenance
-  names a machine that isn't listed.
+  names a machine that isn't listed. Nor is there one if any maintenance, even in the past, doesn't
+  end after it starts.
 - A job that's submitted, or sent back to the queue, after its place in the waiting list was read is
   seen only if it's found running.
-- A call has 30 seconds, and three tries if the server is unreachable, busy or failing.
+- A call has 30 seconds, and three tries if the server is unreachable, busy or failing. It gives up
+  at once if the server asks it to wait for minutes.
 - An exercise's memory and time need units, and 1G is 1,024M. They're rounded up to a megabyte and a
   second, and printed finishes are rounded up to a minute.

@@ -38,7 +38,8 @@ It exits with 0 if some exercise is recommended, 1 if none is, 2 for a wrong opt
 3 if the cluster couldn't be read or the forecast couldn't be printed.
 
 Against the demo's server, 1,000 machines with 10,000 waiting jobs take about 2 seconds, and 2,000
-with 50,000 about 25. The time grows with the square of the number of jobs ahead of the class.
+with 50,000 about 25. The time grows with the square of the number of jobs ahead of the class. Jobs
+on hundreds of machines each can make it ten times as long.
 
 ## What the servers send
 Times are RFC 3339, and other fields are ignored. A reply may be gzipped, and may hold up to 1 GB.
@@ -96,7 +97,9 @@ were parsed and at the rows, and they don't say that a forecast ends or doesn't 
 Only tested:
 - Which requests are sent, their retries and tokens, and what the fields of a reply mean, including
   `down`.
-- That a job that starts during the reading isn't missed, which also depends on the server's paging.
+- That a job that starts during the reading is seen, which also depends on the server's paging. If
+  it starts late in the reading, it's seen only as waiting, so `--priority` may put the class ahead
+  of it.
 - That the reading ends while jobs keep coming, if a page can hold twice as many as come in a call.
 - That times count from the end of the reading.
 - Parsing the command line, turning the rows into text, and the exit codes other than 0.
