@@ -295,6 +295,122 @@ test "waiting jobs that can never run are reported" {
   })
 }
 
+// ## Small clusters that each test describes
+
+// Each machine has 32 processors and 64G, and each job takes 1G. Times count from the reading, and
+// a limit is written as its JSON.
+data Node { name: Text, is_down: Bool = false }
+data Waits { priority: Int = 1, machine_count: Int = 1, processors: Int, limit: Text }
+data Runs { ran: Duration = 0s, processors: Int, limit: Text }
+data Closes { start: Duration, end: Duration, machines: List<Text> = [] }
+
+shared type SmallCluster {
+  nodes: List<Node> = [Node { name: "n1" }],
+  waiting: List<Waits> = [],
+  running: List<Runs> = [],
+  maintenance: List<Closes> = [],
+}
+
+SmallCluster is Peers {
+  fn respond(edit self, request: PeerRequest) -> FakeResponse {
+    FakeResponse { body: "\{\"{request.route[1]}\": [{@items(request).join(", ")}]\}" }
+  }
+}
+
+// A list of jobs fits on its first page.
+fn SmallCluster.items(self, request: PeerRequest) -> List<Text> {
+  var items = List<Text>()
+  if request.query.has("after") { return items }
+
+  match request.query.get("state") else request.route[1] {
+    "waiting" => for index, job in @waiting { items.push(job.json(100 + index, request.at)) }
+    "running" => for index, job in @running { items.push(job.json(index, request.at)) }
+    "maintenance" => for period in @maintenance { items.push(period.json(request.at)) }
+    else => for node in @nodes { items.push(node.json()) }
+  }
+
+  items
+}
+
+fn Node.json(self) -> Text {
+  json.encode(ListedMachine { name: @name, processors: 32, memory_mb: 65536, is_down: @is_down })
+}
+
+fn Waits.json(self, id: Int, at: Moment) -> Text {
+  """
+    \{"id": {id}, "priority": {@priority}, "submitted": "{at}", "machine_count": {@machine_count},
+    "processors": {@processors}, "memory_mb": 1024, "time_limit_seconds": {@limit}\}
+    """
+}
+
+fn Runs.json(self, id: Int, at: Moment) -> Text {
+  """
+    \{"id": {id}, "started": "{at - @ran}", "machines": ["n1"],
+    "processors": {@processors}, "memory_mb": 1024, "time_limit_seconds": {@limit}\}
+    """
+}
+
+fn Closes.json(self, at: Moment) -> Text {
+  """
+    \{"start": "{at + @start}", "end": "{at + @end}", "machines": {json.encode(@machines)}\}
+    """
+}
+
+// `summary` is the lines about the cluster, and `rows` have single spaces between their cells.
+data Printed { summary: List<Text>, rows: List<Text>, exit_code: Int }
+
+fn printed_for(arguments: Str) -> Printed {
+  run = run_command("--lesson 90m {arguments}")
+  expect run.stderr == ""
+
+  lines = run.stdout.lines().map(line => line.words().list().join(" "))
+  blank = lines.find("") else panic("a blank line comes before the table")
+  Printed { summary: lines[..blank - 1], rows: lines[blank + 2..], exit_code: run.exit_code }
+}
+
+test "the class doesn't take a machine from a job that's just starting"
+    with Peers = SmallCluster { waiting: [Waits { processors: 32, limit: "36000" }] } {
+  with_servers(story: () => {
+    expect printed_for("--priority 5 1:1G:20m") == Printed {
+      summary: ["1 machine up, 1 job waiting, 1 ahead of the class."],
+      rows: ["1:1G:20m 10h20m 10h20m 10h20m ends after the lesson"],
+      exit_code: 1,
+    }
+  })
+}
+
+test "the class passes a job of lower priority that can't start at once"
+    with Peers = SmallCluster {
+      waiting: [Waits { processors: 32, limit: "36000" }],
+      running: [Runs { processors: 32, limit: "600" }],
+    } {
+  with_servers(story: () => {
+    expect printed_for("--priority 5 1:1G:20m") == Printed {
+      summary: ["1 machine up, 1 job waiting, 0 ahead of the class."],
+      rows: ["1:1G:20m 30m 30m 30m recommended"],
+      exit_code: 0,
+    }
+  })
+}
+
+test "a job that has room doesn't start at once if it would delay another"
+    with Peers = SmallCluster {
+      waiting: [
+        Waits { priority: 3, processors: 32, limit: "3600" },
+        Waits { priority: 2, processors: 16, limit: "7200" },
+        Waits { priority: 1, processors: 8, limit: "1200" },
+      ],
+      running: [Runs { processors: 16, limit: "1800" }],
+    } {
+  with_servers(story: () => {
+    expect printed_for("--priority 5 1:1G:10m") == Printed {
+      summary: ["1 machine up, 3 jobs waiting, 1 ahead of the class."],
+      rows: ["1:1G:10m 10m 20m 30m recommended"],
+      exit_code: 0,
+    }
+  })
+}
+
 // ## A queue that never stands still
 
 type PerCall = Int where 0 <= it <= 3
