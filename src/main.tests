@@ -184,6 +184,16 @@ test "a job that starts at any point of the reading is counted once" {
   })
 }
 
+// Job 2 has "b" until 30m, whichever list it's seen in. If the class took that machine, the first
+// finish would be at 10m.
+test "a job that starts at any point of the reading keeps its machine from a higher priority" {
+  with_servers(story: () => {
+    Peers.pages_before_job_2_starts = each(0..6)
+    expect run_command("--lesson 1h --priority 101 1:1G:10m").stdout
+      .ends_with("1:1G:10m    30m     30m   40m  recommended\n")
+  })
+}
+
 test "no forecast is printed if any list can't be read" {
   with_servers(story: () => {
     (peer, path, what) = each(

@@ -163,14 +163,16 @@ pub fn World.answer(self, class: Class) -> Answer {
     }
   }
 
-  // The sort is stable, and the list is in order of id.
+  // The whole list is played without the class. The sort is stable, and the list is in order of id.
+  var without_class = copy holds
   for job in @waiting.sorted_by(each => (-each.priority, -each.waited)) {
-    if job.priority < (class.priority else job.priority) { continue }
-    if @run(edit holds, job.demand, job.machine_count) is none {
-      answer.left_out += 1
-    } else {
-      answer.placed += 1
-    }
+    held_before = without_class.size
+    end = @run(edit without_class, job.demand, job.machine_count)
+    starts_at_once = end == job.demand.minutes
+    if job.priority < (class.priority else job.priority) and not starts_at_once { continue }
+
+    holds.extend(without_class[held_before..])
+    if end is none { answer.left_out += 1 } else { answer.placed += 1 }
   }
 
   for size in class.exercises {
