@@ -1,11 +1,6 @@
 # Notes
 
 ## Open questions
-- **With `--priority`, should a waiting job that could start right now count as running?** A job
-  that starts after its place in the running list was read is seen only as waiting, and if it's
-  behind the class, it holds nothing. A class that would wait ten hours for such a job's machine can
-  be told 20 minutes. No reading can close that gap. Giving such jobs their machines first would,
-  but it would also hold the class behind jobs that it could really have passed.
 - **Should a machine that's down come back when its maintenance ends?** Now it stays down. A wide
   job that needs it is left out, with a line that says so, and the class may get machines that are
   really kept for that job.
@@ -28,12 +23,13 @@
 
 ## Rules that must always hold
 1. A job that's seen both waiting and running is counted once, and a job that starts during the
-   reading is seen in at least one of the two lists.
+   reading isn't missed. If it's seen only as waiting, rule 7 keeps its machines for it.
 2. The forecast never gives a machine more processors or memory than it has.
 3. The forecast never runs a job into maintenance.
 4. A job starts as soon as it can without delaying any job ahead of it.
 5. An exercise is recommended only if the last student's forecast finish fits the lesson.
 6. Nothing is recommended from a partial reading of the cluster.
+7. A waiting job that would start at once never loses its machines to the class, and is counted once.
 
 ## Other rules
 - The students all submit at the moment when the reading ends, by this computer's clock, and the

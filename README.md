@@ -7,6 +7,10 @@ nobody ahead. It only reads, and submits nothing.
 Every job is taken to run for its whole time limit, and nobody else to submit one, so the result is
 an estimate.
 
+The whole waiting list is played forward without the class first. A job that would start at once
+keeps those machines and counts as ahead of the class, whatever its priority, since it would be
+running before a student could submit. Other jobs of a lower priority than the class hold nothing.
+
 ## Try it
 Build it, and run it against a made-up cluster:
 
@@ -38,8 +42,15 @@ It exits with 0 if some exercise is recommended, 1 if none is, 2 for a wrong opt
 3 if the cluster couldn't be read or the forecast couldn't be printed.
 
 Against the demo's server, 1,000 machines with 10,000 waiting jobs take about 2 seconds, and 2,000
-with 50,000 about 25. The time grows with the square of the number of jobs ahead of the class. Jobs
-on hundreds of machines each can make it ten times as long.
+with 50,000 about 25. The time grows with the square of the number of waiting jobs, with or
+without `--priority`. Jobs on hundreds of machines each can make it ten times as long.
+
+## What it can't know
+- A job that starts late in the reading is seen only as waiting, so it holds the machines that the
+  forecast would give it at once, which may not be the ones that it got. If it had no room in what
+  was read, as when the job before it has only just ended, `--priority` may put the class ahead of it.
+- A job that could start at once may really be waiting for something else, such as a quota. The
+  forecast is then too gloomy.
 
 ## What the servers send
 Times are RFC 3339, and other fields are ignored. A reply may be gzipped, and may hold up to 1 GB.
@@ -80,10 +91,11 @@ Proved, for every input, from the lists that were read to the rows of the table:
   disagree about which machines there are.
 - **No harm.** Wherever the forecast places a job, the machine has the processors and memory for it
   and for all that's running or placed there, and has no maintenance until the job ends.
-- **The queue.** Every waiting job that's ahead of the class gets its turn, once and in order, and no
-  other does. It's placed at the earliest time when enough machines have room, on the first of them
-  in the list, and moves no other job. It's left out exactly when too few machines could hold it even
-  if they were idle.
+- **The queue.** Every waiting job gets its turn, once and in order. It's placed at the earliest time
+  when enough machines have room, on the first of them in the list, and moves no other job. It's left
+  out exactly when too few machines could hold it even if they were idle.
+- **Who goes first.** Each job that would start at once, or that the class doesn't outrank, keeps that
+  time and those machines, and is counted once. No other waiting job holds anything.
 - **The class.** A job for each student is then placed in the same way. The first, middle and last
   finishes are those of these jobs, and the exercise is recommended exactly when all of them end
   within the lesson. It's called too large exactly when no machine that's up could hold it.
@@ -97,9 +109,7 @@ were parsed and at the rows, and they don't say that a forecast ends or doesn't 
 Only tested:
 - Which requests are sent, their retries and tokens, and what the fields of a reply mean, including
   `down`.
-- That a job that starts during the reading is seen, which also depends on the server's paging. If
-  it starts late in the reading, it's seen only as waiting, so `--priority` may put the class ahead
-  of it.
+- That a job that starts during the reading isn't missed, which also depends on the server's paging.
 - That the reading ends while jobs keep coming, if a page can hold twice as many as come in a call.
 - That times count from the end of the reading.
 - Parsing the command line, turning the rows into text, and the exit codes other than 0.

@@ -1,49 +1,91 @@
 // When the students would finish an exercise, if they all submitted it now.
 import ./cluster { Job, Positive, Time }
-import ./rules { Booking, follow_rules, is_too_large }
+import ./rules { Booking, booked_memory, booked_processors, follow_rules, is_too_large }
 import ./schedule { Schedule }
 import ./snapshot { QueuedJob, Snapshot }
 
-// The waiting jobs that go before the class. Those behind it can't delay it, so they aren't placed.
+// The waiting jobs that go before the class. Those behind it can't delay it, so they hold nothing.
 pub type Backlog {
   pub readonly schedule: Schedule,
   pub readonly placed: Int,
   pub readonly too_large: Int,
 }
 
-// The class submits last, so it loses a tie. With no priority, it's behind every job.
+// The class submits last, so it loses a tie. With no priority, it's behind every job. It's also
+// behind any job that would start at once, since that's running before a student can submit.
 pub fn Backlog.new(snapshot: Snapshot, class_priority: Int?) -> Backlog {
-  // Every job that's ahead of the class has had its turn, once and in order, and no other has.
-  spec ahead = jobs_ahead(snapshot.waiting, class_priority)
   claim result.schedule.machines() == snapshot.machines
-  claim result.schedule.bookings.map(booking => booking.job) == ahead
-  claim result.too_large == ahead.count(job => is_too_large(job, snapshot.machines))
-  claim result.placed == ahead.size - result.too_large
 
+  // Every waiting job has its turn without the class, once and in order. Those that are ahead of
+  // the class keep just the start and the machines that they got, and no other holds anything.
+  claim any turns: List<Booking> {
+    turns.map(turn => turn.job) == snapshot.waiting.map(queued => queued.job)
+      and follow_rules(snapshot.machines, turns, 0)
+      and result.schedule.bookings == turns_ahead(turns, snapshot.waiting, class_priority)
+  }
+
+  claim result.too_large
+    == result.schedule.bookings.count(ahead => is_too_large(ahead.job, snapshot.machines))
+  claim result.placed == result.schedule.bookings.size - result.too_large
+
+  // The jobs behind the class are played too, since they decide which later ones start at once, and
+  // on which machines.
+  var without_class = Schedule(snapshot.machines)
   var backlog = Backlog { schedule: Schedule(snapshot.machines), placed: 0, too_large: 0 }
   for at, queued in snapshot.waiting {
     invariant backlog.schedule.machines() == snapshot.machines
-    invariant backlog.schedule.bookings.map(booking => booking.job)
-      == jobs_ahead(snapshot.waiting[..at], class_priority)
-    invariant backlog.too_large == jobs_ahead(snapshot.waiting[..at], class_priority)
-      .count(job => is_too_large(job, snapshot.machines))
+    invariant without_class.machines() == snapshot.machines
+    invariant without_class.bookings.map(turn => turn.job)
+      == snapshot.waiting[..at].map(each => each.job)
+    invariant follow_rules(snapshot.machines, without_class.bookings, 0)
+    invariant backlog.schedule.bookings
+      == turns_ahead(without_class.bookings, snapshot.waiting, class_priority)
+    invariant holds_no_more(backlog.schedule.bookings, without_class.bookings)
+    invariant backlog.too_large
+      == backlog.schedule.bookings.count(ahead => is_too_large(ahead.job, snapshot.machines))
     invariant backlog.placed + backlog.too_large == backlog.schedule.bookings.size
 
-    if class_priority is some(priority) and queued.priority < priority { continue }
-    if backlog.schedule.place(queued.job) is none {
-      backlog.too_large += 1
-    } else {
-      backlog.placed += 1
-    }
+    placement = without_class.place(queued.job)
+    is_outranked = class_priority is some(priority) and queued.priority < priority
+    if is_outranked and placement?.start != 0 { continue }
+
+    backlog.schedule.book(queued.job, placement)
+    if placement is none { backlog.too_large += 1 } else { backlog.placed += 1 }
   }
 
   backlog
 }
 
-spec fn jobs_ahead(waiting: [QueuedJob], class_priority: Int?) -> [Job] {
-  waiting
-    .filter(queued => queued.priority >= (class_priority else queued.priority))
-    .map(queued => queued.job)
+// `turns` and `waiting` have the same jobs at the same positions.
+spec fn turns_ahead(turns: [Booking], waiting: [QueuedJob], class_priority: Int?) -> [Booking] {
+  turn = turns.last() else return []
+  queued = waiting.get(turns.size - 1) else return []
+  earlier = turns_ahead(turns[..turns.size - 1], waiting, class_priority)
+  if queued.priority >= (class_priority else queued.priority) or turn.placement?.start == 0 {
+    earlier + [turn]
+  } else {
+    earlier
+  }
+}
+
+// No priority lets the class drop or move a job that would start at once, or count it twice.
+pub proof fn starting_job_is_kept(
+  turns: [Booking],
+  waiting: [QueuedJob],
+  class_priority: Int?,
+  starting: Booking,
+) {
+  require turns.size <= waiting.size and starting.placement?.start == 0
+  claim turns_ahead(turns, waiting, class_priority).count_of(starting) == turns.count_of(starting)
+}
+
+spec fn holds_no_more(fewer: [Booking], all: [Booking]) -> Bool {
+  every index: Int {
+    every time: Int {
+      booked_processors(fewer, index, time) <= booked_processors(all, index, time)
+        and booked_memory(fewer, index, time) <= booked_memory(all, index, time)
+    }
+  }
 }
 
 pub data Finishes { first: Time, middle: Time, last: Time }
@@ -61,7 +103,7 @@ pub fn Backlog.forecast(self, exercise: Job, students: Positive, lesson: Duratio
   claim if result is :recommended(finishes) | :too_slow(finishes) {
     any class: List<Booking> {
       is_class_of(class, exercise, students)
-        and follow_rules(@schedule.machines(), @schedule.bookings + class)
+        and follow_rules(@schedule.machines(), @schedule.bookings + class, @schedule.bookings.size)
         and is_summary_of(finishes, ends_of(class))
         and (result is :recommended(_)) == all_fit(ends_of(class), lesson)
     }
@@ -102,6 +144,7 @@ spec fn is_summary_of(finishes: Finishes, times: [Int]) -> Bool {
 fn submit_class(edit schedule: Schedule, exercise: Job, students: Positive) -> List<Time>? {
   claim schedule.machines() == (old schedule).machines()
   claim (result is none) == is_too_large(exercise, schedule.machines())
+  claim follow_rules(schedule.machines(), schedule.bookings, (old schedule.bookings).size)
   claim if result is some(times) {
     times.size == students and adds_class(old schedule.bookings, schedule.bookings, exercise, times)
   }

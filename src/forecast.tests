@@ -63,3 +63,20 @@ test "the jobs behind one that can never run still go before the class" {
   expect backlog.forecast(job(4, 10), 1, 1h)
     == :recommended(Finishes { first: 1110, middle: 1110, last: 1110 })
 }
+
+// The wide job is behind the class, and holds nothing. But it sent the small one to the second
+// machine, which is the only one with memory for the exercise.
+test "a job that starts at once keeps the machine that it got in the whole list" {
+  machines = [machine(4, memory: 0, running: [busy(2, until: 10)]), machine(2)]
+  waiting = [job(4, 100), job(2, 1000)].map(next => QueuedJob { priority: 1, job: next })
+  backlog = Backlog(Snapshot { machines, waiting }, 2)
+  expect backlog.placed == 1
+  expect backlog.forecast(job(1, 10, memory: 1), 1, 1h)
+    == :recommended(Finishes { first: 1010, middle: 1010, last: 1010 })
+}
+
+test "a job behind the class that can never run isn't counted" {
+  waiting = [QueuedJob { priority: 1, job: job(5, 1) }]
+  expect Backlog(Snapshot { machines: [machine(4)], waiting }, 2)
+    is Backlog { placed: 0, too_large: 0, .. }
+}

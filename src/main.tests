@@ -113,9 +113,9 @@ test "a smaller class or a higher priority finishes sooner" {
   with_servers(story: () => {
     expect run_command("--lesson 40m --students 16 1:1G:10m").exit_code == 0
 
-    run = run_command("--lesson 20m --priority 101 1:1G:10m")
-    expect run.stdout.contains("2 jobs waiting, 0 ahead of the class")
-    expect run.stdout.ends_with("1:1G:10m    10m     10m   20m  recommended\n")
+    run = run_command("--lesson 40m --priority 101 1:1G:10m")
+    expect run.stdout.contains("2 jobs waiting, 1 ahead of the class")
+    expect run.stdout.ends_with("1:1G:10m    30m     30m   40m  recommended\n")
   })
 }
 
@@ -443,7 +443,8 @@ fn Traffic.ids(self, first: Int, calls: Int) -> List<Int> {
 }
 
 // Only "a" has memory for the class. The jobs that were running from the start leave one of its
-// processors free, and all the others go to "b". New waiting jobs are behind the class.
+// processors free, and all the others go to "b". New waiting jobs are behind the class, since
+// they have a lower priority and are too wide to start.
 shared type BusyCluster { waiting: Traffic, running: Traffic, calls: Map<Text, Int> = Map() }
 
 BusyCluster is Peers {
@@ -486,8 +487,10 @@ fn BusyCluster.job_page(edit self, request: PeerRequest) -> FakeResponse {
           memory_mb: 0,
           time_limit_seconds: 86_400,
         })
+      } else if is_new {
+        json.encode(WaitingJob { ..waiting_job(id, priority: 0), machine_count: 3 })
       } else {
-        json.encode(WaitingJob { ..waiting_job(id, if is_new { 0 } else { 2 }), memory_mb: 0 })
+        json.encode(WaitingJob { ..waiting_job(id, priority: 2), memory_mb: 0 })
       }
     )
   }

@@ -8,9 +8,31 @@ pub data Placement { start: Time, machines: List<Size> }
 // A job that has had its turn. It has no placement if it was refused.
 pub data Booking { job: Job, placement: Placement? }
 
-// Each job was placed by the rules, around those before it in the list.
-pub spec fn follow_rules(machines: [Machine], bookings: [Booking]) -> Bool {
-  every at, booking in bookings { is_right_after(machines, bookings[..at], booking) }
+// Each job from position `first` on was placed by the rules, around those before it in the list.
+pub spec fn follow_rules(machines: [Machine], bookings: [Booking], first: Int) -> Bool {
+  every at, booking in bookings {
+    if at >= first { is_right_after(machines, bookings[..at], booking) }
+  }
+}
+
+// However it was chosen, each job's place was free, around those before it in the list.
+pub spec fn take_free_places(machines: [Machine], bookings: [Booking]) -> Bool {
+  every at, booking in bookings {
+    if booking.placement is some(placement) {
+      is_free_place(machines, bookings[..at], booking.job, placement)
+    }
+  }
+}
+
+pub spec fn is_free_place(
+  machines: [Machine],
+  earlier: [Booking],
+  job: Job,
+  placement: Placement,
+) -> Bool {
+  is_complete(placement, job, machines.size) and every index in placement.machines {
+    is_free(machines, earlier, index, job, placement.start)
+  }
 }
 
 // The job starts as soon as enough machines are free, and is refused only if it's too large.
@@ -105,7 +127,7 @@ pub spec fn Booking.holds(self, index: Int, time: Int) -> Bool {
 // Whatever else the rules say, a machine that has a booked job has the processors and memory for
 // all that's on it, and isn't in maintenance.
 pub proof fn rules_do_no_harm(machines: [Machine], bookings: [Booking], index: Int, time: Int) {
-  require follow_rules(machines, bookings)
+  require take_free_places(machines, bookings)
   require bookings.any(booking => booking.holds(index, time))
   claim machines.get(index) is some(machine)
     and processors_at(machine.running, time) + booked_processors(bookings, index, time)

@@ -3,17 +3,17 @@
 // slip into a gap that delays nobody ahead of it.
 import ./cluster { Job, Machine, Positive, Time, Use, memory_at, processors_at }
 import ./rules {
-  Booking, Placement, are_distinct_below, booked_memory, booked_processors, follow_rules,
-  free_count, is_complete, is_free, is_right_after, is_too_large,
+  Booking, Placement, are_distinct_below, booked_memory, booked_processors, free_count, is_complete,
+  is_free, is_free_place, is_right_after, is_too_large, take_free_places,
 }
 import ./timeline { Timeline }
 
-// `bookings` has every job that was given to `place`, in order. Only the proofs keep it.
+// `bookings` has every job that was given to `place` or `book`, in order. Only the proofs keep it.
 pub type Schedule {
   pub readonly timelines: List<Timeline>,
   pub readonly bookings: ProofOnly<List<Booking>>,
 }
-  claim follow_rules(machines_of(@timelines), @bookings)
+  claim take_free_places(machines_of(@timelines), @bookings)
   claim carry_bookings(@timelines, @bookings)
 
 pub spec fn Schedule.machines(self) -> [Machine] { machines_of(@timelines) }
@@ -55,6 +55,7 @@ pub fn Schedule.new(machines: [Machine]) -> Schedule {
 pub fn Schedule.place(edit self, job: Job) -> Placement? {
   claim @machines() == (old self).machines()
   claim @bookings == old @bookings + [Booking { job, placement: result }]
+  claim is_right_after(@machines(), old @bookings, Booking { job, placement: result })
 
   // The job starts as soon as enough machines have room, and is refused only if they never do.
   claim every time: Time {
@@ -67,26 +68,33 @@ pub fn Schedule.place(edit self, job: Job) -> Placement? {
   claim if result is some(placement) { is_complete(placement, job, @timelines.size) }
 
   // The job is added to the machines that the result names, and nothing else changes.
-  claim @timelines.size == (old @timelines).size
-  claim if result is some(placement) {
-    every index in 0..@timelines.size {
-      is_updated(
-        (old @timelines)[index],
-        @timelines[index],
-        placement.machines.has(index),
-        job,
-        placement.start,
-      )
-    }
-  }
+  claim if result is some(placement) { are_updated(old @timelines, @timelines, job, placement) }
 
   found = first_placement(@timelines, job)
   prove is_right_after(machines_of(@timelines), @bookings, Booking { job, placement: found }) by {
     room_is_free(@timelines, @bookings, job)
   }
 
+  @book(job, found)
+  found
+}
+
+// Adds a job at a place that was found already, here or in another schedule.
+pub fn Schedule.book(edit self, job: Job, found: Placement?) {
+  proved require if found is some(placement) {
+    is_free_place(@machines(), @bookings, job, placement)
+  }
+
+  claim @machines() == (old self).machines()
+  claim @bookings == old @bookings + [Booking { job, placement: found }]
+
+  // The job is added to the machines that the placement names, and nothing else changes.
+  claim if found is none { @timelines == old @timelines }
+  claim if found is some(placement) { are_updated(old @timelines, @timelines, job, placement) }
+
+  proof room_is_free(@timelines, @bookings, job)
   @bookings = proof_only(@bookings + [Booking { job, placement: found }])
-  placement = try found
+  placement = found else return
   for at, chosen in placement.machines {
     invariant every index in 0..@timelines.size {
       is_updated(
@@ -100,8 +108,12 @@ pub fn Schedule.place(edit self, job: Job) -> Placement? {
 
     @timelines[chosen].plan(job, placement.start)
   }
+}
 
-  placement
+spec fn are_updated(before: [Timeline], after: [Timeline], job: Job, placement: Placement) -> Bool {
+  after.size == before.size and every index in 0..after.size {
+    is_updated(before[index], after[index], placement.machines.has(index), job, placement.start)
+  }
 }
 
 spec fn is_updated(
