@@ -421,6 +421,42 @@ test "a job that has room doesn't start at once if it would delay another"
   })
 }
 
+fn cluster_with_n2_down(maintenance_start: Duration) -> SmallCluster {
+  SmallCluster {
+    nodes: [Node { name: "n1" }, Node { name: "n2", is_down: true }],
+    waiting: [Waits { machine_count: 2, processors: 32, limit: "18000" }],
+    maintenance: [Closes { start: maintenance_start, end: 30m, machines: ["n2"] }],
+  }
+}
+
+test "a machine that's down for maintenance comes back, and a wide job waits for it"
+    with Peers = cluster_with_n2_down(maintenance_start: -1h) {
+  with_servers(story: () => {
+    expect printed_for("1:1G:45m") == Printed {
+      summary: [
+        "1 machine up, 1 job waiting, 1 ahead of the class.",
+        "Back after maintenance: 1 machine.",
+      ],
+      rows: ["1:1G:45m 6h15m 6h15m 6h15m ends after the lesson"],
+      exit_code: 1,
+    }
+  })
+}
+
+test "a machine that's down before its maintenance begins stays down"
+    with Peers = cluster_with_n2_down(maintenance_start: 10m) {
+  with_servers(story: () => {
+    expect printed_for("1:1G:45m") == Printed {
+      summary: [
+        "1 machine up, 1 job waiting, 0 ahead of the class.",
+        "Left out: 1 waiting job too large for the machines that are up.",
+      ],
+      rows: ["1:1G:45m 45m 45m 45m recommended"],
+      exit_code: 0,
+    }
+  })
+}
+
 // ## A queue that never stands still
 
 type PerCall = Int where 0 <= it <= 3
