@@ -586,8 +586,18 @@ test "it prints what a slow model works out" (world: World, class: Class)
     lines = run.stdout.lines().map(line => line.words().list().join(" "))
     up = world.hosts.count(host => not host.is_down).with_noun("machine", "machines")
     waiting = world.waiting.size.with_noun("job", "jobs")
-    expect lines[0] == "{up} up, {waiting} waiting, {answer.placed} ahead of the class."
-    expect lines[1].starts_with("Left out: {answer.left_out} waiting") == (answer.left_out > 0)
+    var summary: List<Text> = ["{up} up, {waiting} waiting, {answer.placed} ahead of the class."]
+    if answer.coming_back > 0 {
+      machines = answer.coming_back.with_noun("machine", "machines")
+      summary.push("Back after maintenance: {machines}.")
+    }
+
+    if answer.left_out > 0 {
+      jobs = answer.left_out.with_noun("waiting job", "waiting jobs")
+      summary.push("Left out: {jobs} too large for the machines that are up.")
+    }
+
+    expect lines[..lines.size - 5] == summary
     expect lines.last_items(2) == answer.rows
   })
 }

@@ -4,6 +4,7 @@
 type Few = Int where 1 <= it <= 3
 type Minutes = Int where 1 <= it <= 6
 type Soon = Int where 0 <= it <= 7
+type Near = Int where -5 <= it <= 7
 type Rank = Int where -1 <= it <= 1
 
 // There are always three machines, so that jobs often meet on one.
@@ -15,7 +16,7 @@ pub data Demand { processors: Few, memory: Few, minutes: Minutes }
 pub data Host { processors: Few, memory: Few, is_down: Bool }
 pub data Running { demand: Demand, ran: Soon, on: Name, also_on: Name? }
 pub data Waiting { demand: Demand, machine_count: Few, priority: Rank, waited: Few }
-pub data Closure { start: Soon, minutes: Minutes, on: Names }
+pub data Closure { start: Near, minutes: Minutes, on: Names }
 
 pub data World {
   hosts: [Host; 3],
@@ -112,16 +113,26 @@ pub fn Class.command_line(self) -> Text {
 
 data Hold { on: Name, start: Int, end: Int, demand: Demand }
 
+fn Closure.is_for(self, name: Name) -> Bool { @on.is_empty() or @on.has(name) }
+
+// A closure that starts in minute 0 is still half a second away.
+fn World.comes_back(self, name: Name) -> Bool {
+  @hosts[Int(name)].is_down and @closures.any(closure => {
+    closure.is_for(name) and closure.start < 0 < closure.start + closure.minutes
+  })
+}
+
 fn World.fits(self, holds: [Hold], name: Name, demand: Demand, start: Int) -> Bool {
   host = @hosts[Int(name)]
+  if host.is_down and not @comes_back(name) { return false }
+
   for minute in start..start + demand.minutes {
     is_closed = @closures.any(closure => {
-      (closure.on.is_empty() or closure.on.has(name))
-        and closure.start <= minute < closure.start + closure.minutes
+      closure.is_for(name) and closure.start <= minute < closure.start + closure.minutes
     })
 
     active = holds.filter(hold => hold.on == name and hold.start <= minute < hold.end)
-    if host.is_down or is_closed { return false }
+    if is_closed { return false }
     if active.sum(hold => Int(hold.demand.processors)) + demand.processors > host.processors {
       return false
     }
@@ -152,10 +163,11 @@ fn printed(minutes: Int) -> Text {
 }
 
 // Each row has single spaces between its cells.
-pub data Answer { placed: Int, left_out: Int, rows: List<Text> }
+pub data Answer { coming_back: Int, placed: Int, left_out: Int, rows: List<Text> }
 
 pub fn World.answer(self, class: Class) -> Answer {
-  var holds = List<Hold>(), answer = Answer { placed: 0, left_out: 0, rows: [] }
+  coming_back = Name.all.count(name => @comes_back(name))
+  var holds = List<Hold>(), answer = Answer { coming_back, placed: 0, left_out: 0, rows: [] }
   for job in @running {
     end = max(job.demand.minutes - job.ran, 1)
     for name in job.names() {
