@@ -1,9 +1,6 @@
 # Notes
 
 ## Open questions
-- **Should a machine that's down come back when its maintenance ends?** Now it stays down. A wide
-  job that needs it is left out, with a line that says so, and the class may get machines that are
-  really kept for that job.
 - **Should this computer's clock be checked against the servers'?** Now it's trusted. If it's two
   hours fast, a job with two hours left seems about to end, and an exercise can be recommended
   without a warning. The replies' Date header could be compared with it.
@@ -25,7 +22,8 @@
 1. A job that's seen both waiting and running is counted once, and a job that starts during the
    reading isn't missed. If it's seen only as waiting, rule 7 keeps its machines for it.
 2. The forecast never gives a machine more processors or memory than it has.
-3. The forecast never runs a job into maintenance.
+3. The forecast never runs a job into maintenance, or places one on a machine that's down, unless
+   that has come back from maintenance.
 4. A job starts as soon as it can without delaying any job ahead of it.
 5. An exercise is recommended only if the last student's forecast finish fits the lesson.
 6. Nothing is recommended from a partial reading of the cluster.
@@ -42,8 +40,10 @@
 - A job may end just as maintenance starts.
 - A job that's running past its time limit holds its machines for one more minute.
 - A running job that names a machine twice holds its processors and memory there twice.
-- A machine that's down stays down. A waiting job that the others could never hold is left out, and
-  the output says how many of those were ahead of the class.
+- A machine that comes back still carries any job that's reported as running on it.
+- A machine in maintenance counts as up unless the server says that it's down.
+- A waiting job is left out if the machines that are up or coming back could never hold it, and the
+  output says how many of those were ahead of the class.
 - There's no forecast if a machine is listed twice, or if a running job or unfinished maintenance
   names a machine that isn't listed. Nor is there one if any maintenance, even in the past, doesn't
   end after it starts.

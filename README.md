@@ -11,6 +11,10 @@ The whole waiting list is played forward without the class first. A job that wou
 keeps those machines and counts as ahead of the class, whatever its priority, since it would be
 running before a student could submit. Other jobs of a lower priority than the class hold nothing.
 
+A machine that's down while maintenance for it is under way comes back when that's over, and then
+serves like any other. The first line doesn't count it as up, and is followed by `Back after
+maintenance: 1 machine.` Any other machine that's down stays down.
+
 ## Try it
 Build it, and run it against a made-up cluster:
 
@@ -85,10 +89,10 @@ Proved, for every input, from the lists that were read to the rows of the table:
   waiting list is read before the running one.
 - **Each job once.** Joining those two lists keeps each job exactly once, as running if it was seen
   running. The waiting jobs go by priority, then by submission time, and then by id.
-- **The machines.** Just those that were read as up are used. In every second, each carries all the
-  running jobs that name it and haven't reached their limit, or had their last minute, and it's
-  closed in just the seconds that its maintenance touches. The lists are refused exactly when they
-  disagree about which machines there are.
+- **The machines.** Just those that were read as up, or as down during their maintenance, are used.
+  In every second, each carries all the running jobs that name it and haven't reached their limit,
+  or had their last minute, and it's closed in just the seconds that its maintenance touches. The
+  lists are refused exactly when they disagree about which machines there are.
 - **No harm.** Wherever the forecast places a job, the machine has the processors and memory for it
   and for all that's running or placed there, and has no maintenance until the job ends.
 - **The queue.** Every waiting job gets its turn, once and in order. It's placed at the earliest time
@@ -98,7 +102,7 @@ Proved, for every input, from the lists that were read to the rows of the table:
   time and those machines, and is counted once. No other waiting job holds anything.
 - **The class.** A job for each student is then placed in the same way. The first, middle and last
   finishes are those of these jobs, and the exercise is recommended exactly when all of them end
-  within the lesson. It's called too large exactly when no machine that's up could hold it.
+  within the lesson. It's called too large exactly when none of the machines could hold it.
 - **The command.** Each exercise's row holds that forecast, for the cluster that was read and the
   options that were given. Once those are accepted, it exits with 0 exactly when the output was
   written and some row is recommended.

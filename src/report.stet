@@ -7,10 +7,14 @@ import ./snapshot { Snapshot }
 pub data Row { label: Text, verdict: Verdict }
 
 pub fn describe_cluster(snapshot: Snapshot, backlog: Backlog) -> Text {
-  machines = snapshot.machines.size.with_noun("machine", "machines")
+  machines = (snapshot.machines.size - snapshot.coming_back).with_noun("machine", "machines")
   waiting = snapshot.waiting.size.with_noun("job", "jobs")
   var text =
     "{machines} up, {waiting} waiting, {backlog.placed.with_commas()} ahead of the class.\n"
+  if snapshot.coming_back > 0 {
+    text.add("Back after maintenance: {snapshot.coming_back.with_noun("machine", "machines")}.\n")
+  }
+
   if backlog.too_large > 0 {
     jobs = backlog.too_large.with_noun("waiting job", "waiting jobs")
     text.add("Left out: {jobs} too large for the machines that are up.\n")

@@ -14,8 +14,9 @@ pub Maintenance is Json
 
 pub data QueuedJob { priority: Int, job: Job }
 
-// `machines` leaves out those that are down, and `waiting` is in the scheduler's order.
-pub data Snapshot { machines: List<Machine>, waiting: List<QueuedJob> }
+// `machines` leaves out those that stay down, and `coming_back` of them are down only until their
+// maintenance ends. `waiting` is in the scheduler's order.
+pub data Snapshot { machines: List<Machine>, coming_back: Size = 0, waiting: List<QueuedJob> }
 
 // To skip one of these would make a busy machine look free, so each stops the forecast.
 pub type Mismatch =
@@ -48,14 +49,27 @@ pub fn Snapshot.new(
       and every job in queue.running { are_listed(job.machines, listed) }
       and every entry in maintenance { entry.end <= now or are_listed(entry.machines, listed) })
 
-  // The machines are those that are up, and each has all of its own jobs and maintenance.
-  spec up = listed.filter(entry => not entry.is_down)
+  // The machines are those that are up or will come back, and each has all of its own jobs and
+  // maintenance.
+  spec usable =
+    listed.filter(entry => not entry.is_down or is_maintained(entry.name, maintenance, now))
   claim if succeeds {
-    result.machines.size == up.size and every index, machine in result.machines {
-      has_capacity(machine, up[index])
-        and carries_jobs(machine.running, up[index].name, queue.running, now)
-        and follows_maintenance(machine.maintenance, up[index].name, maintenance, now)
+    result.machines.size == usable.size and every index, machine in result.machines {
+      has_capacity(machine, usable[index])
+        and carries_jobs(machine.running, usable[index].name, queue.running, now)
+        and follows_maintenance(machine.maintenance, usable[index].name, maintenance, now)
     }
+  }
+
+  // A machine that's down isn't open for work now, or counted as up.
+  claim if succeeds {
+    every index, machine in result.machines {
+      if usable[index].is_down { machine.maintenance.any(period => period.covers(0)) }
+    }
+  }
+
+  claim if succeeds {
+    result.machines.size - result.coming_back == listed.count(entry => not entry.is_down)
   }
 
   // Every waiting job is there, in the scheduler's order, and asks for what the server said.
@@ -91,8 +105,12 @@ pub fn Snapshot.new(
     add_maintenance(edit machines, entry, now)
   }
 
+  maintained = names_in_maintenance(listed, maintenance, now)
+  serving = listed.filter(entry => not entry.is_down or maintained.has(entry.name))
+  prove serving == usable
   Snapshot {
-    machines: listed.filter(entry => not entry.is_down).map(entry => machines[entry.name]),
+    machines: serving.map(entry => machines[entry.name]),
+    coming_back: serving.count(entry => entry.is_down),
     waiting: queue.waiting_in_order().map(job => queued(job)),
   }
 }
@@ -143,6 +161,11 @@ spec fn follows_maintenance(
 }
 
 spec fn Maintenance.is_for(self, name: Text) -> Bool { @machines.is_empty() or @machines.has(name) }
+
+// Some maintenance for the machine has begun, and hasn't ended.
+spec fn is_maintained(name: Text, maintenance: [Maintenance], now: Moment) -> Bool {
+  maintenance.any(entry => entry.is_for(name) and entry.start <= now and now < entry.end)
+}
 
 spec fn Maintenance.touches(self, now: Moment, time: Int) -> Bool {
   second = now.micros() + time * 1_000_000
@@ -258,6 +281,25 @@ spec fn has_maintenance_added(
       == (before.maintenance.any(period => period.covers(time))
         or (is_named and entry.touches(now, time)))
   }
+}
+
+fn names_in_maintenance(
+  listed: [ListedMachine],
+  maintenance: [Maintenance],
+  now: Moment,
+) -> Set<Text> {
+  claim every machine in listed {
+    result.has(machine.name) == is_maintained(machine.name, maintenance, now)
+  }
+
+  var names = Set<Text>()
+  for entry in maintenance {
+    if now < entry.start or entry.end <= now { continue }
+    if entry.machines.is_empty() { return Set.of(listed.map(machine => machine.name)) }
+    names.extend(entry.machines)
+  }
+
+  names
 }
 
 fn queued(job: WaitingJob) -> QueuedJob {

@@ -54,6 +54,30 @@ test "a machine that's down is left out, even if a job is on it" {
   expect Snapshot(reconcile([], [running_job(1)]), listed, [], now).machines == [machine(8, 200)]
 }
 
+fn with_a_down(maintenance: Maintenance) -> Snapshot {
+  listed = [ListedMachine { ..two_machines[0], is_down: true }, two_machines[1]]
+  Snapshot(reconcile([], [running_job(1)]), listed, [maintenance], now)
+}
+
+test "a machine that's down during its maintenance comes back in its place, with its jobs" {
+  machines: List<Text> = if each(true, false) { ["a"] } else { [] }
+  snapshot = with_a_down(Maintenance { start: now - each(0s, 1h), end: now + 9s, machines })
+  expect snapshot.coming_back == 1 and snapshot.machines.size == 2
+  expect snapshot.machines[0] == machine(4, 100, [busy(2, until: 600, memory: 50)], [(0, 9)])
+}
+
+test "maintenance that's to come, over or for another machine brings none back" {
+  snapshot = with_a_down(
+    each(
+      Maintenance { start: now + 1us, end: now + 1h },
+      Maintenance { start: now - 1h, end: now },
+      Maintenance { start: now - 1h, end: now + 1h, machines: ["b"] },
+    )
+  )
+  expect snapshot.coming_back == 0
+  expect snapshot.machines.map(each => each.capacity) == [machine(8, 200).capacity]
+}
+
 test "waiting jobs come in the scheduler's order" {
   wide = WaitingJob { ..waiting_job(2, priority: 7), machine_count: 3 }
   expect Snapshot(reconcile([waiting_job(1), wide], []), [], [], now).waiting == [
