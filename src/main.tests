@@ -5,6 +5,7 @@ import server/scenarios {
   Behavior, CommandResult, FakeResponse, PeerRequest, Peers, checkpoint, peer_address, run_command,
   set_peer, set_peer_behavior,
 }
+import time
 import ./builders { running_job, waiting_job }
 import ./model { Class, World }
 import ./queue { RunningJob, WaitingJob }
@@ -314,28 +315,36 @@ data Waits { priority: Int = 1, machine_count: Int = 1, processors: Int, limit: 
 data Runs { ran: Duration = 0s, processors: Int, limit: Text }
 data Closes { start: Duration, end: Duration, machines: List<Text> = [] }
 
+// A server's skew is how far its clock is ahead of the command's.
 shared type SmallCluster {
   nodes: List<Node> = [Node { name: "n1" }],
   waiting: List<Waits> = [],
   running: List<Runs> = [],
   maintenance: List<Closes> = [],
+  queue_skew: Duration = 0s,
+  machines_skew: Duration = 0s,
+  sends_date: Bool = true,
 }
 
 SmallCluster is Peers {
   fn respond(edit self, request: PeerRequest) -> FakeResponse {
-    FakeResponse { body: "\{\"{request.route[1]}\": [{@items(request).join(", ")}]\}" }
+    at = request.at + if request.peer == "queue" { @queue_skew } else { @machines_skew }
+    FakeResponse {
+      headers: if @sends_date { [("Date", time.format_http(at))] } else { [] },
+      body: "\{\"{request.route[1]}\": [{@items(request, at).join(", ")}]\}",
+    }
   }
 }
 
 // A list of jobs fits on its first page.
-fn SmallCluster.items(self, request: PeerRequest) -> List<Text> {
+fn SmallCluster.items(self, request: PeerRequest, at: Moment) -> List<Text> {
   var items = List<Text>()
   if request.query.has("after") { return items }
 
   match request.query.get("state") else request.route[1] {
-    "waiting" => for index, job in @waiting { items.push(job.json(100 + index, request.at)) }
-    "running" => for index, job in @running { items.push(job.json(index, request.at)) }
-    "maintenance" => for period in @maintenance { items.push(period.json(request.at)) }
+    "waiting" => for index, job in @waiting { items.push(job.json(100 + index, at)) }
+    "running" => for index, job in @running { items.push(job.json(index, at)) }
+    "maintenance" => for period in @maintenance { items.push(period.json(at)) }
     else => for node in @nodes { items.push(node.json()) }
   }
 
@@ -453,6 +462,39 @@ test "a machine that's down before its maintenance begins stays down"
       ],
       rows: ["1:1G:45m 45m 45m 45m recommended"],
       exit_code: 0,
+    }
+  })
+}
+
+fn busy_for_two_hours() -> SmallCluster {
+  SmallCluster { running: [Runs { processors: 32, limit: "7200" }] }
+}
+
+test "there's no forecast if the clock differs from a server's" with Peers = busy_for_two_hours() {
+  with_servers(story: () => {
+    (queue_skew, machines_skew, message) = each(
+      (-2h, -2h, "this computer's clock differs from the queue server's by about 120 minutes"),
+      (0s, 3m, "this computer's clock differs from the machine server's by about 3 minutes"),
+    )
+    Peers.queue_skew = queue_skew
+    Peers.machines_skew = machines_skew
+    run = run_command("--lesson 90m 1:1G:20m")
+    expect run.stdout == "" and run.exit_code == 3
+    expect run.stderr.ends_with(": {message}\n")
+  })
+}
+
+test "there's a forecast if the clocks are a minute apart, or there's no Date header"
+    with Peers = busy_for_two_hours() {
+  with_servers(story: () => {
+    (skew, sends_date, finish) = each((-1m, true, "2h19m"), (0s, false, "2h20m"))
+    Peers.queue_skew = skew
+    Peers.machines_skew = skew
+    Peers.sends_date = sends_date
+    expect printed_for("1:1G:20m") == Printed {
+      summary: ["1 machine up, 0 jobs waiting, 0 ahead of the class."],
+      rows: ["1:1G:20m {finish} {finish} {finish} ends after the lesson"],
+      exit_code: 1,
     }
   })
 }
