@@ -499,6 +499,14 @@ test "there's a forecast if the clocks are a minute apart, or there's no Date he
   })
 }
 
+// The five calls take more than two minutes in all.
+test "a slow reading isn't taken for a wrong clock" with Peers = busy_for_two_hours() {
+  with_servers(story: () => {
+    for peer in ["queue", "machines"] { set_peer(peer, :slow(29s)) }
+    expect printed_for("1:1G:20m").exit_code == 1
+  })
+}
+
 // ## A queue that never stands still
 
 type PerCall = Int where 0 <= it <= 3

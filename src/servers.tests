@@ -1,3 +1,4 @@
+import time
 import ./builders { machine, running_job, waiting_job }
 
 fn page<T: Json + Copy + Owned>(jobs: [T]) -> Text { json.encode(JobPage<T> { jobs }) }
@@ -156,4 +157,56 @@ test "a value that's out of range is refused by name" {
 
   backward = `{"maintenance": [{"start": "2027-03-02T00:00:00Z", "end": "2027-03-01T00:00:00Z"}]}`
   expect failure_of([no_jobs, no_jobs, backward]).contains("must end after it starts")
+}
+
+// ## The clock
+
+// Five pages, a look ahead and the end of the waiting jobs, and then the other three lists.
+fn whole_reading() -> List<Text> {
+  [1, 2, 3, 4, 5].map(id => page([waiting_job(id)]))
+    + [no_jobs, no_jobs, page([running_job(6)]), no_jobs, no_maintenance, one_machine]
+}
+
+type ReplyIndex = Int where 0 <= it < 11
+
+// Every other reply has the right date.
+fn failure_with_date(date: Text, at: ReplyIndex) -> Text {
+  var http = web.FakeHttp {}
+  for index, body in whole_reading() {
+    header = if index == at { date } else { time.format_http(Clock.now()) }
+    http.replies.push(web.reply(200, body, [("Date", header)]))
+  }
+
+  _ = read_from(edit http) catch e { return "{e}" }
+  "it was read"
+}
+
+fn expect_clock_is_judged(skew_seconds: Int, at: ReplyIndex) {
+  failure = failure_with_date(time.format_http(Clock.now() + 1s * skew_seconds), at)
+  if skew_seconds.abs() <= 120 {
+    expect failure == "it was read"
+  } else {
+    server = if at < 9 { "queue" } else { "machine" }
+    minutes = (F64(skew_seconds.abs()) / 60.0).round()
+    expect failure.ends_with("clock differs from the {server} server's by about {minutes} minutes")
+  }
+}
+
+test "any one reply that's over two minutes off stops the reading" (skew: i32, at: ReplyIndex) {
+  expect_clock_is_judged(skew, at)
+}
+
+test "two minutes is the limit either way, for every reply" {
+  expect_clock_is_judged(each(-121, -120, 120, 121), ReplyIndex(each(0..11)))
+}
+
+test "a Date that can't be read is ignored" {
+  date = each("", "yesterday", "2020-01-01T00:00:00Z", "Wed, 32 Jan 2020 00:00:00 GMT")
+  expect failure_with_date(date, 0) == "it was read"
+}
+
+test "the Date of a reply that failed is ignored" {
+  var http = replying(whole_reading())
+  http.replies.insert(0, web.reply(503, "", [("Date", "Wed, 01 Jan 2020 00:00:00 GMT")]))
+  expect read_from(edit http).waiting.size == 5
 }
