@@ -1,9 +1,6 @@
 # Notes
 
 ## Open questions
-- **Should this computer's clock be checked against the servers'?** Now it's trusted. If it's two
-  hours fast, a job with two hours left seems about to end, and an exercise can be recommended
-  without a warning. The replies' Date header could be compared with it.
 - **Should a slow run give up, or come off the lesson?** Now it does neither. The reading never ends
   if jobs keep coming faster than the server pages them, and a queue of 100,000 can take about a
   minute to play forward. A time limit would also refuse a large cluster that's only slow.
@@ -28,6 +25,7 @@
 5. An exercise is recommended only if the last student's forecast finish fits the lesson.
 6. Nothing is recommended from a partial reading of the cluster.
 7. A waiting job that would start at once never loses its machines to the class, and is counted once.
+8. Nothing is recommended when a reply shows the clock to be more than two minutes off.
 
 ## Other rules
 - The students all submit at the moment when the reading ends, by this computer's clock, and the
@@ -49,6 +47,7 @@
   end after it starts.
 - A job that's submitted, or sent back to the queue, after its place in the waiting list was read is
   seen only if it's found running.
+- A Date header is compared with the clock in whole seconds, once all of its reply has arrived.
 - A call has 30 seconds, and three tries if the server is unreachable, busy or failing. It gives up
   at once if the server asks it to wait for minutes.
 - An exercise's memory and time need units, and 1G is 1,024M. They're rounded up to a megabyte and a

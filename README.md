@@ -43,7 +43,8 @@ Each exercise is `PROCESSORS:MEMORY:TIME`, for one student's job on one machine.
 | `QUEUE_TOKEN`, `MACHINES_TOKEN` | Optional bearer tokens, which need https unless the server is local |
 
 It exits with 0 if some exercise is recommended, 1 if none is, 2 for a wrong option or setting, and
-3 if the cluster couldn't be read or the forecast couldn't be printed.
+3 if the cluster couldn't be read, this computer's clock differs from a server's, or the forecast
+couldn't be printed.
 
 Against the demo's server, 1,000 machines with 10,000 waiting jobs take about 2 seconds, and 2,000
 with 50,000 about 25. The time grows with the square of the number of waiting jobs, with or
@@ -55,9 +56,14 @@ without `--priority`. Jobs on hundreds of machines each can make it ten times as
   was read, as when the job before it has only just ended, `--priority` may put the class ahead of it.
 - A job that could start at once may really be waiting for something else, such as a quota. The
   forecast is then too gloomy.
+- If the replies have no Date header that can be read, this computer's clock is trusted. A clock that's
+  fast then makes jobs seem closer to their end, and an exercise may be wrongly recommended.
 
 ## What the servers send
 Times are RFC 3339, and other fields are ignored. A reply may be gzipped, and may hold up to 1 GB.
+
+If a successful reply's Date header is more than two minutes from this computer's clock, either way,
+there's no forecast. The message says which server it was, and about how many minutes.
 
 The queue server lists jobs in rising order of id, as many at a time as it likes. The next page is
 asked for with `&after=ID`, which means every job with a higher id, whether or not a job has that
@@ -87,6 +93,8 @@ Proved, for every input, from the lists that were read to the rows of the table:
 - **Reading.** No forecast is printed unless all four lists were read without a failure. A list of
   jobs has every job of every page, and ends only where the server said that no job came after. The
   waiting list is read before the running one.
+- **The clock.** No forecast is printed unless every successful reply passed the check of the clock, which
+  fails exactly when the Date that it reads is more than two minutes from the time that it's given.
 - **Each job once.** Joining those two lists keeps each job exactly once, as running if it was seen
   running. The waiting jobs go by priority, then by submission time, and then by id.
 - **The machines.** Just those that were read as up, or as down during their maintenance, are used.
@@ -116,6 +124,7 @@ Only tested:
 - That a job that starts during the reading isn't missed, which also depends on the server's paging.
 - That the reading ends while jobs keep coming, if a page can hold twice as many as come in a call.
 - That times count from the end of the reading.
+- Reading a Date header, and that it's compared with the time when its reply arrived.
 - Parsing the command line, turning the rows into text, and the exit codes other than 0.
 
 One test covers the whole command, from the servers' JSON to the printed table, by comparing it with

@@ -2,26 +2,36 @@
 import error
 import json { Json }
 import settings
+import time
 import web
 import ./queue { Queue, RunningJob, WaitingJob }
 import ./snapshot { ListedMachine, Maintenance, Snapshot }
 
-pub type Servers { queue: web.Client, machines: web.Client }
+data Server { name: Text, client: web.Client }
+
+pub type Servers { queue: Server, machines: Server }
 
 pub fn Servers.from_settings() -> Servers {
   queue_url = settings.url("QUEUE_URL") else fail error.other("QUEUE_URL isn't set")
   machines_url = settings.url("MACHINES_URL") else fail error.other("MACHINES_URL isn't set")
 
-  var servers = Servers { queue: client_for(queue_url), machines: client_for(machines_url) }
+  var servers = Servers(queue_url, machines_url)
   if settings.has("QUEUE_TOKEN") {
-    servers.queue.auth = web.bearer_from_env("QUEUE_TOKEN", queue_url)
+    servers.queue.client.auth = web.bearer_from_env("QUEUE_TOKEN", queue_url)
   }
 
   if settings.has("MACHINES_TOKEN") {
-    servers.machines.auth = web.bearer_from_env("MACHINES_TOKEN", machines_url)
+    servers.machines.client.auth = web.bearer_from_env("MACHINES_TOKEN", machines_url)
   }
 
   servers
+}
+
+fn Servers.new(queue_url: Url, machines_url: Url) -> Servers {
+  Servers {
+    queue: Server { name: "queue", client: client_for(queue_url) },
+    machines: Server { name: "machine", client: client_for(machines_url) },
+  }
 }
 
 // Every call only reads, so it's safe to try again. A busy scheduler can be slow to answer.
@@ -34,7 +44,7 @@ fn client_for(url: Url) -> web.Client {
 const max_reply_bytes = 1 << 30
 
 // This does what get_json does, but that stops at 16 MB, which a few thousand jobs can fill.
-fn fetch<T: Json + Owned + Equal>(server: web.Client, path: Url) -> T {
+fn fetch<T: Json + Owned + Equal>(server: Server, path: Url) -> T {
   claim if succeeds {
     web.Client.request never failed
       and any web.Response.parse_json<T> returned reply { reply == result }
@@ -47,7 +57,34 @@ fn fetch<T: Json + Owned + Equal>(server: web.Client, path: Url) -> T {
     allow_close_delimited: true,  // JSON that was cut off doesn't parse.
   }
 
-  server.request(path, request).parse_json<T>()
+  response = server.client.request(path, request)
+  check_clock(server.name, response.headers, Clock.now())
+  response.parse_json<T>()
+}
+
+const max_clock_difference = 2m
+
+// The servers' times are counted from this computer's clock, so if that's fast, every job seems
+// closer to its end. With no Date that can be read, the clock is trusted.
+fn check_clock(server_name: Str, headers: web.Headers, now: Moment) {
+  claim fails
+    == (date_of(headers, now) is some(sent)
+      and (sent.micros() - now.micros().floor_div(1_000_000) * 1_000_000).abs() > 120_000_000)
+
+  date = date_of(headers, now) else return
+
+  // A Date has no fraction of a second, so the clock's is dropped too.
+  difference = (date - now.round_down(1s)).abs()
+  if difference <= max_clock_difference { return }
+
+  minutes = (difference + 30s) / 1m
+  fail error.other(
+    "this computer's clock differs from the {server_name} server's by about {minutes} minutes"
+  )
+}
+
+fn date_of(headers: web.Headers, now: Moment) -> Moment? {
+  time.parse_http(try headers.get("date"), now)
 }
 
 data JobPage<T> { jobs: List<T> }
@@ -61,6 +98,13 @@ MaintenanceList is Json
 // Fails unless all of the cluster was read, since any part that's missing would make it look free.
 pub fn Servers.read_cluster(self) -> Snapshot {
   claim if succeeds { fetch never failed }
+
+  // The clock was checked against every successful reply, and passed.
+  claim if succeeds {
+    after web.Client.request(_, _, _) returned response {
+      any check_clock(_, headers, _) returned _ { headers == response.headers }
+    }
+  }
 
   // The waiting list has to come first. A job that starts meanwhile is then seen at least once,
   // where in the other order it could be in neither list.

@@ -12,11 +12,7 @@ fn replying(bodies: [Text]) -> web.FakeHttp {
 }
 
 fn read_from(edit http: web.FakeHttp) -> Snapshot {
-  servers = Servers {
-    queue: client_for("https://queue.example"),
-    machines: client_for("https://machines.example"),
-  }
-
+  servers = Servers("https://queue.example", "https://machines.example")
   with Http = edit http { servers.read_cluster() }
 }
 
