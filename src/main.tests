@@ -466,6 +466,36 @@ test "a machine that's down before its maintenance begins stays down"
   })
 }
 
+test "a running job with no limit holds its machine for 365 days from now"
+    with Peers = SmallCluster {} {
+  with_servers(story: () => {
+    Peers.running = [Runs { ran: 24h * each(400, 1), processors: 16, limit: each("null", "0") }]
+    expect printed_for("1:1G:10m 32:1G:10m") == Printed {
+      summary: ["1 machine up, 0 jobs waiting, 0 ahead of the class."],
+      rows: [
+        "1:1G:10m 10m 10m 20m recommended",
+        "32:1G:10m 8760h10m 8762h30m 8765h00m ends after the lesson",
+      ],
+      exit_code: 0,
+    }
+  })
+}
+
+test "a waiting job with no limit needs 365 days, so it starts after the maintenance"
+    with Peers = SmallCluster { maintenance: [Closes { start: 2h, end: 3h }] } {
+  with_servers(story: () => {
+    Peers.waiting = [Waits { processors: 32, limit: each("null", "0") }]
+    expect printed_for("1:1G:20m 1:1G:4h") == Printed {
+      summary: ["1 machine up, 1 job waiting, 1 ahead of the class."],
+      rows: [
+        "1:1G:20m 20m 20m 20m recommended",
+        "1:1G:4h 8767h00m 8767h00m 8767h00m ends after the lesson",
+      ],
+      exit_code: 0,
+    }
+  })
+}
+
 fn busy_for_two_hours() -> SmallCluster {
   SmallCluster { running: [Runs { processors: 32, limit: "7200" }] }
 }
