@@ -1,10 +1,12 @@
 // A small cluster as the servers would send it, and a slow model of the whole command that tries
-// each minute in turn. It's written from README.md and NOTES.md, and uses none of the program.
+// each minute in which something changes. It's written from README.md and NOTES.md, and uses none
+// of the program.
 
 type Few = Int where 1 <= it <= 3
 type Minutes = Int where 1 <= it <= 6
 type Soon = Int where 0 <= it <= 7
 type Near = Int where -5 <= it <= 7
+type JobId = Int where 0 <= it < 14
 type Rank = Int where -1 <= it <= 1
 
 // There are always three machines, so that jobs often meet on one.
@@ -18,11 +20,14 @@ pub data Running { demand: Demand, ran: Soon, on: Name, also_on: Name? }
 pub data Waiting { demand: Demand, machine_count: Few, priority: Rank, waited: Few }
 pub data Closure { start: Near, minutes: Minutes, on: Names }
 
+// The running jobs have the first ids. Up to two jobs have no limit, whatever their minutes.
 pub data World {
   hosts: [Host; 3],
   running: List<Running>,
   waiting: List<Waiting>,
   closures: List<Closure>,
+  null_limit_id: JobId?,
+  zero_limit_id: JobId?,
 } where running.size <= 6 and waiting.size <= 8 and closures.size <= 3
 
 pub type Students = Int where 1 <= it <= 6
@@ -40,12 +45,19 @@ fn object(fields: [(Str, Text)]) -> Text {
   "\{{fields.map(((key, value)) => "\"{key}\": {value}").join(", ")}\}"
 }
 
-fn job_json(id: Int, demand: Demand, more: [(Str, Text)]) -> Text {
+fn World.limit_json(self, id: Int, demand: Demand) -> Text {
+  if @null_limit_id == id { return "null" }
+  if @zero_limit_id == id { return "0" }
+
+  "{demand.minutes * 60}"
+}
+
+fn World.job_json(self, id: Int, demand: Demand, more: [(Str, Text)]) -> Text {
   shared_fields: List<(Str, Text)> = [
     ("id", "{id}"),
     ("processors", "{demand.processors}"),
     ("memory_mb", "{demand.memory * 1024}"),
-    ("time_limit_seconds", "{demand.minutes * 60}"),
+    ("time_limit_seconds", @limit_json(id, demand)),
   ]
   object(shared_fields + more)
 }
@@ -58,7 +70,7 @@ pub fn World.jobs_reply(self, state: Str, after: Int?, at: Moment) -> Text {
         ("started", "\"{at - 1m * job.ran}\""),
         ("machines", quoted(job.names())),
       ]
-      jobs.push((id, job_json(id, job.demand, more)))
+      jobs.push((id, @job_json(id, job.demand, more)))
     }
   } else {
     for index, job in @waiting {
@@ -68,7 +80,7 @@ pub fn World.jobs_reply(self, state: Str, after: Int?, at: Moment) -> Text {
         ("submitted", "\"2027-03-01T0{9 - job.waited}:00:00Z\""),
         ("machine_count", "{job.machine_count}"),
       ]
-      jobs.push((id, job_json(id, job.demand, more)))
+      jobs.push((id, @job_json(id, job.demand, more)))
     }
   }
 
@@ -122,11 +134,18 @@ fn World.comes_back(self, name: Name) -> Bool {
   })
 }
 
-fn World.fits(self, holds: [Hold], name: Name, demand: Demand, start: Int) -> Bool {
+fn World.has_no_limit(self, id: Int) -> Bool { @null_limit_id == id or @zero_limit_id == id }
+
+const minutes_in_a_year = 525_600
+
+fn World.fits(self, holds: [Hold], name: Name, demand: Demand, start: Int, end: Int) -> Bool {
   host = @hosts[Int(name)]
   if host.is_down and not @comes_back(name) { return false }
 
-  for minute in start..start + demand.minutes {
+  // Room is only lost when a job or a closure begins.
+  beginnings =
+    [start] + holds.map(hold => hold.start) + @closures.map(closure => Int(closure.start))
+  for minute in beginnings.filter(time => start <= time < end) {
     is_closed = @closures.any(closure => {
       closure.is_for(name) and closure.start <= minute < closure.start + closure.minutes
     })
@@ -144,13 +163,20 @@ fn World.fits(self, holds: [Hold], name: Name, demand: Demand, start: Int) -> Bo
 }
 
 // Returns the minute at which the job finishes, or none if it never can.
-fn World.run(self, edit holds: List<Hold>, demand: Demand, machine_count: Int) -> Int? {
-  // A World has too little work and maintenance to last for two hours.
-  for start in 0..120 {
-    free = Name.all.filter(name => @fits(holds, name, demand, start))
+fn World.run(
+  self,
+  edit holds: List<Hold>,
+  demand: Demand,
+  minutes: Int,
+  machine_count: Int,
+) -> Int? {
+  // Room is only gained when a job or a closure ends.
+  ends = holds.map(hold => hold.end) + @closures.map(closure => closure.start + closure.minutes)
+  for start in [0] + ends.filter(time => time > 0).sorted() {
+    end = start + minutes
+    free = Name.all.filter(name => @fits(holds, name, demand, start, end))
     if free.size < machine_count { continue }
 
-    end = start + demand.minutes
     for name in free[..machine_count] { holds.push(Hold { on: name, start, end, demand }) }
     return end
   }
@@ -168,8 +194,8 @@ pub data Answer { coming_back: Int, placed: Int, left_out: Int, rows: List<Text>
 pub fn World.answer(self, class: Class) -> Answer {
   coming_back = Name.all.count(name => @comes_back(name))
   var holds = List<Hold>(), answer = Answer { coming_back, placed: 0, left_out: 0, rows: [] }
-  for job in @running {
-    end = max(job.demand.minutes - job.ran, 1)
+  for id, job in @running {
+    end = if @has_no_limit(id) { minutes_in_a_year } else { max(job.demand.minutes - job.ran, 1) }
     for name in job.names() {
       holds.push(Hold { on: name, start: 0, end, demand: job.demand })
     }
@@ -177,10 +203,12 @@ pub fn World.answer(self, class: Class) -> Answer {
 
   // The whole list is played without the class. The sort is stable, and the list is in order of id.
   var without_class = copy holds
-  for job in @waiting.sorted_by(each => (-each.priority, -each.waited)) {
+  with_ids = List.filled_by(@waiting.size, index => (@running.size + index, @waiting[index]))
+  for (id, job) in with_ids.sorted_by(((_, each)) => (-each.priority, -each.waited)) {
+    minutes = if @has_no_limit(id) { minutes_in_a_year } else { Int(job.demand.minutes) }
     held_before = without_class.size
-    end = @run(edit without_class, job.demand, job.machine_count)
-    starts_at_once = end == job.demand.minutes
+    end = @run(edit without_class, job.demand, minutes, job.machine_count)
+    starts_at_once = end == minutes
     if job.priority < (class.priority else job.priority) and not starts_at_once { continue }
 
     holds.extend(without_class[held_before..])
@@ -190,7 +218,7 @@ pub fn World.answer(self, class: Class) -> Answer {
   for size in class.exercises {
     var own = copy holds, ends = List<Int>()
     for _ in 0..class.students {
-      if @run(edit own, size, 1) is some(end) { ends.push(end) }
+      if @run(edit own, size, size.minutes, 1) is some(end) { ends.push(end) }
     }
 
     answer.rows.push("{size.label()} {outcome(ends.sorted(), class.lesson)}")

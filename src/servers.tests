@@ -144,6 +144,15 @@ test "a machine that's listed twice or not at all is named" {
     == "machine b has maintenance, but isn't listed"
 }
 
+test "a time limit that's missing or negative isn't taken for no limit" {
+  wrong = each("", `,"time_limit_seconds":-1`, `,"time_limit_seconds":"none"`)
+  waiting = page([waiting_job(1)]).replace(`,"time_limit_seconds":600`, wrong)
+  running = page([running_job(1)]).replace(`,"time_limit_seconds":600`, wrong)
+  for failure in [failure_of([waiting]), failure_of([no_jobs, running])] {
+    expect failure.contains("jobs[0]") and failure.contains("time_limit_seconds")
+  }
+}
+
 test "a value that's out of range is refused by name" {
   no_time = page([waiting_job(1)]).replace(`"time_limit_seconds":600`, `"time_limit_seconds":0`)
   expect failure_of([no_time]).contains("jobs[0].time_limit_seconds")
