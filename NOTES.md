@@ -6,9 +6,6 @@
   minute to play forward. A time limit would also refuse a large cluster that's only slow.
 - **What do the two servers speak?** SPEC.md names no protocol, so README.md defines a small JSON
   one. A real scheduler needs an adapter in front of it.
-- **How long does a job run?** Each is taken to use its whole time limit, since that's all that a
-  scheduler knows. Real jobs often end early, and new ones arrive, so the forecast is an estimate
-  and not a bound. One job with no time limit stops the forecast, since nothing says when it ends.
 - **Where does the class stand in the queue?** Behind every waiting job, unless the instructor
   gives its priority.
 - **What if the running jobs already break a rule?** A list that's read in pages can show a job that

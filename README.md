@@ -71,6 +71,10 @@ one. A list ends at an empty page. Since a busy queue may never send one, every 
 followed by a request for an id further ahead, and if no job comes after that id, the list ends
 there. A job's processors and memory are for each of its machines, and a higher priority goes first.
 
+A `time_limit_seconds` of null or 0 means no limit. Such a job holds its machines for 365 days from
+now if it's running, and needs them for 365 days if it's waiting. A missing or negative limit is
+refused.
+
     GET /jobs?state=waiting
     {"jobs": [{"id": 8, "priority": 100, "submitted": "2027-03-01T08:00:00Z", "machine_count": 1,
                "processors": 16, "memory_mb": 32768, "time_limit_seconds": 3600}]}
@@ -99,8 +103,8 @@ Proved, for every input, from the lists that were read to the rows of the table:
   running. The waiting jobs go by priority, then by submission time, and then by id.
 - **The machines.** Just those that were read as up, or as down during their maintenance, are used.
   In every second, each carries all the running jobs that name it and haven't reached their limit,
-  or had their last minute, and it's closed in just the seconds that its maintenance touches. The
-  lists are refused exactly when they disagree about which machines there are.
+  or had their last minute or their 365 days, and it's closed in just the seconds that its
+  maintenance touches. The lists are refused exactly when they disagree about which machines there are.
 - **No harm.** Wherever the forecast places a job, the machine has the processors and memory for it
   and for all that's running or placed there, and has no maintenance until the job ends.
 - **The queue.** Every waiting job gets its turn, once and in order. It's placed at the earliest time

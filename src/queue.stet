@@ -1,5 +1,5 @@
 // The jobs as the queue server reports them. Processors and memory are for each of a job's
-// machines.
+// machines. A time limit of null or 0 means that there's no limit.
 import json { Json }
 import ./cluster { Positive }
 
@@ -10,8 +10,8 @@ pub data WaitingJob {
   machine_count: Positive,
   processors: Positive,
   memory_mb: u32,
-  time_limit_seconds: Positive,
-}
+  time_limit_seconds: u32??,
+} where time_limit_seconds is not none, "time_limit_seconds is needed"
 
 pub data RunningJob {
   id: Int,
@@ -19,8 +19,8 @@ pub data RunningJob {
   machines: MachineNames,
   processors: Positive,
   memory_mb: u32,
-  time_limit_seconds: Positive,
-}
+  time_limit_seconds: u32??,
+} where time_limit_seconds is not none, "time_limit_seconds is needed"
 
 pub type MachineNames = List<Text> where it.size > 0, "can't be empty"
 

@@ -154,8 +154,8 @@ test "a time limit that's missing or negative isn't taken for no limit" {
 }
 
 test "a value that's out of range is refused by name" {
-  no_time = page([waiting_job(1)]).replace(`"time_limit_seconds":600`, `"time_limit_seconds":0`)
-  expect failure_of([no_time]).contains("jobs[0].time_limit_seconds")
+  negative = page([waiting_job(1)]).replace(`"time_limit_seconds":600`, `"time_limit_seconds":-1`)
+  expect failure_of([negative]).contains("jobs[0].time_limit_seconds")
 
   nowhere = page([running_job(1)]).replace(`["a"]`, "[]")
   expect failure_of([no_jobs, nowhere]).contains("jobs[0].machines")

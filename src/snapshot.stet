@@ -1,6 +1,6 @@
 // Joins what the two servers reported into one picture of the cluster, with times counted from now.
 import json { Json }
-import ./cluster { Job, Machine, Period, Resources, Time, Use, memory_at, processors_at }
+import ./cluster { Job, Machine, Period, Positive, Resources, Time, Use, memory_at, processors_at }
 import ./queue { Queue, RunningJob, WaitingJob }
 
 pub data ListedMachine { name: Text, processors: u32, memory_mb: u32, is_down: Bool = false }
@@ -36,6 +36,9 @@ pub Mismatch is Shown {
 
 // How long a job that's still running after its time limit is expected to take to stop.
 const overdue_seconds = 60
+
+// How much longer a job with no time limit is expected to run.
+const unlimited_seconds = 365 * 24 * 60 * 60
 
 pub fn Snapshot.new(
   queue: Queue,
@@ -141,10 +144,19 @@ spec fn shares(job: RunningJob, name: Text, now: Moment, time: Int) -> Int {
   if is_running_at(job, now, time) { job.machines.count_of(name) } else { 0 }
 }
 
-// A job runs until its time limit, or for one more minute if that has passed.
+// A job runs until its time limit, or for one more minute if that has passed. With no limit, it
+// runs for 365 more days.
 spec fn is_running_at(job: RunningJob, now: Moment, time: Int) -> Bool {
-  limit = job.started.micros() + job.time_limit_seconds * 1_000_000
+  seconds = reported_seconds(job.time_limit_seconds)
+  if seconds == 0 { return time < 365 * 86_400 }
+
+  limit = job.started.micros() + seconds * 1_000_000
   if limit <= now.micros() { time < 60 } else { now.micros() + time * 1_000_000 < limit }
+}
+
+// A null counts as 0.
+spec fn reported_seconds(limit: u32??) -> Int {
+  if limit is some(some(seconds)) { Int(seconds) } else { 0 }
 }
 
 // The machine is closed in just those seconds that some of its maintenance touches.
@@ -173,11 +185,12 @@ spec fn Maintenance.touches(self, now: Moment, time: Int) -> Bool {
 }
 
 spec fn is_same_request(entry: QueuedJob, reported: WaitingJob) -> Bool {
+  seconds = reported_seconds(reported.time_limit_seconds)
   entry.priority == reported.priority
     and entry.job.machine_count == reported.machine_count
     and entry.job.resources.processors == reported.processors
     and entry.job.resources.memory == reported.memory_mb
-    and entry.job.length == reported.time_limit_seconds
+    and entry.job.length == if seconds == 0 { 365 * 86_400 } else { seconds }
 }
 
 spec fn are_those_listed(machines: Map<Text, Machine>, listed: [ListedMachine]) -> Bool {
@@ -302,11 +315,18 @@ fn names_in_maintenance(
   names
 }
 
+// Returns none if the job has no limit.
+fn time_limit(reported: u32??) -> Positive? {
+  some(some(seconds)) = reported else return none
+  Positive.of(seconds)
+}
+
 fn queued(job: WaitingJob) -> QueuedJob {
   resources = Resources { processors: job.processors, memory: job.memory_mb }
+  length = time_limit(job.time_limit_seconds) else unlimited_seconds
   QueuedJob {
     priority: job.priority,
-    job: Job { machine_count: job.machine_count, resources, length: job.time_limit_seconds },
+    job: Job { machine_count: job.machine_count, resources, length },
   }
 }
 
@@ -314,7 +334,11 @@ fn remaining_use(job: RunningJob, now: Moment) -> Use {
   claim result.resources.processors == job.processors and result.resources.memory == job.memory_mb
   claim every time: Time { result.period.covers(time) == is_running_at(job, now, time) }
 
-  left = (job.started - now).micros().ceil_div(1_000_000) + job.time_limit_seconds
+  left = match time_limit(job.time_limit_seconds) {
+    some(limit) => (job.started - now).micros().ceil_div(1_000_000) + limit
+    none => unlimited_seconds
+  }
+
   Use {
     period: Period { start: 0, end: if left > 0 { left } else { overdue_seconds } },
     resources: Resources { processors: job.processors, memory: job.memory_mb },
