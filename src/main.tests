@@ -496,6 +496,20 @@ test "a waiting job with no limit needs 365 days, so it starts after the mainten
   })
 }
 
+test "an empty maintenance period from yesterday is ignored"
+    with Peers = SmallCluster {
+      waiting: [Waits { processors: 32, limit: "0" }],
+      maintenance: [Closes { start: -24h, end: -24h }, Closes { start: 2h, end: 3h }],
+    } {
+  with_servers(story: () => {
+    expect printed_for("1:1G:20m") == Printed {
+      summary: ["1 machine up, 1 job waiting, 1 ahead of the class."],
+      rows: ["1:1G:20m 20m 20m 20m recommended"],
+      exit_code: 0,
+    }
+  })
+}
+
 fn busy_for_two_hours() -> SmallCluster {
   SmallCluster { running: [Runs { processors: 32, limit: "7200" }] }
 }
