@@ -510,6 +510,25 @@ test "an empty maintenance period from yesterday is ignored"
   })
 }
 
+test "a past period changes nothing, and any other has to end after it starts"
+    with Peers = SmallCluster {} {
+  with_servers(story: () => {
+    without = run_command("--lesson 90m 1:1G:20m")
+    start = 1h * each(-2, -1, 1, 2)
+    end = 1h * each(-2, -1, 1, 2)
+    Peers.maintenance = [Closes { start, end }]
+    run = run_command("--lesson 90m 1:1G:20m")
+    if start < 0s and end < 0s {
+      expect run == without
+    } else if start < end {
+      expect run.stderr == "" and run.exit_code == if start < 0s { 1 } else { 0 }
+    } else {
+      expect run.stdout == "" and run.exit_code == 3
+      expect run.stderr.contains("must end after it starts")
+    }
+  })
+}
+
 fn busy_for_two_hours() -> SmallCluster {
   SmallCluster { running: [Runs { processors: 32, limit: "7200" }] }
 }
