@@ -40,8 +40,7 @@
 - A waiting job is left out if the machines that are up or coming back could never hold it, and the
   output says how many of those were ahead of the class.
 - There's no forecast if a machine is listed twice, or if a running job or unfinished maintenance
-  names a machine that isn't listed. Nor is there one if any maintenance, even in the past, doesn't
-  end after it starts.
+  names a machine that isn't listed.
 - A job that's submitted, or sent back to the queue, after its place in the waiting list was read is
   seen only if it's found running.
 - A Date header is compared with the clock in whole seconds, once all of its reply has arrived.

@@ -84,7 +84,8 @@ refused.
                "processors": 64, "memory_mb": 65536, "time_limit_seconds": 7200}]}
 
 The machine server sends each list whole. `down` may be left out, and maintenance that names no
-machines is for all of them.
+machines is for all of them. A period whose start and end are both past is ignored, and any other has
+to end after it starts.
 
     GET /machines
     {"machines": [{"name": "n1", "processors": 64, "memory_mb": 262144, "down": false}]}
@@ -104,7 +105,8 @@ Proved, for every input, from the lists that were read to the rows of the table:
 - **The machines.** Just those that were read as up, or as down during their maintenance, are used.
   In every second, each carries all the running jobs that name it and haven't reached their limit,
   or had their last minute or their 365 days, and it's closed in just the seconds that its
-  maintenance touches. The lists are refused exactly when they disagree about which machines there are.
+  maintenance touches. The lists are refused exactly when they disagree about which machines there
+  are, or a maintenance period that isn't past doesn't end after it starts.
 - **No harm.** Wherever the forecast places a job, the machine has the processors and memory for it
   and for all that's running or placed there, and has no maintenance until the job ends.
 - **The queue.** Every waiting job gets its turn, once and in order. It's placed at the earliest time

@@ -521,7 +521,9 @@ test "a past period changes nothing, and any other has to end after it starts"
     if start < 0s and end < 0s {
       expect run == without
     } else if start < end {
-      expect run.stderr == "" and run.exit_code == if start < 0s { 1 } else { 0 }
+      finish = if start < 0s { "{end / 1h}h20m" } else { "20m" }
+      expect run.stderr == "" and run.stdout.contains(" {finish}  ")
+      expect run.exit_code == if finish == "2h20m" { 1 } else { 0 }
     } else {
       expect run.stdout == "" and run.exit_code == 3
       expect run.stderr.contains("must end after it starts")

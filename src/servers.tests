@@ -161,7 +161,7 @@ test "a value that's out of range is refused by name" {
   expect failure_of([no_jobs, nowhere]).contains("jobs[0].machines")
 
   backward = `{"maintenance": [{"start": "2027-03-02T00:00:00Z", "end": "2027-03-01T00:00:00Z"}]}`
-  expect failure_of([no_jobs, no_jobs, backward]).contains("must end after it starts")
+  expect failure_of([no_jobs, no_jobs, backward, one_machine]).contains("must end after it starts")
 }
 
 // ## The clock

@@ -7,7 +7,6 @@ pub data ListedMachine { name: Text, processors: u32, memory_mb: u32, is_down: B
 
 // Maintenance that names no machines is for the whole cluster.
 pub data Maintenance { start: Moment, end: Moment, machines: List<Text> = [] }
-  where start < end, "must end after it starts"
 
 pub ListedMachine is Json { is_down as "down" }
 pub Maintenance is Json
@@ -23,6 +22,7 @@ pub type Mismatch =
   | repeated_machine(name: Text)
   | job_on_unknown_machine(id: Int, name: Text)
   | maintenance_on_unknown_machine(name: Text)
+  | maintenance_without_length(start: Moment, end: Moment)
 
 pub Mismatch is Shown {
   fn text(self) -> LogLine {
@@ -30,6 +30,8 @@ pub Mismatch is Shown {
       :repeated_machine(name) => "machine {name} is listed twice"
       :job_on_unknown_machine(id, name) => "job {id} runs on machine {name}, which isn't listed"
       :maintenance_on_unknown_machine(name) => "machine {name} has maintenance, but isn't listed"
+      :maintenance_without_length(start, end) =>
+        "the maintenance from {start} to {end} must end after it starts"
     }
   }
 }
@@ -46,11 +48,12 @@ pub fn Snapshot.new(
   maintenance: [Maintenance],
   now: Moment,
 ) -> Snapshot {
-  // The lists are refused exactly when they disagree about which machines there are.
+  // The lists are refused exactly when they disagree about which machines there are, or some
+  // maintenance that isn't past doesn't end after it starts.
   claim succeeds
     == (has_no_repeats(listed)
       and every job in queue.running { are_listed(job.machines, listed) }
-      and every entry in maintenance { entry.end <= now or are_listed(entry.machines, listed) })
+      and every entry in maintenance { entry.is_accepted(listed, now) })
 
   // The machines are those that are up or will come back, and each has all of its own jobs and
   // maintenance.
@@ -96,9 +99,7 @@ pub fn Snapshot.new(
 
   for at, entry in maintenance {
     invariant are_those_listed(machines, listed)
-    invariant every earlier in maintenance[..at] {
-      earlier.end <= now or are_listed(earlier.machines, listed)
-    }
+    invariant every earlier in maintenance[..at] { earlier.is_accepted(listed, now) }
 
     invariant every name, machine in machines {
       carries_jobs(machine.running, name, queue.running, now)
@@ -170,6 +171,12 @@ spec fn follows_maintenance(
     closed.any(period => period.covers(time))
       == maintenance.any(entry => entry.is_for(name) and entry.touches(now, time))
   }
+}
+
+spec fn Maintenance.is_past(self, now: Moment) -> Bool { @start <= now and @end <= now }
+
+spec fn Maintenance.is_accepted(self, listed: [ListedMachine], now: Moment) -> Bool {
+  @is_past(now) or (@start < @end and are_listed(@machines, listed))
 }
 
 spec fn Maintenance.is_for(self, name: Text) -> Bool { @machines.is_empty() or @machines.has(name) }
@@ -260,12 +267,18 @@ spec fn has_job_added(
 }
 
 fn add_maintenance(edit machines: Map<Text, Machine>, entry: Maintenance, now: Moment) {
-  claim succeeds == (entry.end <= now or every name in entry.machines { (old machines).has(name) })
+  claim succeeds
+    == (entry.is_past(now)
+      or (entry.start < entry.end and every name in entry.machines { (old machines).has(name) }))
   claim every name: Text { machines.has(name) == (old machines).has(name) }
   claim if succeeds {
     every name, before in old machines {
       has_maintenance_added(before, machines[name], entry, entry.is_for(name), now)
     }
+  }
+
+  if now < entry.start and entry.end <= entry.start {
+    fail Mismatch.maintenance_without_length(entry.start, entry.end)
   }
 
   period = remaining_period(entry, now) else return
@@ -347,6 +360,7 @@ fn remaining_use(job: RunningJob, now: Moment) -> Use {
 
 // Returns the part of the maintenance that's still to come, rounded outward to whole seconds.
 fn remaining_period(maintenance: Maintenance, now: Moment) -> Period? {
+  proved require maintenance.end <= now or maintenance.start < maintenance.end
   claim (result is none) == (maintenance.end <= now)
   claim if result is some(period) {
     now.micros() + period.start * 1_000_000 <= max(maintenance.start, now).micros()
