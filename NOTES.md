@@ -1,16 +1,7 @@
 # Notes
 
 ## Open questions
-- **Should a slow run give up, or come off the lesson?** Now it does neither. The reading never ends
-  if jobs keep coming faster than the server pages them, and a queue of 100,000 can take about a
-  minute to play forward. A time limit would also refuse a large cluster that's only slow.
-- **What do the two servers speak?** SPEC.md names no protocol, so README.md defines a small JSON
-  one. A real scheduler needs an adapter in front of it.
-- **Where does the class stand in the queue?** Behind every waiting job, unless the instructor
-  gives its priority.
-- **What if the running jobs already break a rule?** A list that's read in pages can show a job that
-  has just ended beside the one that took its place, and maintenance can be announced over a running
-  job. Such jobs are taken as they're reported, and the forecast adds nothing where there's no room.
+None.
 
 ## Rules that must always hold
 1. A job that's seen both waiting and running is counted once, and a job that starts during the
@@ -33,6 +24,8 @@
   Priorities don't change as jobs wait, and partitions, quotas and dependencies aren't modeled.
 - Of the machines that can start a job soonest, it gets those that the server lists first.
 - A job may end just as maintenance starts.
+- Running jobs are taken as they're reported, even if they overfill a machine or run into
+  maintenance. The forecast adds nothing where there's no room.
 - A job that's running past its time limit holds its machines for one more minute.
 - A running job that names a machine twice holds its processors and memory there twice.
 - A machine that comes back still carries any job that's reported as running on it.
@@ -44,6 +37,8 @@
 - A job that's submitted, or sent back to the queue, after its place in the waiting list was read is
   seen only if it's found running.
 - A Date header is compared with the clock in whole seconds, once all of its reply has arrived.
+- There's no overall time limit, and a slow run doesn't come off the lesson. The reading never ends
+  if jobs keep coming faster than the server pages them.
 - A call has 30 seconds, and three tries if the server is unreachable, busy or failing. It gives up
   at once if the server asks it to wait for minutes.
 - An exercise's memory and time need units, and 1G is 1,024M. They're rounded up to a megabyte and a
