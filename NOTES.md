@@ -5,14 +5,16 @@ None.
 
 ## Rules that must always hold
 1. A job that's seen both waiting and running is counted once, and a job that starts during the
-   reading isn't missed. If it's seen only as waiting, rule 7 keeps its machines for it.
+   reading isn't missed. If it's seen only as waiting and would start at once, rule 7 keeps its
+   machines for it. README.md says what can't be known.
 2. The forecast never gives a machine more processors or memory than it has.
 3. The forecast never runs a job into maintenance, or places one on a machine that's down, unless
    that has come back from maintenance.
 4. A job starts as soon as it can without delaying any job ahead of it.
 5. An exercise is recommended only if the last student's forecast finish fits the lesson.
 6. Nothing is recommended from a partial reading of the cluster.
-7. A waiting job that would start at once never loses its machines to the class, and is counted once.
+7. A waiting job that would start at once never loses its machines to the class, and is counted
+   once.
 8. Nothing is recommended when a reply shows the clock to be more than two minutes off.
 
 ## Other rules

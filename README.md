@@ -53,11 +53,12 @@ without `--priority`. Jobs on hundreds of machines each can make it ten times as
 ## What it can't know
 - A job that starts late in the reading is seen only as waiting, so it holds the machines that the
   forecast would give it at once, which may not be the ones that it got. If it had no room in what
-  was read, as when the job before it has only just ended, `--priority` may put the class ahead of it.
+  was read, as when the job before it has only just ended, `--priority` may put the class ahead of
+  it. One that was also submitted during the reading may not be seen at all.
 - A job that could start at once may really be waiting for something else, such as a quota. The
   forecast is then too gloomy.
-- If the replies have no Date header that can be read, this computer's clock is trusted. A clock that's
-  fast then makes jobs seem closer to their end, and an exercise may be wrongly recommended.
+- If the replies have no Date header that can be read, this computer's clock is trusted. A clock
+  that's fast then makes jobs seem closer to their end, and an exercise may be wrongly recommended.
 
 ## What the servers send
 Times are RFC 3339, and other fields are ignored. A reply may be gzipped, and may hold up to 1 GB.
@@ -84,8 +85,8 @@ refused.
                "processors": 64, "memory_mb": 65536, "time_limit_seconds": 7200}]}
 
 The machine server sends each list whole. `down` may be left out, and maintenance that names no
-machines is for all of them. A period whose start and end are both past is ignored, and any other has
-to end after it starts.
+machines is for all of them. A period whose start and end are both past is ignored, and any other
+has to end after it starts.
 
     GET /machines
     {"machines": [{"name": "n1", "processors": 64, "memory_mb": 262144, "down": false}]}
@@ -98,8 +99,9 @@ Proved, for every input, from the lists that were read to the rows of the table:
 - **Reading.** No forecast is printed unless all four lists were read without a failure. A list of
   jobs has every job of every page, and ends only where the server said that no job came after. The
   waiting list is read before the running one.
-- **The clock.** No forecast is printed unless every successful reply passed the check of the clock, which
-  fails exactly when the Date that it reads is more than two minutes from the time that it's given.
+- **The clock.** No forecast is printed unless every successful reply passed the check of the clock.
+  That fails exactly when the Date that it reads is more than two minutes, in whole seconds, from
+  the time that it's given.
 - **Each job once.** Joining those two lists keeps each job exactly once, as running if it was seen
   running. The waiting jobs go by priority, then by submission time, and then by id.
 - **The machines.** Just those that were read as up, or as down during their maintenance, are used.
@@ -112,8 +114,8 @@ Proved, for every input, from the lists that were read to the rows of the table:
 - **The queue.** Every waiting job gets its turn, once and in order. It's placed at the earliest time
   when enough machines have room, on the first of them in the list, and moves no other job. It's left
   out exactly when too few machines could hold it even if they were idle.
-- **Who goes first.** Each job that would start at once, or that the class doesn't outrank, keeps that
-  time and those machines, and is counted once. No other waiting job holds anything.
+- **Who goes first.** Each job that would start at once, or that the class doesn't outrank, keeps
+  that time and those machines, and is counted once. No other waiting job holds anything.
 - **The class.** A job for each student is then placed in the same way. The first, middle and last
   finishes are those of these jobs, and the exercise is recommended exactly when all of them end
   within the lesson. It's called too large exactly when none of the machines could hold it.
