@@ -1,7 +1,11 @@
 # Notes
 
 ## Open questions
-None.
+- Should a job that exactly fills a reservation have a place? The forecast counts whole seconds from
+  now, so rounding both ends inward would refuse three hours of work in a reservation from 09:00 to
+  12:00. It's taken to fit: a reservation that hasn't begun opens at the forecast's next whole
+  second, and keeps its length. So on the forecast's clock, it may close a fraction of a second
+  late.
 
 ## Rules that must always hold
 1. A job that's seen both waiting and running is counted once, and a job that starts during the
@@ -11,11 +15,15 @@ None.
 3. The forecast never runs a job into maintenance, or places one on a machine that's down, unless
    that has come back from maintenance.
 4. A job starts as soon as it can without delaying any job ahead of it.
-5. An exercise is recommended only if the last student's forecast finish fits the lesson.
+5. An exercise is recommended only if every student's job has a place, and ends within the lesson.
 6. Nothing is recommended from a partial reading of the cluster.
 7. A waiting job that would start at once never loses its machines to the class, and is counted
    once.
 8. Nothing is recommended when a reply shows the clock to be more than two minutes off.
+9. No job is ever placed outside its partition or its reservation, nor, if it has no reservation,
+   where it would run into one.
+10. A cluster with no partitions or reservations gets the answers that the other rules alone would
+    give, about as fast.
 
 ## Other rules
 - The students all submit at the moment when the reading ends, by this computer's clock, and the
@@ -23,22 +31,31 @@ None.
 - Each exercise is forecast by itself, as the only one that the class runs.
 - The middle student is the one who brings the class to half done: the 15th of 30.
 - Jobs of equal priority go by submission time and then by id, and the class goes behind them all.
-  Priorities don't change as jobs wait, and partitions, quotas and dependencies aren't modeled.
-- Of the machines that can start a job soonest, it gets those that the server lists first.
-- A job may end just as maintenance starts.
+  Priorities don't change as jobs wait, and quotas and dependencies aren't modeled.
+- Of the machines that a job may use and that can start it soonest, it gets those that the server
+  lists first.
+- A job may end just as maintenance starts, or a reservation that it keeps out of. Those are rounded
+  outward to whole seconds. For its own jobs, what's left of a reservation is rounded down.
 - Running jobs are taken as they're reported, even if they overfill a machine or run into
-  maintenance. The forecast adds nothing where there's no room.
+  maintenance or a reservation. The forecast adds nothing where there's no room.
 - A job that's running past its time limit holds its machines for one more minute.
 - A running job that names a machine twice holds its processors and memory there twice.
 - A machine that comes back still carries any job that's reported as running on it.
 - A machine in maintenance counts as up unless the server says that it's down.
 - A waiting job is left out if the machines that are up or coming back could never hold it, and the
   output says how many of those were ahead of the class.
-- There's no forecast if a machine is listed twice, or if a running job or unfinished maintenance
-  names a machine that isn't listed.
+- There's no forecast if a machine is listed twice, or if a running job, unfinished maintenance or
+  an unfinished reservation names a machine that isn't listed.
+- A past reservation's name may be used again.
+- Machines have the same partitions if they list the same names, in any order and however often.
+  Those that are down count too, there and for the names that `--partition` takes.
+- An empty name given to `--partition` or `--reservation` doesn't mean none. It's looked up like any
+  other.
+- With `--partition` alone, `The class may use` counts a machine even while it's reserved.
 - A job that's submitted, or sent back to the queue, after its place in the waiting list was read is
   seen only if it's found running.
 - A Date header is compared with the clock in whole seconds, once all of its reply has arrived.
+  That of a reply that failed is ignored, even a 404 that means there are no reservations.
 - There's no overall time limit, and a slow run doesn't come off the lesson. The reading never ends
   if jobs keep coming faster than the server pages them.
 - A call has 30 seconds, and three tries if the server is unreachable, busy or failing. It gives up
