@@ -1,5 +1,5 @@
 // Short ways to write a cluster in a test.
-import ./cluster { Job, Machine, Period, Positive, Resources, Time, Use }
+import ./cluster { Job, Machine, Period, Positive, Resources, Scope, Time, Use }
 import ./queue { MachineNames, RunningJob, WaitingJob }
 
 pub const now = Moment.from_seconds(1_800_000_000)
@@ -9,11 +9,13 @@ pub fn machine(
   memory: u32 = 100,
   running: [Use] = [],
   maintenance: [(Time, Time)] = [],
+  partitions: [Text] = [],
 ) -> Machine {
   Machine {
     capacity: Resources { processors, memory },
     running,
     maintenance: maintenance.map(((start, end)) => Period { start, end }),
+    partitions,
   }
 }
 
@@ -26,8 +28,14 @@ pub fn job(
   length: Positive,
   memory: u32 = 0,
   machine_count: Positive = 1,
+  partition: Text? = none,
 ) -> Job {
-  Job { machine_count, resources: Resources { processors, memory }, length }
+  Job {
+    machine_count,
+    resources: Resources { processors, memory },
+    length,
+    scope: Scope { partition },
+  }
 }
 
 pub fn waiting_job(id: Int, priority: Int = 0, waited: Duration = 0s) -> WaitingJob {

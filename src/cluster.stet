@@ -22,12 +22,28 @@ pub spec fn memory_at(all_uses: [Use], time: Int) -> Int {
   all_uses.sum(use => if use.period.covers(time) { Int(use.resources.memory) } else { 0 })
 }
 
-pub data Machine { capacity: Resources, running: List<Use>, maintenance: List<Period> }
+pub data Machine {
+  capacity: Resources,
+  running: List<Use>,
+  maintenance: List<Period>,
+  partitions: List<Text> = [],
+}
+
+// Where a job may run. With no partition, it may use any machine.
+pub data Scope { partition: Text? = none }
 
 // What a job asks for: the same resources on each of its machines, all at once, for `length`
 // seconds.
-pub data Job { machine_count: Positive = 1, resources: Resources, length: Positive }
-  where resources.processors >= 1
+pub data Job {
+  machine_count: Positive = 1,
+  resources: Resources,
+  length: Positive,
+  scope: Scope = Scope {},
+} where resources.processors >= 1
+
+pub fn Machine.is_in(self, scope: Scope) -> Bool {
+  not (scope.partition is some(name) and not @partitions.has(name))
+}
 
 pub fn Resources.can_hold(self, need: Resources) -> Bool {
   need.processors <= @processors and need.memory <= @memory

@@ -1,14 +1,18 @@
 // When the students would finish an exercise, if they all submitted it now.
-import ./cluster { Job, Positive, Time }
-import ./rules { Booking, booked_memory, booked_processors, follow_rules, is_too_large }
+import ./cluster { Job, Machine, Positive, Time }
+import ./rules {
+  Booking, booked_memory, booked_processors, follow_rules, has_too_few, is_too_large,
+}
 import ./schedule { Schedule }
 import ./snapshot { QueuedJob, Snapshot }
 
 // The waiting jobs that go before the class. Those behind it can't delay it, so they hold nothing.
+// A job with no place is `too_large` for the whole cluster, or else `unplaced`.
 pub type Backlog {
   pub readonly schedule: Schedule,
   pub readonly placed: Int,
   pub readonly too_large: Int,
+  pub readonly unplaced: Int,
 }
 
 // The class submits last, so it loses a tie. With no priority, it's behind every job. It's also
@@ -26,12 +30,19 @@ pub fn Backlog.new(snapshot: Snapshot, class_priority: Int?) -> Backlog {
 
   claim result.too_large
     == result.schedule.bookings.count(ahead => is_too_large(ahead.job, snapshot.machines))
-  claim result.placed == result.schedule.bookings.size - result.too_large
+  claim result.placed == result.schedule.bookings.count(ahead => ahead.placement is not none)
+  claim result.unplaced == result.schedule.bookings.size - result.placed - result.too_large
 
   // The jobs behind the class are played too, since they decide which later ones start at once, and
   // on which machines.
   var without_class = Schedule(snapshot.machines)
-  var backlog = Backlog { schedule: Schedule(snapshot.machines), placed: 0, too_large: 0 }
+  var backlog = Backlog {
+    schedule: Schedule(snapshot.machines),
+    placed: 0,
+    too_large: 0,
+    unplaced: 0,
+  }
+
   for at, queued in snapshot.waiting {
     invariant backlog.schedule.machines() == snapshot.machines
     invariant without_class.machines() == snapshot.machines
@@ -43,17 +54,32 @@ pub fn Backlog.new(snapshot: Snapshot, class_priority: Int?) -> Backlog {
     invariant holds_no_more(backlog.schedule.bookings, without_class.bookings)
     invariant backlog.too_large
       == backlog.schedule.bookings.count(ahead => is_too_large(ahead.job, snapshot.machines))
-    invariant backlog.placed + backlog.too_large == backlog.schedule.bookings.size
+    invariant backlog.placed
+      == backlog.schedule.bookings.count(ahead => ahead.placement is not none)
+    invariant backlog.placed + backlog.too_large + backlog.unplaced
+      == backlog.schedule.bookings.size
 
     placement = without_class.place(queued.job)
     is_outranked = class_priority is some(priority) and queued.priority < priority
     if is_outranked and placement?.start != 0 { continue }
 
     backlog.schedule.book(queued.job, placement)
-    if placement is none { backlog.too_large += 1 } else { backlog.placed += 1 }
+    if placement is not none {
+      backlog.placed += 1
+    } else if exceeds_cluster(queued.job, snapshot.machines) {
+      backlog.too_large += 1
+    } else {
+      backlog.unplaced += 1
+    }
   }
 
   backlog
+}
+
+fn exceeds_cluster(job: Job, machines: [Machine]) -> Bool {
+  claim result == is_too_large(job, machines)
+
+  machines.count(machine => machine.capacity.can_hold(job.resources)) < job.machine_count
 }
 
 // `turns` and `waiting` have the same jobs at the same positions.
@@ -96,7 +122,7 @@ pub type Verdict = recommended(Finishes) | too_slow(Finishes) | too_large
 pub fn Backlog.forecast(self, exercise: Job, students: Positive, lesson: Duration) -> Verdict {
   claim if result is :recommended(finishes) { finishes.last * 1_000_000 <= lesson.micros() }
   claim if result is :too_slow(finishes) { finishes.last * 1_000_000 > lesson.micros() }
-  claim (result is :too_large) == is_too_large(exercise, @schedule.machines())
+  claim (result is :too_large) == has_too_few(exercise, @schedule.machines())
 
   // The finishes are those of a job for each student, placed by the rules behind the backlog. The
   // exercise is recommended exactly when every one of those jobs ends within the lesson.
@@ -143,7 +169,7 @@ spec fn is_summary_of(finishes: Finishes, times: [Int]) -> Bool {
 // Places a job for each student, and returns when each would finish.
 fn submit_class(edit schedule: Schedule, exercise: Job, students: Positive) -> List<Time>? {
   claim schedule.machines() == (old schedule).machines()
-  claim (result is none) == is_too_large(exercise, schedule.machines())
+  claim (result is none) == has_too_few(exercise, schedule.machines())
   claim follow_rules(schedule.machines(), schedule.bookings, (old schedule.bookings).size)
   claim if result is some(times) {
     times.size == students and adds_class(old schedule.bookings, schedule.bookings, exercise, times)
@@ -151,7 +177,7 @@ fn submit_class(edit schedule: Schedule, exercise: Job, students: Positive) -> L
 
   var times = List<Time>()
   for student in 0..students {
-    invariant student == 0 or not is_too_large(exercise, schedule.machines())
+    invariant student == 0 or not has_too_few(exercise, schedule.machines())
 
     placement = try schedule.place(exercise)
     times.push(placement.start + exercise.length)

@@ -310,8 +310,16 @@ test "waiting jobs that can never run are reported" {
 
 // Each machine has 32 processors and 64G, and each job takes 1G. Times count from the reading, and
 // a limit is written as its JSON.
-data Node { name: Text, is_down: Bool = false }
-data Waits { priority: Int = 1, machine_count: Int = 1, processors: Int, limit: Text }
+data Node { name: Text, is_down: Bool = false, partitions: List<Text> = [] }
+
+data Waits {
+  priority: Int = 1,
+  machine_count: Int = 1,
+  processors: Int,
+  limit: Text,
+  partition: Text = "",
+}
+
 data Runs { ran: Duration = 0s, processors: Int, limit: Text }
 data Closes { start: Duration, end: Duration, machines: List<Text> = [] }
 
@@ -352,12 +360,19 @@ fn SmallCluster.items(self, request: PeerRequest, at: Moment) -> List<Text> {
 }
 
 fn Node.json(self) -> Text {
-  json.encode(ListedMachine { name: @name, processors: 32, memory_mb: 65536, is_down: @is_down })
+  json.encode(ListedMachine {
+    name: @name,
+    processors: 32,
+    memory_mb: 65536,
+    is_down: @is_down,
+    partitions: @partitions,
+  })
 }
 
 fn Waits.json(self, id: Int, at: Moment) -> Text {
   """
     \{"id": {id}, "priority": {@priority}, "submitted": "{at}", "machine_count": {@machine_count},
+    "partition": "{@partition}",
     "processors": {@processors}, "memory_mb": 1024, "time_limit_seconds": {@limit}\}
     """
 }
@@ -569,6 +584,25 @@ test "a slow reading isn't taken for a wrong clock" with Peers = busy_for_two_ho
   with_servers(story: () => {
     for peer in ["queue", "machines"] { set_peer(peer, :slow(29s)) }
     expect printed_for("1:1G:20m").exit_code == 1
+  })
+}
+
+// ## Partitions and reservations
+
+test "a job in an unknown partition holds nothing, and is reported"
+    with Peers = SmallCluster {
+      nodes: [Node { name: "n1", partitions: ["batch"] }],
+      waiting: [Waits { processors: 32, limit: "3600", partition: "old" }],
+    } {
+  with_servers(story: () => {
+    expect printed_for("1:1G:10m") == Printed {
+      summary: [
+        "1 machine up, 1 job waiting, 0 ahead of the class.",
+        "No place in a partition or reservation: 1 waiting job.",
+      ],
+      rows: ["1:1G:10m 10m 10m 10m recommended"],
+      exit_code: 0,
+    }
   })
 }
 

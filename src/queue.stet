@@ -11,6 +11,7 @@ pub data WaitingJob {
   processors: Positive,
   memory_mb: u32,
   time_limit_seconds: u32??,
+  partition: Text? = none,
 } where time_limit_seconds is not none, "time_limit_seconds is needed"
 
 pub data RunningJob {

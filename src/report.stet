@@ -20,6 +20,11 @@ pub fn describe_cluster(snapshot: Snapshot, backlog: Backlog) -> Text {
     text.add("Left out: {jobs} too large for the machines that are up.\n")
   }
 
+  if backlog.unplaced > 0 {
+    jobs = backlog.unplaced.with_noun("waiting job", "waiting jobs")
+    text.add("No place in a partition or reservation: {jobs}.\n")
+  }
+
   text
 }
 

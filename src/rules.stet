@@ -1,6 +1,6 @@
 // The scheduler's rules, stated on plain lists for the claims to use. They share no code with the
 // schedule that's proved to follow them.
-import ./cluster { Job, Machine, Time, memory_at, processors_at }
+import ./cluster { Job, Machine, Scope, Time, memory_at, processors_at }
 
 // `machines` has positions in the list of machines.
 pub data Placement { start: Time, machines: List<Size> }
@@ -35,12 +35,12 @@ pub spec fn is_free_place(
   }
 }
 
-// The job starts as soon as enough machines are free, and is refused only if it's too large.
+// The job starts as soon as enough machines are free, and is refused only if they never are.
 pub spec fn is_right_after(machines: [Machine], earlier: [Booking], booking: Booking) -> Bool {
   job = booking.job
-  placement = booking.placement else return is_too_large(job, machines)
+  placement = booking.placement else return has_too_few(job, machines)
   is_complete(placement, job, machines.size)
-    and not is_too_large(job, machines)
+    and not has_too_few(job, machines)
     and (every time in 0..placement.start {
       free_count(machines, earlier, job, time) < job.machine_count
     })
@@ -54,10 +54,22 @@ pub spec fn is_right_after(machines: [Machine], earlier: [Booking], booking: Boo
 
 // Even if they were all idle, too few of the machines could hold the job.
 pub spec fn is_too_large(job: Job, machines: [Machine]) -> Bool {
-  machines.count(machine => {
-    job.resources.processors <= machine.capacity.processors
-      and job.resources.memory <= machine.capacity.memory
-  }) < job.machine_count
+  machines.count(machine => could_hold(machine, job)) < job.machine_count
+}
+
+// The same, of the machines that the job may use.
+pub spec fn has_too_few(job: Job, machines: [Machine]) -> Bool {
+  machines.count(machine => may_use(job.scope, machine) and could_hold(machine, job))
+    < job.machine_count
+}
+
+pub spec fn could_hold(machine: Machine, job: Job) -> Bool {
+  job.resources.processors <= machine.capacity.processors
+    and job.resources.memory <= machine.capacity.memory
+}
+
+pub spec fn may_use(scope: Scope, machine: Machine) -> Bool {
+  if scope.partition is some(name) { machine.partitions.has(name) } else { true }
 }
 
 // The job has as many machines as it asked for, and they're all different.
@@ -94,6 +106,7 @@ pub spec fn is_free(
           + booked_memory(bookings, index, time)
           + job.resources.memory
         <= machine.capacity.memory
+      and may_use(job.scope, machine)
       and every closed in machine.maintenance { not closed.covers(time) }
   }
 }

@@ -3,8 +3,8 @@
 // slip into a gap that delays nobody ahead of it.
 import ./cluster { Job, Machine, Positive, Time, Use, memory_at, processors_at }
 import ./rules {
-  Booking, Placement, are_distinct_below, booked_memory, booked_processors, free_count, is_complete,
-  is_free, is_free_place, is_right_after, is_too_large, take_free_places,
+  Booking, Placement, are_distinct_below, booked_memory, booked_processors, could_hold, free_count,
+  has_too_few, is_complete, is_free, is_free_place, is_right_after, may_use, take_free_places,
 }
 import ./timeline { Timeline }
 
@@ -51,7 +51,7 @@ pub fn Schedule.new(machines: [Machine]) -> Schedule {
   Schedule { timelines: machines.map(machine => Timeline(machine)), bookings: proof_only([]) }
 }
 
-// Places a job behind all that are placed already. Returns none if the cluster is too small for it.
+// Places a job behind all that are placed already. Returns none if there's no place for it.
 pub fn Schedule.place(edit self, job: Job) -> Placement? {
   claim @machines() == (old self).machines()
   claim @bookings == old @bookings + [Booking { job, placement: result }]
@@ -62,7 +62,7 @@ pub fn Schedule.place(edit self, job: Job) -> Placement? {
     if is_before(time, result?.start) { not can_start(old @timelines, job, time) }
   }
 
-  claim (result is none) == is_too_large(job, @machines())
+  claim (result is none) == has_too_few(job, @machines())
   claim if result is none { @timelines == old @timelines }
   claim if result is some(placement) { takes_first_free(old @timelines, job, placement) }
   claim if result is some(placement) { is_complete(placement, job, @timelines.size) }
@@ -196,14 +196,14 @@ fn first_placement(timelines: [Timeline], job: Job) -> Placement? {
     if is_before(time, result?.start) { not can_start(timelines, job, time) }
   }
 
-  claim (result is none) == is_too_large(job, machines_of(timelines))
+  claim (result is none) == has_too_few(job, machines_of(timelines))
   claim if result is some(placement) { takes_first_free(timelines, job, placement) }
 
   // Each machine's first possible start, from `start` on.
   var starts = timelines.map(timeline => timeline.first_start(job, 0))
   loop {
     invariant all_have_room(timelines, job, starts) and skip_no_chance(timelines, job, starts)
-    invariant lack_only_small(timelines, job, starts)
+    invariant lack_only_unfit(timelines, job, starts)
 
     // The job needs all of its machines at once, so it can't start before that many are ready.
     soonest = nth_earliest(starts, job.machine_count)
@@ -214,7 +214,7 @@ fn first_placement(timelines: [Timeline], job: Job) -> Placement? {
     prove starts.count(start => start is not none)
       == timelines
         .map(timeline => timeline.machine)
-        .count(machine => machine.capacity.can_hold(job.resources))
+        .count(machine => may_use(job.scope, machine) and could_hold(machine, job))
 
     start = try soonest
 
@@ -222,7 +222,7 @@ fn first_placement(timelines: [Timeline], job: Job) -> Placement? {
     var machines = List<Size>()
     for index, timeline in timelines {
       invariant all_have_room(timelines, job, starts) and are_distinct_below(machines, index)
-      invariant skip_no_chance(timelines, job, starts) and lack_only_small(timelines, job, starts)
+      invariant skip_no_chance(timelines, job, starts) and lack_only_unfit(timelines, job, starts)
       invariant machines.size <= timelines[..index].count(each => each.has_room(job, start))
       invariant if can_start(timelines, job, start) {
         every earlier in 0..index {
@@ -288,9 +288,11 @@ spec fn skip_no_chance(timelines: [Timeline], job: Job, starts: [Time?]) -> Bool
   }
 }
 
-// The machines that have no start are those that are too small.
-spec fn lack_only_small(timelines: [Timeline], job: Job, starts: [Time?]) -> Bool {
+// The machines that have no start are those that are too small, or that the job may not use.
+spec fn lack_only_unfit(timelines: [Timeline], job: Job, starts: [Time?]) -> Bool {
   starts.size == timelines.size and every index in 0..starts.size {
-    (starts[index] is not none) == timelines[index].machine.capacity.can_hold(job.resources)
+    (starts[index] is not none)
+      == (may_use(job.scope, timelines[index].machine)
+        and could_hold(timelines[index].machine, job))
   }
 }

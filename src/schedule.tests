@@ -32,6 +32,20 @@ test "a job that can never run holds up nobody" {
   expect starts_of([], [job(1, 1)]) == [none]
 }
 
+test "a job gets the first machines that list its partition, and one with none gets any" {
+  var schedule = Schedule([
+    machine(4),
+    machine(4, partitions: ["gpu"]),
+    machine(4, partitions: ["short", "batch"]),
+    machine(4, partitions: ["batch"]),
+  ])
+  expect schedule.place(job(4, 5, partition: "batch")) == Placement { start: 0, machines: [2] }
+  expect schedule.place(job(4, 5, partition: "short")) == Placement { start: 5, machines: [2] }
+  expect schedule.place(job(4, 5, machine_count: 2)) == Placement { start: 0, machines: [0, 1] }
+  expect schedule.place(job(4, 5, partition: each("Batch", "bat", "batch "))) is none
+  expect schedule.place(job(4, 5, machine_count: 3, partition: "batch")) is none
+}
+
 // ## A slow model, which tries every second in turn
 
 type Few = u32 where 1 <= it <= 4

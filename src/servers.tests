@@ -94,6 +94,22 @@ test "a machine is up unless the server says that it's down" {
   expect read_from(edit http).machines == [machine(1), machine(3)]
 }
 
+test "a partition that's missing, null or empty is none" {
+  (one, several, name) = each(
+    ("", "", ""),
+    (`"partition": null,`, `"partitions": null,`, ""),
+    (`"partition": "",`, `"partitions": [],`, ""),
+    (`"partition": "gpu",`, `"partitions": ["gpu"],`, "gpu"),
+  )
+  waiting = page([waiting_job(1)]).replace(`"id"`, "{one}\"id\"")
+  machines = one_machine.replace(`"name"`, "{several}\"name\"")
+  var http = replying([waiting, no_jobs, no_jobs, no_maintenance, machines])
+  cluster = read_from(edit http)
+  partitions: List<Text> = if name == "" { [] } else { [name] }
+  expect cluster.machines[0].partitions == partitions
+  expect cluster.waiting[0].job.scope.partition == partitions.first()
+}
+
 test "a state that's neither true nor false isn't taken for up" {
   state = each(`"true"`, `"drained"`, "1")
   machines = one_machine.replace(`"rack": 3`, "\"down\": {state}")

@@ -1,9 +1,17 @@
 // Joins what the two servers reported into one picture of the cluster, with times counted from now.
 import json { Json }
-import ./cluster { Job, Machine, Period, Positive, Resources, Time, Use, memory_at, processors_at }
+import ./cluster {
+  Job, Machine, Period, Positive, Resources, Scope, Time, Use, memory_at, processors_at,
+}
 import ./queue { Queue, RunningJob, WaitingJob }
 
-pub data ListedMachine { name: Text, processors: u32, memory_mb: u32, is_down: Bool = false }
+pub data ListedMachine {
+  name: Text,
+  processors: u32,
+  memory_mb: u32,
+  is_down: Bool = false,
+  partitions: List<Text> = [],
+}
 
 // Maintenance that names no machines is for the whole cluster.
 pub data Maintenance { start: Moment, end: Moment, machines: List<Text> = [] }
@@ -62,6 +70,7 @@ pub fn Snapshot.new(
   claim if succeeds {
     result.machines.size == usable.size and every index, machine in result.machines {
       has_capacity(machine, usable[index])
+        and machine.partitions == usable[index].partitions
         and carries_jobs(machine.running, usable[index].name, queue.running, now)
         and follows_maintenance(machine.maintenance, usable[index].name, maintenance, now)
     }
@@ -113,7 +122,10 @@ pub fn Snapshot.new(
   serving = listed.filter(entry => not entry.is_down or maintained.has(entry.name))
   prove serving == usable
   Snapshot {
-    machines: serving.map(entry => machines[entry.name]),
+    machines: serving.map(entry => Machine {
+      ..machines[entry.name],
+      partitions: entry.partitions,
+    }),
     coming_back: serving.count(entry => entry.is_down),
     waiting: queue.waiting_in_order().map(job => queued(job)),
   }
@@ -198,6 +210,11 @@ spec fn is_same_request(entry: QueuedJob, reported: WaitingJob) -> Bool {
     and entry.job.resources.processors == reported.processors
     and entry.job.resources.memory == reported.memory_mb
     and entry.job.length == if seconds == 0 { 365 * 86_400 } else { seconds }
+    and is_same_name(entry.job.scope.partition, reported.partition)
+}
+
+spec fn is_same_name(name: Text?, reported: Text?) -> Bool {
+  if reported == "" { name is none } else { name == reported }
 }
 
 spec fn are_those_listed(machines: Map<Text, Machine>, listed: [ListedMachine]) -> Bool {
@@ -334,12 +351,17 @@ fn time_limit(reported: u32??) -> Positive? {
   Positive.of(seconds)
 }
 
+fn unless_empty(reported: Text?) -> Text? {
+  if reported == "" { none } else { reported }
+}
+
 fn queued(job: WaitingJob) -> QueuedJob {
   resources = Resources { processors: job.processors, memory: job.memory_mb }
   length = time_limit(job.time_limit_seconds) else unlimited_seconds
+  scope = Scope { partition: unless_empty(job.partition) }
   QueuedJob {
     priority: job.priority,
-    job: Job { machine_count: job.machine_count, resources, length },
+    job: Job { machine_count: job.machine_count, resources, length, scope },
   }
 }
 

@@ -1,5 +1,6 @@
 // One machine, with the work that the forecast has planned on it.
 import ./cluster { Job, Machine, Period, Resources, Time, Use, memory_at, processors_at }
+import ./rules { could_hold, may_use }
 import ./usage { Usage }
 
 pub type Timeline { pub readonly machine: Machine, pub readonly planned: List<Use>, usage: Usage }
@@ -48,17 +49,19 @@ pub spec fn Timeline.has_room_at(self, need: Resources, time: Int) -> Bool {
 }
 
 pub spec fn Timeline.has_room(self, job: Job, start: Int) -> Bool {
-  every time in start..start + job.length { @has_room_at(job.resources, time) }
+  every time in start..start + job.length {
+    @has_room_at(job.resources, time) and may_use(job.scope, @machine)
+  }
 }
 
 // Returns the first time, from `not_before` on, at which this machine can run its share of the job
-// to the end. Returns none if the machine is too small.
+// to the end. Returns none if the machine is too small, or the job may not use it.
 pub fn Timeline.first_start(self, job: Job, not_before: Time) -> Time? {
-  claim (result is none) == not @machine.capacity.can_hold(job.resources)
+  claim (result is none) == not (may_use(job.scope, @machine) and could_hold(@machine, job))
   claim if result is none {
     every start: Int { not @has_room(job, start) }
   } by {
-    prove not @has_room_at(job.resources, start)
+    prove not (@has_room_at(job.resources, start) and may_use(job.scope, @machine))
   }
 
   claim if result is some(found) { found >= not_before and @has_room(job, found) }
@@ -66,7 +69,7 @@ pub fn Timeline.first_start(self, job: Job, not_before: Time) -> Time? {
     every start in not_before..found { not @has_room(job, start) }
   }
 
-  if not @machine.capacity.can_hold(job.resources) { return none }
+  if not (@machine.is_in(job.scope) and @machine.capacity.can_hold(job.resources)) { return none }
 
   spare = Resources {
     processors: @machine.capacity.processors - job.resources.processors,
