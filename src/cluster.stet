@@ -41,6 +41,8 @@ pub data Job {
   scope: Scope = Scope {},
 } where resources.processors >= 1
 
+pub fn Scope.is_empty(self) -> Bool { @partition is none }
+
 pub fn Machine.is_in(self, scope: Scope) -> Bool {
   not (scope.partition is some(name) and not @partitions.has(name))
 }

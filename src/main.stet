@@ -1,6 +1,7 @@
 import cli
 import io
-import ./cluster { Positive }
+import ./choices { Choices }
+import ./cluster { Job, Positive, Scope }
 import ./exercise { Exercise }
 import ./forecast { Backlog }
 import ./report { Row }
@@ -13,9 +14,15 @@ data Options {
   lesson: LessonLength,     // how much of the lesson is left, such as 90m
   students: Positive = 30,  // how many students submit a job each
   priority: Int?,           // the priority of their jobs; without it, they go behind every job
+  partition: Text?,         // the partition that their jobs go to
 }
 
-Options is cli.Cli { exercises as "EXERCISE" }
+Options is cli.Cli {
+  exercises as "EXERCISE"
+  partition as "--partition NAME"
+}
+
+fn Options.scope(self) -> Scope { Scope { partition: @partition } }
 
 type Exercises = List<Exercise> where it.size > 0
 
@@ -35,13 +42,21 @@ fn main() -> u8 {
   claim before io.write_stdout(_) { Servers.read_cluster returned _ }
   claim never uses Stdout except [io.write_stdout, cli.read, cli.report]
 
+  // Nor is it unless the cluster has what the options name, and needs no more of them.
+  claim before io.write_stdout(_) {
+    any Choices.check(offered, chosen) returned _ {
+      (any Servers.read_cluster returned read { read.choices == offered })
+        and any cli.read<Options> returned given { chosen == given.scope() }
+    }
+  }
+
   // The forecasts are for that cluster, and for the class that the instructor described.
   claim before Backlog.new(cluster, priority) {
     (any Servers.read_cluster returned read { read == cluster })
       and any cli.read<Options> returned given { given.priority == priority }
   }
 
-  claim before report.describe_forecasts(shown, students, lesson) {
+  claim before report.describe_forecasts(shown, students, lesson, _) {
     any cli.read<Options> returned given {
       any Backlog.new returned ahead {
         students == given.students and lesson == given.lesson and are_forecasts(shown, ahead, given)
@@ -52,7 +67,7 @@ fn main() -> u8 {
   // Once the options are accepted, it exits with 0 exactly when it has printed a recommendation.
   claim if cli.read<Options> returned _ {
     (result == 0)
-      == (io.write_stdout returned _ and any report.describe_forecasts(shown, _, _) returned _ {
+      == (io.write_stdout returned _ and any report.describe_forecasts(shown, _, _, _) returned _ {
         shown.any(row => row.verdict is :recommended(_))
       })
   }
@@ -60,15 +75,17 @@ fn main() -> u8 {
   options = cli.read<Options>("classjobs") catch e { return cli.report(e) }
   sources = Servers.from_settings() catch e { return stop(:bad_setting, "{e}") }
   snapshot = sources.read_cluster() catch e { return stop(:no_forecast, "{e}") }
+  scope = options.scope()
+  snapshot.choices.check(scope) catch e { return stop(:bad_setting, "{e}. {snapshot.choices}") }
 
   backlog = Backlog(snapshot, options.priority)
   rows = options.exercises.map(size => Row {
     label: size.label,
-    verdict: backlog.forecast(size.job, options.students, options.lesson),
+    verdict: backlog.forecast(Job { ..size.job, scope }, options.students, options.lesson),
   })
 
-  text = report.describe_cluster(snapshot, backlog)
-    + report.describe_forecasts(rows, options.students, options.lesson)
+  text = report.describe_cluster(snapshot, backlog, scope)
+    + report.describe_forecasts(rows, options.students, options.lesson, scope)
   io.write_stdout(text) catch e {
     return stop(:no_forecast, "the forecast wasn't printed: {e}")
   }
@@ -83,8 +100,9 @@ fn main() -> u8 {
 // Each exercise has a row, with its own label and its own forecast.
 spec fn are_forecasts(rows: [Row], backlog: Backlog, options: Options) -> Bool {
   rows.size == options.exercises.size and every index, size in options.exercises {
+    job = Job { ..size.job, scope: Scope { partition: options.partition } }
     rows[index].label == size.label
-      and rows[index].verdict == backlog.forecast(size.job, options.students, options.lesson)
+      and rows[index].verdict == backlog.forecast(job, options.students, options.lesson)
   }
 }
 

@@ -606,6 +606,94 @@ test "a job in an unknown partition holds nothing, and is reported"
   })
 }
 
+fn batch_and_gpu() -> List<Node> {
+  [Node { name: "n1", partitions: ["batch"] }, Node { name: "n2", partitions: ["gpu"] }]
+}
+
+fn expect_names_to_choose_from(arguments: Str, names: [Str]) {
+  run = run_command("--lesson 90m {arguments}")
+  expect run.stdout == "" and run.exit_code == 2
+  for name in names { expect run.stderr.contains("\"{name}\"") }
+}
+
+test "the class waits for its own partition, though another is idle"
+    with Peers = SmallCluster {
+      nodes: batch_and_gpu(),
+      running: [Runs { processors: 32, limit: "18000" }],
+    } {
+  with_servers(story: () => {
+    summary: List<Text> = [
+      "2 machines up, 0 jobs waiting, 0 ahead of the class.",
+      "The class may use 1 machine.",
+    ]
+    expect printed_for("--partition batch 1:1G:10m") == Printed {
+      summary,
+      rows: ["1:1G:10m 5h10m 5h10m 5h10m ends after the lesson"],
+      exit_code: 1,
+    }
+
+    expect printed_for("--partition gpu 1:1G:10m")
+      == Printed { summary, rows: ["1:1G:10m 10m 10m 10m recommended"], exit_code: 0 }
+    expect_names_to_choose_from("--partition Batch 1:1G:10m", ["batch", "gpu"])
+    expect_names_to_choose_from("1:1G:10m", ["batch", "gpu"])
+  })
+}
+
+test "there's one queue for all of the partitions"
+    with Peers = SmallCluster {
+      nodes: [
+        Node { name: "n1", partitions: ["batch", "short"] },
+        Node { name: "n2", partitions: ["batch"] },
+        Node { name: "n3", partitions: ["gpu"] },
+      ],
+      waiting: [
+        Waits { priority: 3, processors: 32, limit: "36000", partition: "gpu" },
+        Waits { priority: 2, processors: 32, limit: "36000", partition: "gpu" },
+        Waits { priority: 1, processors: 32, limit: "3600", partition: "batch" },
+      ],
+    } {
+  with_servers(story: () => {
+    (options, ahead, machines, finish) = each(
+      ("--partition batch", 3, "2 machines", "10m"),
+      ("--partition short", 3, "1 machine", "1h10m"),
+      ("--partition short --priority 5", 2, "1 machine", "1h10m"),
+    )
+    expect printed_for("{options} 1:1G:10m") == Printed {
+      summary: [
+        "3 machines up, 3 jobs waiting, {ahead} ahead of the class.",
+        "The class may use {machines}.",
+      ],
+      rows: ["1:1G:10m {finish} {finish} {finish} recommended"],
+      exit_code: 0,
+    }
+  })
+}
+
+test "a partition whose machines are down is still a choice"
+    with Peers = SmallCluster {
+      nodes: [Node { name: "n1" }, Node { name: "n2", is_down: true, partitions: ["gpu"] }],
+    } {
+  with_servers(story: () => {
+    expect_names_to_choose_from("1:1G:10m", ["gpu"])
+    expect printed_for("--partition gpu 1:1G:10m") == Printed {
+      summary: [
+        "1 machine up, 0 jobs waiting, 0 ahead of the class.",
+        "The class may use 0 machines.",
+      ],
+      rows: ["1:1G:10m - - - too large for the machines that it may use"],
+      exit_code: 1,
+    }
+  })
+}
+
+test "every name is offered, however many there are" with Peers = SmallCluster {} {
+  with_servers(story: () => {
+    names = List.filled_by(2000, number => "partition-{number}")
+    Peers.nodes = [Node { name: "n1", partitions: names }]
+    expect_names_to_choose_from("--partition other 1:1G:10m", [names[0], names[1999]])
+  })
+}
+
 // ## A queue that never stands still
 
 type PerCall = Int where 0 <= it <= 3

@@ -1,12 +1,12 @@
 // What the instructor reads.
 import unicode
-import ./cluster { Time }
+import ./cluster { Scope, Time }
 import ./forecast { Backlog, Finishes, Verdict }
 import ./snapshot { Snapshot }
 
 pub data Row { label: Text, verdict: Verdict }
 
-pub fn describe_cluster(snapshot: Snapshot, backlog: Backlog) -> Text {
+pub fn describe_cluster(snapshot: Snapshot, backlog: Backlog, class: Scope) -> Text {
   machines = (snapshot.machines.size - snapshot.coming_back).with_noun("machine", "machines")
   waiting = snapshot.waiting.size.with_noun("job", "jobs")
   var text =
@@ -25,22 +25,38 @@ pub fn describe_cluster(snapshot: Snapshot, backlog: Backlog) -> Text {
     text.add("No place in a partition or reservation: {jobs}.\n")
   }
 
+  if not class.is_empty() {
+    allowed = snapshot.machines.count(machine => machine.is_in(class))
+    text.add("The class may use {allowed.with_noun("machine", "machines")}.\n")
+  }
+
   text
 }
 
-pub fn describe_forecasts(rows: [Row], students: Int, lesson: Duration) -> Text {
+pub fn describe_forecasts(rows: [Row], students: Int, lesson: Duration, scope: Scope) -> Text {
   class = students.with_noun("student", "students")
   header: List<Text> = ["EXERCISE", "FIRST", "MIDDLE", "LAST", "VERDICT"]
-  lines =
-    unicode.format_table([header] + rows.map(row => cells(row)), [:left, :right, :right, :right])
+  lines = unicode.format_table([header] + rows.map(row => cells(row, scope)), [
+    :left,
+    :right,
+    :right,
+    :right,
+  ])
   "Time from now until each finish, for {class} and a lesson of {hours_and_minutes(lesson.seconds())}:\n\n{lines}"
 }
 
-fn cells(row: Row) -> List<Text> {
+fn cells(row: Row, scope: Scope) -> List<Text> {
   match row.verdict {
     :recommended(finishes) => [row.label] + time_cells(finishes) + ["recommended"]
     :too_slow(finishes) => [row.label] + time_cells(finishes) + ["ends after the lesson"]
-    :too_large => [row.label, "-", "-", "-", "too large for any machine that's up"]
+    :too_large if scope.is_empty() => [
+      row.label,
+      "-",
+      "-",
+      "-",
+      "too large for any machine that's up",
+    ]
+    :too_large => [row.label, "-", "-", "-", "too large for the machines that it may use"]
   }
 }
 

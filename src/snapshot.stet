@@ -1,5 +1,6 @@
 // Joins what the two servers reported into one picture of the cluster, with times counted from now.
 import json { Json }
+import ./choices { Choices }
 import ./cluster {
   Job, Machine, Period, Positive, Resources, Scope, Time, Use, memory_at, processors_at,
 }
@@ -23,7 +24,12 @@ pub data QueuedJob { priority: Int, job: Job }
 
 // `machines` leaves out those that stay down, and `coming_back` of them are down only until their
 // maintenance ends. `waiting` is in the scheduler's order.
-pub data Snapshot { machines: List<Machine>, coming_back: Size = 0, waiting: List<QueuedJob> }
+pub data Snapshot {
+  machines: List<Machine>,
+  coming_back: Size = 0,
+  waiting: List<QueuedJob>,
+  choices: Choices = Choices {},
+}
 
 // To skip one of these would make a busy machine look free, so each stops the forecast.
 pub type Mismatch =
@@ -94,6 +100,8 @@ pub fn Snapshot.new(
       and every index, entry in result.waiting { is_same_request(entry, in_order[index]) }
   }
 
+  claim if succeeds { result.choices.are_those_of(listed) }
+
   var machines = idle_machines(listed)
   for at, job in queue.running {
     invariant are_those_listed(machines, listed)
@@ -128,6 +136,7 @@ pub fn Snapshot.new(
     }),
     coming_back: serving.count(entry => entry.is_down),
     waiting: queue.waiting_in_order().map(job => queued(job)),
+    choices: Choices(listed),
   }
 }
 
