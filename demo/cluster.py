@@ -56,6 +56,7 @@ def make_cluster(machine_count, waiting_count):
     return {
         "machines": [{"name": name, "processors": 64, "memory_mb": 256 * 1024} for name in names],
         "maintenance": [{"start": moment(4 * HOUR), "end": moment(12 * HOUR)}],
+        "reservations": [],
         "running": running,
         "waiting": waiting,
     }

@@ -1,5 +1,5 @@
 // Short ways to write a cluster in a test.
-import ./cluster { Job, Machine, Period, Positive, Resources, Scope, Time, Use }
+import ./cluster { Job, Machine, Period, Positive, Reserved, Resources, Scope, Time, Use }
 import ./queue { MachineNames, RunningJob, WaitingJob }
 
 pub const now = Moment.from_seconds(1_800_000_000)
@@ -10,12 +10,17 @@ pub fn machine(
   running: [Use] = [],
   maintenance: [(Time, Time)] = [],
   partitions: [Text] = [],
+  reservations: [(Text, Time, Time)] = [],
 ) -> Machine {
   Machine {
     capacity: Resources { processors, memory },
     running,
     maintenance: maintenance.map(((start, end)) => Period { start, end }),
     partitions,
+    reservations: reservations.map(((name, start, end)) => Reserved {
+      name,
+      closed: Period { start, end },
+    }),
   }
 }
 

@@ -22,11 +22,15 @@ pub spec fn memory_at(all_uses: [Use], time: Int) -> Int {
   all_uses.sum(use => if use.period.covers(time) { Int(use.resources.memory) } else { 0 })
 }
 
+// A reservation, as one of its machines sees it. Jobs with no reservation keep out of `closed`.
+pub data Reserved { name: Text, closed: Period }
+
 pub data Machine {
   capacity: Resources,
   running: List<Use>,
   maintenance: List<Period>,
   partitions: List<Text> = [],
+  reservations: List<Reserved> = [],
 }
 
 // Where a job may run. With no partition, it may use any machine.

@@ -9,7 +9,7 @@ import time
 import ./builders { running_job, waiting_job }
 import ./model { Class, World }
 import ./queue { RunningJob, WaitingJob }
-import ./snapshot { ListedMachine }
+import ./snapshot { ListedMachine, Reservation }
 
 with scenarios
 
@@ -272,7 +272,7 @@ test "each token goes only to its own server" {
     expect run_command("--lesson 1h 1:1G:10m").exit_code == 0
 
     calls = since.outgoing_calls("GET")
-    expect calls.size == 7
+    expect calls.size == 8
     for call in calls {
       expect call.contains("Bearer queue-placeholder") == call.contains("/jobs")
       expect call.contains("Bearer machines-placeholder") != call.contains("/jobs")
@@ -322,6 +322,7 @@ data Waits {
 
 data Runs { ran: Duration = 0s, processors: Int, limit: Text }
 data Closes { start: Duration, end: Duration, machines: List<Text> = [] }
+data Reserves { name: Text = "class", start: Duration, end: Duration, machines: List<Text> = [] }
 
 // A server's skew is how far its clock is ahead of the command's.
 shared type SmallCluster {
@@ -329,6 +330,7 @@ shared type SmallCluster {
   waiting: List<Waits> = [],
   running: List<Runs> = [],
   maintenance: List<Closes> = [],
+  reservations: List<Reserves> = [],
   queue_skew: Duration = 0s,
   machines_skew: Duration = 0s,
   sends_date: Bool = true,
@@ -353,6 +355,7 @@ fn SmallCluster.items(self, request: PeerRequest, at: Moment) -> List<Text> {
     "waiting" => for index, job in @waiting { items.push(job.json(100 + index, at)) }
     "running" => for index, job in @running { items.push(job.json(index, at)) }
     "maintenance" => for period in @maintenance { items.push(period.json(at)) }
+    "reservations" => for period in @reservations { items.push(period.json(at)) }
     else => for node in @nodes { items.push(node.json()) }
   }
 
@@ -388,6 +391,10 @@ fn Closes.json(self, at: Moment) -> Text {
   """
     \{"start": "{at + @start}", "end": "{at + @end}", "machines": {json.encode(@machines)}\}
     """
+}
+
+fn Reserves.json(self, at: Moment) -> Text {
+  json.encode(Reservation { name: @name, start: at + @start, end: at + @end, machines: @machines })
 }
 
 // `summary` is the lines about the cluster, and `rows` have single spaces between their cells.
@@ -579,7 +586,7 @@ test "there's a forecast if the clocks are a minute apart, or there's no Date he
   })
 }
 
-// The five calls take more than two minutes in all.
+// The six calls take more than two minutes in all.
 test "a slow reading isn't taken for a wrong clock" with Peers = busy_for_two_hours() {
   with_servers(story: () => {
     for peer in ["queue", "machines"] { set_peer(peer, :slow(29s)) }
@@ -691,6 +698,71 @@ test "every name is offered, however many there are" with Peers = SmallCluster {
     names = List.filled_by(2000, number => "partition-{number}")
     Peers.nodes = [Node { name: "n1", partitions: names }]
     expect_names_to_choose_from("--partition other 1:1G:10m", [names[0], names[1999]])
+  })
+}
+
+test "a class with no reservation keeps out of someone else's"
+    with Peers = SmallCluster {
+      reservations: [Reserves { name: "physics", start: 25m, end: 3h, machines: ["n1"] }],
+    } {
+  with_servers(story: () => {
+    expect printed_for("2:2G:20m") == Printed {
+      summary: ["1 machine up, 0 jobs waiting, 0 ahead of the class."],
+      rows: ["2:2G:20m 20m 20m 3h20m ends after the lesson"],
+      exit_code: 1,
+    }
+  })
+}
+
+fn only_batch() -> SmallCluster {
+  SmallCluster { nodes: [Node { name: "n1", partitions: ["batch"] }] }
+}
+
+test "a 404 means that there are no reservations" with Peers = only_batch() {
+  with_servers(story: () => {
+    set_peer_behavior("machines", Behavior { path: "/reservations", response: :status(404) })
+    expect printed_for("1:1G:10m") == Printed {
+      summary: ["1 machine up, 0 jobs waiting, 0 ahead of the class."],
+      rows: ["1:1G:10m 10m 10m 10m recommended"],
+      exit_code: 0,
+    }
+  })
+}
+
+test "any other failure to read the reservations means no forecast" with Peers = only_batch() {
+  with_servers(story: () => {
+    path = "/reservations"
+    set_peer_behavior(
+      "machines",
+      each(
+        Behavior { path, response: :status(500) },
+        Behavior { path, response: :status(410) },
+        Behavior { path, response: :status(403) },
+        Behavior { path, body: "<html>" },
+        Behavior { path, body: `{"reservations": null}` },
+        Behavior { path, delay: 5m },
+      ),
+    )
+    run = run_command("--lesson 90m 1:1G:10m")
+    expect run.exit_code == 3 and run.stdout == ""
+    expect run.stderr.contains("classjobs: can't read the reservations: ")
+  })
+}
+
+test "a mistake in a reservation means no forecast" with Peers = only_batch() {
+  with_servers(story: () => {
+    future = Reserves { start: 1h, end: 2h }
+    (second, message) = each(
+      (future, "reservation class is listed twice"),
+      (
+        Reserves { ..future, name: "x", machines: ["n9"] },
+        "reservation x has machine n9, which isn't listed",
+      ),
+      (Reserves { ..future, name: "x", end: 1h }, "reservation x must end after it starts"),
+    )
+    Peers.reservations = [future, second]
+    expect run_command("--lesson 90m 1:1G:10m")
+      == CommandResult { exit_code: 3, stderr: "classjobs: {message}\n" }
   })
 }
 

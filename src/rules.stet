@@ -72,6 +72,11 @@ pub spec fn may_use(scope: Scope, machine: Machine) -> Bool {
   if scope.partition is some(name) { machine.partitions.has(name) } else { true }
 }
 
+// The job keeps to its partition, and out of every reservation.
+pub spec fn is_open_to(scope: Scope, machine: Machine, time: Int) -> Bool {
+  may_use(scope, machine) and every held in machine.reservations { not held.closed.covers(time) }
+}
+
 // The job has as many machines as it asked for, and they're all different.
 pub spec fn is_complete(placement: Placement, job: Job, machine_count: Int) -> Bool {
   placement.machines.size == job.machine_count
@@ -106,7 +111,7 @@ pub spec fn is_free(
           + booked_memory(bookings, index, time)
           + job.resources.memory
         <= machine.capacity.memory
-      and may_use(job.scope, machine)
+      and is_open_to(job.scope, machine, time)
       and every closed in machine.maintenance { not closed.covers(time) }
   }
 }

@@ -5,7 +5,7 @@ import settings
 import time
 import web
 import ./queue { Queue, RunningJob, WaitingJob }
-import ./snapshot { ListedMachine, Maintenance, Snapshot }
+import ./snapshot { ListedMachine, Maintenance, Reservation, Snapshot }
 
 data Server { name: Text, client: web.Client }
 
@@ -50,6 +50,10 @@ fn fetch<T: Json + Owned + Equal>(server: Server, path: Url) -> T {
       and any web.Response.parse_json<T> returned reply { reply == result }
   }
 
+  read_reply<T>(server, ask(server, path))
+}
+
+fn ask(server: Server, path: Url) -> web.Response {
   request = web.Request {
     headers: [("accept", "application/json")],
     max_body: max_reply_bytes,
@@ -57,7 +61,10 @@ fn fetch<T: Json + Owned + Equal>(server: Server, path: Url) -> T {
     allow_close_delimited: true,  // JSON that was cut off doesn't parse.
   }
 
-  response = server.client.request(path, request)
+  server.client.request(path, request)
+}
+
+fn read_reply<T: Json + Owned + Equal>(server: Server, response: web.Response) -> T {
   check_clock(server.name, response.headers, Clock.now())
   response.parse_json<T>()
 }
@@ -90,14 +97,18 @@ fn date_of(headers: web.Headers, now: Moment) -> Moment? {
 data JobPage<T> { jobs: List<T> }
 data MachineList { machines: List<ListedMachine> }
 data MaintenanceList { maintenance: List<Maintenance> }
+data ReservationList { reservations: List<Reservation> }
 
 JobPage<T: Json> is Json
 MachineList is Json
 MaintenanceList is Json
+ReservationList is Json
 
 // Fails unless all of the cluster was read, since any part that's missing would make it look free.
 pub fn Servers.read_cluster(self) -> Snapshot {
-  claim if succeeds { fetch never failed }
+  claim if succeeds {
+    fetch never failed and Servers.read_reservations never failed
+  }
 
   // The clock was checked against every successful reply, and passed.
   claim if succeeds {
@@ -111,7 +122,7 @@ pub fn Servers.read_cluster(self) -> Snapshot {
   claim before Servers.read_jobs<RunningJob>(_, _, _) { Servers.read_jobs<WaitingJob> returned _ }
   claim before Servers.read_jobs<WaitingJob>(_, _, _) { not Servers.read_jobs<RunningJob> called }
 
-  // The snapshot is made from the four lists, just as they were read.
+  // The snapshot is made from the five lists, just as they were read.
   claim before queue.reconcile(all_waiting, all_running) {
     (any Servers.read_jobs<WaitingJob>(_, state, _) returned jobs {
       state == "waiting" and jobs == all_waiting
@@ -121,10 +132,11 @@ pub fn Servers.read_cluster(self) -> Snapshot {
       }
   }
 
-  claim before Snapshot.new(joined, all_machines, all_maintenance, _) {
+  claim before Snapshot.new(joined, all_machines, all_maintenance, all_reservations, _) {
     (any queue.reconcile returned jobs { jobs == joined })
       and (any fetch<MachineList> returned reply { reply.machines == all_machines })
-      and any fetch<MaintenanceList> returned reply { reply.maintenance == all_maintenance }
+      and (any fetch<MaintenanceList> returned reply { reply.maintenance == all_maintenance })
+      and any Servers.read_reservations returned list { list == all_reservations }
   }
 
   claim if succeeds {
@@ -144,11 +156,26 @@ pub fn Servers.read_cluster(self) -> Snapshot {
     fail error.other("can't read the maintenance periods: {e}")
   }
 
+  reservations = @read_reservations() catch e {
+    fail error.other("can't read the reservations: {e}")
+  }
+
   listed = fetch<MachineList>(@machines, "/machines").machines catch e {
     fail error.other("can't read the machines: {e}")
   }
 
-  Snapshot(queue.reconcile(waiting, running), listed, maintenance, Clock.now())
+  Snapshot(queue.reconcile(waiting, running), listed, maintenance, reservations, Clock.now())
+}
+
+// A server that has no such list answers 404.
+fn Servers.read_reservations(self) -> List<Reservation> {
+  claim if succeeds {
+    (any web.Response.parse_json<ReservationList> returned reply { reply.reservations == result })
+      or (result.is_empty() and web.Client.request failed error.Error { code: "404", .. })
+  }
+
+  response = ask(@machines, "/reservations") catch error.Error { code: "404", .. } { return [] }
+  read_reply<ReservationList>(@machines, response).reservations
 }
 
 // How often a reading looks for the end of its list. Each look costs a call.

@@ -5,6 +5,7 @@ fn page<T: Json + Copy + Owned>(jobs: [T]) -> Text { json.encode(JobPage<T> { jo
 
 const no_jobs = `{"jobs": []}`
 const no_maintenance = `{"maintenance": []}`
+const no_reservations = `{"reservations": []}`
 const one_machine = `{"machines": [{"name": "a", "processors": 4, "memory_mb": 100, "rack": 3}]}`
 
 fn replying(bodies: [Text]) -> web.FakeHttp {
@@ -30,6 +31,7 @@ test "every page is read, with the waiting jobs first" {
     page([running_job(4)]),
     no_jobs,
     no_maintenance,
+    no_reservations,
     one_machine,
   ])
   cluster = read_from(edit http)
@@ -41,6 +43,7 @@ test "every page is read, with the waiting jobs first" {
     "https://queue.example/jobs?state=running",
     "https://queue.example/jobs?state=running&after=4",
     "https://machines.example/maintenance",
+    "https://machines.example/reservations",
     "https://machines.example/machines",
   ]
 }
@@ -48,7 +51,8 @@ test "every page is read, with the waiting jobs first" {
 test "a list is read as far as an id that had no job after it" {
   pages = [1, 2, 3, 4, 5].map(id => page([waiting_job(id)]))
   rest = [page([waiting_job(6)]), page([waiting_job(7)])]
-  var http = replying(pages + [no_jobs] + rest + [no_jobs, no_maintenance, one_machine])
+  var http =
+    replying(pages + [no_jobs] + rest + [no_jobs, no_maintenance, no_reservations, one_machine])
   expect read_from(edit http).waiting.size == 7
   expect http.sent[4..9].map(request => "{request.url}") == [
     "https://queue.example/jobs?state=waiting&after=4",
@@ -61,7 +65,7 @@ test "a list is read as far as an id that had no job after it" {
 
 test "nothing is asked for beyond the largest id" {
   pages = [1, 2, 3, 4, Int.max_value()].map(id => page([waiting_job(id)]))
-  var http = replying(pages + [no_jobs, no_jobs, no_maintenance, one_machine])
+  var http = replying(pages + [no_jobs, no_jobs, no_maintenance, no_reservations, one_machine])
   expect read_from(edit http).waiting.size == 5
 }
 
@@ -73,9 +77,10 @@ test "a long reply is read, whichever list it holds" {
     page([running_job(2)]),
     no_jobs,
     no_maintenance,
+    no_reservations,
     one_machine,
   ]
-  at = each(0, 2, 4, 5)
+  at = each(0, 2, 4, 5, 6)
   var padded = copy bodies
   padded[at] = "\{\"more\": \"{"x".repeat(20 << 20)}\", {bodies[at][1..]}"
   var plain = replying(bodies), long = replying(padded)
@@ -90,7 +95,7 @@ test "a machine is up unless the server says that it's down" {
       {"name": "c", "processors": 3, "memory_mb": 100}
     ]}
     `
-  var http = replying([no_jobs, no_jobs, no_maintenance, machines])
+  var http = replying([no_jobs, no_jobs, no_maintenance, no_reservations, machines])
   expect read_from(edit http).machines == [machine(1), machine(3)]
 }
 
@@ -103,7 +108,7 @@ test "a partition that's missing, null or empty is none" {
   )
   waiting = page([waiting_job(1)]).replace(`"id"`, "{one}\"id\"")
   machines = one_machine.replace(`"name"`, "{several}\"name\"")
-  var http = replying([waiting, no_jobs, no_jobs, no_maintenance, machines])
+  var http = replying([waiting, no_jobs, no_jobs, no_maintenance, no_reservations, machines])
   cluster = read_from(edit http)
   partitions: List<Text> = if name == "" { [] } else { [name] }
   expect cluster.machines[0].partitions == partitions
@@ -113,7 +118,8 @@ test "a partition that's missing, null or empty is none" {
 test "a state that's neither true nor false isn't taken for up" {
   state = each(`"true"`, `"drained"`, "1")
   machines = one_machine.replace(`"rack": 3`, "\"down\": {state}")
-  expect failure_of([no_jobs, no_jobs, no_maintenance, machines]).contains("machines[0].down")
+  expect failure_of([no_jobs, no_jobs, no_maintenance, no_reservations, machines])
+    .contains("machines[0].down")
 }
 
 test "a server that doesn't page by id is refused" {
@@ -127,7 +133,10 @@ test "a reply without its list isn't taken for an empty one" {
   expect failure_of([`{}`]).starts_with("can't read the waiting jobs")
   expect failure_of([no_jobs, `{}`]).starts_with("can't read the running jobs")
   expect failure_of([no_jobs, no_jobs, `{}`]).starts_with("can't read the maintenance periods")
-  expect failure_of([no_jobs, no_jobs, no_maintenance, `{}`]).starts_with("can't read the machines")
+  expect failure_of([no_jobs, no_jobs, no_maintenance, `{}`])
+    .starts_with("can't read the reservations")
+  expect failure_of([no_jobs, no_jobs, no_maintenance, no_reservations, `{}`])
+    .starts_with("can't read the machines")
 }
 
 test "a page that fails partway through a list isn't taken for its end" {
@@ -149,14 +158,15 @@ test "a page that fails partway through a list isn't taken for its end" {
 
 test "a machine that's listed twice or not at all is named" {
   twice = one_machine.replace("}]", `}, {"name": "a", "processors": 8, "memory_mb": 100}]`)
-  expect failure_of([no_jobs, no_jobs, no_maintenance, twice]) == "machine a is listed twice"
+  expect failure_of([no_jobs, no_jobs, no_maintenance, no_reservations, twice])
+    == "machine a is listed twice"
 
   elsewhere = `
     {"maintenance": [
       {"start": "2027-03-02T00:00:00Z", "end": "2027-03-03T00:00:00Z", "machines": ["b"]}
     ]}
     `
-  expect failure_of([no_jobs, no_jobs, elsewhere, one_machine])
+  expect failure_of([no_jobs, no_jobs, elsewhere, no_reservations, one_machine])
     == "machine b has maintenance, but isn't listed"
 }
 
@@ -177,18 +187,26 @@ test "a value that's out of range is refused by name" {
   expect failure_of([no_jobs, nowhere]).contains("jobs[0].machines")
 
   backward = `{"maintenance": [{"start": "2027-03-02T00:00:00Z", "end": "2027-03-01T00:00:00Z"}]}`
-  expect failure_of([no_jobs, no_jobs, backward, one_machine]).contains("must end after it starts")
+  expect failure_of([no_jobs, no_jobs, backward, no_reservations, one_machine])
+    .contains("must end after it starts")
 }
 
 // ## The clock
 
-// Five pages, a look ahead and the end of the waiting jobs, and then the other three lists.
+// Five pages, a look ahead and the end of the waiting jobs, and then the other four lists.
 fn whole_reading() -> List<Text> {
-  [1, 2, 3, 4, 5].map(id => page([waiting_job(id)]))
-    + [no_jobs, no_jobs, page([running_job(6)]), no_jobs, no_maintenance, one_machine]
+  [1, 2, 3, 4, 5].map(id => page([waiting_job(id)])) + [
+    no_jobs,
+    no_jobs,
+    page([running_job(6)]),
+    no_jobs,
+    no_maintenance,
+    no_reservations,
+    one_machine,
+  ]
 }
 
-type ReplyIndex = Int where 0 <= it < 11
+type ReplyIndex = Int where 0 <= it < 12
 
 // Every other reply has the right date.
 fn failure_with_date(date: Text, at: ReplyIndex) -> Text {
@@ -218,7 +236,7 @@ test "any one reply that's over two minutes off stops the reading" (skew: i32, a
 }
 
 test "two minutes is the limit either way, for every reply" {
-  expect_clock_is_judged(each(-121, -120, 120, 121), ReplyIndex(each(0..11)))
+  expect_clock_is_judged(each(-121, -120, 120, 121), ReplyIndex(each(0..12)))
 }
 
 test "a Date that can't be read is ignored" {

@@ -1,8 +1,10 @@
 // Joins what the two servers reported into one picture of the cluster, with times counted from now.
+part reservations
+
 import json { Json }
 import ./choices { Choices }
 import ./cluster {
-  Job, Machine, Period, Positive, Resources, Scope, Time, Use, memory_at, processors_at,
+  Job, Machine, Period, Positive, Reserved, Resources, Scope, Time, Use, memory_at, processors_at,
 }
 import ./queue { Queue, RunningJob, WaitingJob }
 
@@ -37,6 +39,9 @@ pub type Mismatch =
   | job_on_unknown_machine(id: Int, name: Text)
   | maintenance_on_unknown_machine(name: Text)
   | maintenance_without_length(start: Moment, end: Moment)
+  | repeated_reservation(name: Text)
+  | reservation_on_unknown_machine(reservation: Text, name: Text)
+  | reservation_without_length(name: Text)
 
 pub Mismatch is Shown {
   fn text(self) -> LogLine {
@@ -46,6 +51,10 @@ pub Mismatch is Shown {
       :maintenance_on_unknown_machine(name) => "machine {name} has maintenance, but isn't listed"
       :maintenance_without_length(start, end) =>
         "the maintenance from {start} to {end} must end after it starts"
+      :repeated_reservation(name) => "reservation {name} is listed twice"
+      :reservation_on_unknown_machine(reservation, name) =>
+        "reservation {reservation} has machine {name}, which isn't listed"
+      :reservation_without_length(name) => "reservation {name} must end after it starts"
     }
   }
 }
@@ -60,17 +69,20 @@ pub fn Snapshot.new(
   queue: Queue,
   listed: [ListedMachine],
   maintenance: [Maintenance],
+  reservations: [Reservation],
   now: Moment,
 ) -> Snapshot {
-  // The lists are refused exactly when they disagree about which machines there are, or some
-  // maintenance that isn't past doesn't end after it starts.
+  // The lists are refused exactly when they disagree about which machines there are, some period
+  // that isn't past doesn't end after it starts, or two such reservations have one name.
+  spec unfinished = reservations.filter(entry => not (entry.start <= now and entry.end <= now))
   claim succeeds
     == (has_no_repeats(listed)
       and every job in queue.running { are_listed(job.machines, listed) }
-      and every entry in maintenance { entry.is_accepted(listed, now) })
+      and every entry in maintenance { entry.is_accepted(listed, now) }
+      and are_accepted(unfinished, listed))
 
-  // The machines are those that are up or will come back, and each has all of its own jobs and
-  // maintenance.
+  // The machines are those that are up or will come back, and each has all of its own jobs,
+  // maintenance, partitions and reservations.
   spec usable =
     listed.filter(entry => not entry.is_down or is_maintained(entry.name, maintenance, now))
   claim if succeeds {
@@ -79,6 +91,7 @@ pub fn Snapshot.new(
         and machine.partitions == usable[index].partitions
         and carries_jobs(machine.running, usable[index].name, queue.running, now)
         and follows_maintenance(machine.maintenance, usable[index].name, maintenance, now)
+        and follows_reservations(machine.reservations, usable[index].name, unfinished, now)
     }
   }
 
@@ -126,13 +139,18 @@ pub fn Snapshot.new(
     add_maintenance(edit machines, entry, now)
   }
 
+  current = reservations.filter(entry => now < entry.start or now < entry.end)
+  check_reservations(current, listed)
+
   maintained = names_in_maintenance(listed, maintenance, now)
   serving = listed.filter(entry => not entry.is_down or maintained.has(entry.name))
   prove serving == usable
+  held = reservations_by_machine(serving, current, now)
   Snapshot {
-    machines: serving.map(entry => Machine {
-      ..machines[entry.name],
-      partitions: entry.partitions,
+    machines: List.filled_by(serving.size, index => Machine {
+      ..machines[serving[index].name],
+      partitions: serving[index].partitions,
+      reservations: held[index],
     }),
     coming_back: serving.count(entry => entry.is_down),
     waiting: queue.waiting_in_order().map(job => queued(job)),

@@ -7,7 +7,7 @@ const two_machines: List<ListedMachine> = [
 ]
 
 fn machines_with(running: [RunningJob] = [], maintenance: [Maintenance] = []) -> List<Machine> {
-  Snapshot(reconcile([], running), two_machines, maintenance, now).machines
+  Snapshot(reconcile([], running), two_machines, maintenance, [], now).machines
 }
 
 test "a running job holds each of its machines until its time limit" {
@@ -51,12 +51,13 @@ test "maintenance covers the machines that it names, or else all of them" {
 
 test "a machine that's down is left out, even if a job is on it" {
   listed = [ListedMachine { ..two_machines[0], is_down: true }, two_machines[1]]
-  expect Snapshot(reconcile([], [running_job(1)]), listed, [], now).machines == [machine(8, 200)]
+  expect Snapshot(reconcile([], [running_job(1)]), listed, [], [], now).machines
+    == [machine(8, 200)]
 }
 
 fn with_a_down(maintenance: Maintenance) -> Snapshot {
   listed = [ListedMachine { ..two_machines[0], is_down: true }, two_machines[1]]
-  Snapshot(reconcile([], [running_job(1)]), listed, [maintenance], now)
+  Snapshot(reconcile([], [running_job(1)]), listed, [maintenance], [], now)
 }
 
 test "a machine that's down during its maintenance comes back in its place, with its jobs" {
@@ -80,7 +81,7 @@ test "maintenance that's to come, over or for another machine brings none back" 
 
 test "waiting jobs come in the scheduler's order" {
   wide = WaitingJob { ..waiting_job(2, priority: 7), machine_count: 3 }
-  expect Snapshot(reconcile([waiting_job(1), wide], []), [], [], now).waiting == [
+  expect Snapshot(reconcile([waiting_job(1), wide], []), [], [], [], now).waiting == [
     QueuedJob { priority: 7, job: job(2, 600, memory: 50, machine_count: 3) },
     QueuedJob { priority: 0, job: job(2, 600, memory: 50) },
   ]
@@ -95,6 +96,59 @@ test "servers that disagree about the machines are refused" {
     reconcile([], []),
     two_machines + two_machines,
     [],
+    [],
     now,
   ) fails Mismatch.repeated_machine("a")
+}
+
+// ## Reservations
+
+fn reserving(reservations: [Reservation]) -> Snapshot {
+  Snapshot(reconcile([], []), two_machines, [], reservations, now)
+}
+
+const class = Reservation { name: "class", start: now + 1h, end: now + 2h }
+
+test "a reservation closes the machines that it names, or else all of them" {
+  snapshot = reserving([
+    Reservation { name: "x", start: now + 10.5s, end: now + 20.5s, machines: ["b", "b"] },
+    Reservation { name: "y", start: now - 1h, end: now + 5s },
+  ])
+  expect snapshot.machines.map(each => each.reservations.map(held => held.closed))
+    == [[Period { start: 0, end: 5 }], [Period { start: 10, end: 21 }, Period { start: 0, end: 5 }]]
+}
+
+test "a past reservation is ignored, whatever is wrong with it" {
+  past = Reservation {
+    ..class,
+    start: now - each(0s, 1h),
+    end: now - each(0s, 2h),
+    machines: ["c"],
+  }
+
+  expect reserving([past, class, past]) == reserving([class])
+}
+
+test "any other is refused for an unlisted machine, a name that's used twice, or no length" {
+  expect reserving([
+    Reservation { ..class, machines: ["a", "c"] },
+  ]) fails Mismatch.reservation_on_unknown_machine("class", "c")
+  expect reserving([
+    class,
+    Reservation { ..class, start: now - 1h, end: now + 1s },
+  ]) fails Mismatch.repeated_reservation("class")
+  expect reserving([
+    Reservation { ..class, end: now + each(1h, 1s, -1h) },
+  ]) fails Mismatch.reservation_without_length("class")
+}
+
+test "a reservation doesn't bring back a machine that's down" {
+  listed = [ListedMachine { ..two_machines[0], is_down: true }]
+  begun = Reservation {
+    ..class,
+    start: now - 1h,
+    machines: if each(true, false) { ["a"] } else { [] },
+  }
+
+  expect Snapshot(reconcile([], []), listed, [], [begun], now).machines.is_empty()
 }

@@ -1,6 +1,6 @@
 // One machine, with the work that the forecast has planned on it.
 import ./cluster { Job, Machine, Period, Resources, Time, Use, memory_at, processors_at }
-import ./rules { could_hold, may_use }
+import ./rules { could_hold, is_open_to, may_use }
 import ./usage { Usage }
 
 pub type Timeline { pub readonly machine: Machine, pub readonly planned: List<Use>, usage: Usage }
@@ -19,12 +19,18 @@ pub type Timeline { pub readonly machine: Machine, pub readonly planned: List<Us
     }
   }
 
-  claim @usage.added == @machine.running + maintenance_uses(@machine) + @planned
+  claim @usage.added
+    == @machine.running + maintenance_uses(@machine) + reservation_uses(@machine) + @planned
 
 // Maintenance counts as a use of the whole machine. Every job needs a processor, so none fits
 // beside it.
 fn maintenance_uses(machine: Machine) -> List<Use> {
   machine.maintenance.map(period => Use { period, resources: machine.capacity })
+}
+
+// So does a reservation, to a job that has to keep out of it.
+fn reservation_uses(machine: Machine) -> List<Use> {
+  machine.reservations.map(held => Use { period: held.closed, resources: machine.capacity })
 }
 
 proof fn maintenance_adds_nothing_else(machine: Machine, time: Int) {
@@ -38,7 +44,10 @@ pub fn Timeline.new(machine: Machine) -> Timeline {
   claim result.machine == machine and result.planned.is_empty()
 
   var usage = Usage()
-  for use in machine.running + maintenance_uses(machine) { usage.add(use) }
+  for use in machine.running + maintenance_uses(machine) + reservation_uses(machine) {
+    usage.add(use)
+  }
+
   Timeline { machine, planned: [], usage }
 }
 
@@ -50,7 +59,7 @@ pub spec fn Timeline.has_room_at(self, need: Resources, time: Int) -> Bool {
 
 pub spec fn Timeline.has_room(self, job: Job, start: Int) -> Bool {
   every time in start..start + job.length {
-    @has_room_at(job.resources, time) and may_use(job.scope, @machine)
+    @has_room_at(job.resources, time) and is_open_to(job.scope, @machine, time)
   }
 }
 
@@ -61,7 +70,7 @@ pub fn Timeline.first_start(self, job: Job, not_before: Time) -> Time? {
   claim if result is none {
     every start: Int { not @has_room(job, start) }
   } by {
-    prove not (@has_room_at(job.resources, start) and may_use(job.scope, @machine))
+    prove not (@has_room_at(job.resources, start) and is_open_to(job.scope, @machine, start))
   }
 
   claim if result is some(found) { found >= not_before and @has_room(job, found) }

@@ -30,3 +30,10 @@ test "planned work takes up room" {
   expect timeline.first_start(job(1, 5), 0) == 0
   expect timeline.first_start(job(1, 6), 0) == 15
 }
+
+test "a job with no reservation keeps out of them all" {
+  timeline = Timeline(machine(4, reservations: [("b", 30, 40), ("a", 10, 25)]))
+  expect timeline.first_start(job(1, 10), 0) == 0
+  expect timeline.first_start(job(1, 5), 6) == 25
+  expect timeline.first_start(job(1, 11), 0) == 40
+}

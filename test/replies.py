@@ -10,6 +10,7 @@ import threading
 LISTS = {
     "jobs": [],
     "maintenance": [],
+    "reservations": [],
     "machines": [{"name": "a", "processors": 30, "memory_mb": 30720}],
 }
 

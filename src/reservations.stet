@@ -1,0 +1,85 @@
+// Gives each machine the reservations that it's in.
+part of snapshot
+
+// A reservation that names no machines is for the whole cluster.
+pub data Reservation { name: Text, start: Moment, end: Moment, machines: List<Text> = [] }
+
+pub Reservation is Json
+
+// To any job that isn't in it, a reservation is the same as maintenance.
+fn Reservation.as_maintenance(self) -> Maintenance {
+  Maintenance { start: @start, end: @end, machines: @machines }
+}
+
+// The reservations that aren't past are refused for the same mistakes as maintenance, and for a
+// name that's used twice.
+spec fn are_accepted(reservations: [Reservation], listed: [ListedMachine]) -> Bool {
+  every at, entry in reservations {
+    entry.start < entry.end
+      and are_listed(entry.machines, listed)
+      and every earlier in reservations[..at] { earlier.name != entry.name }
+  }
+}
+
+fn check_reservations(current: [Reservation], listed: [ListedMachine]) {
+  claim succeeds == are_accepted(current, listed)
+
+  known = Set.of(listed.map(machine => machine.name))
+  var names = Set<Text>()
+  for entry in current {
+    if entry.end <= entry.start { fail Mismatch.reservation_without_length(entry.name) }
+    if not names.add(entry.name) { fail Mismatch.repeated_reservation(entry.name) }
+    if entry.machines.first_where(name => not known.has(name)) is some(name) {
+      fail Mismatch.reservation_on_unknown_machine(entry.name, name)
+    }
+  }
+}
+
+// The machine has each reservation that's for it, and no other.
+spec fn follows_reservations(
+  held: [Reserved],
+  name: Text,
+  current: [Reservation],
+  now: Moment,
+) -> Bool {
+  own = current.filter(entry => entry.machines.is_empty() or entry.machines.has(name))
+  held.size == own.size and every at, each in held { is_reserved_as(each, own[at], now) }
+}
+
+// Other jobs keep out of just those seconds that the reservation touches.
+spec fn is_reserved_as(held: Reserved, entry: Reservation, now: Moment) -> Bool {
+  held.name == entry.name and every time: Time {
+    held.closed.covers(time) == entry.as_maintenance().touches(now, time)
+  }
+}
+
+// Returns a list for each of the machines, in their order.
+fn reservations_by_machine(
+  machines: [ListedMachine],
+  current: [Reservation],
+  now: Moment,
+) -> List<List<Reserved>> {
+  proved require every entry in current { entry.start < entry.end and now < entry.end }
+  claim result.size == machines.size and every index, held in result {
+    follows_reservations(held, machines[index].name, current, now)
+  }
+
+  var lists = List.filled(machines.size, List<Reserved>())
+  for entry in current {
+    held = reserved(entry, now)
+    names = Set.of(entry.machines)
+    for index, machine in machines {
+      if names.is_empty() or names.has(machine.name) { lists[index].push(held) }
+    }
+  }
+
+  lists
+}
+
+fn reserved(entry: Reservation, now: Moment) -> Reserved {
+  proved require entry.start < entry.end and now < entry.end
+  claim is_reserved_as(result, entry, now)
+
+  closed = remaining_period(entry.as_maintenance(), now) else panic("the reservation isn't past")
+  Reserved { name: entry.name, closed }
+}
