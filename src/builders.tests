@@ -20,6 +20,8 @@ pub fn machine(
     reservations: reservations.map(((name, start, end)) => Reserved {
       name,
       closed: Period { start, end },
+      start,
+      end,
     }),
   }
 }
@@ -34,12 +36,13 @@ pub fn job(
   memory: u32 = 0,
   machine_count: Positive = 1,
   partition: Text? = none,
+  reservation: Text? = none,
 ) -> Job {
   Job {
     machine_count,
     resources: Resources { processors, memory },
     length,
-    scope: Scope { partition },
+    scope: Scope { partition, reservation },
   }
 }
 

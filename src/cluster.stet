@@ -23,7 +23,8 @@ pub spec fn memory_at(all_uses: [Use], time: Int) -> Int {
 }
 
 // A reservation, as one of its machines sees it. Jobs with no reservation keep out of `closed`.
-pub data Reserved { name: Text, closed: Period }
+// Its own jobs run between `start` and `end`, which are rounded differently and may be the same.
+pub data Reserved { name: Text, closed: Period, start: Time, end: Time }
 
 pub data Machine {
   capacity: Resources,
@@ -33,8 +34,9 @@ pub data Machine {
   reservations: List<Reserved> = [],
 }
 
-// Where a job may run. With no partition, it may use any machine.
-pub data Scope { partition: Text? = none }
+// Where a job may run. With no partition, it may use any machine. With no reservation, it keeps out
+// of them all.
+pub data Scope { partition: Text? = none, reservation: Text? = none }
 
 // What a job asks for: the same resources on each of its machines, all at once, for `length`
 // seconds.
@@ -45,10 +47,12 @@ pub data Job {
   scope: Scope = Scope {},
 } where resources.processors >= 1
 
-pub fn Scope.is_empty(self) -> Bool { @partition is none }
+pub fn Scope.is_empty(self) -> Bool { @partition is none and @reservation is none }
 
 pub fn Machine.is_in(self, scope: Scope) -> Bool {
   not (scope.partition is some(name) and not @partitions.has(name))
+    and not (scope.reservation is some(wanted)
+      and not @reservations.any(held => held.name == wanted))
 }
 
 pub fn Resources.can_hold(self, need: Resources) -> Bool {

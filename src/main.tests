@@ -318,6 +318,7 @@ data Waits {
   processors: Int,
   limit: Text,
   partition: Text = "",
+  reservation: Text = "",
 }
 
 data Runs { ran: Duration = 0s, processors: Int, limit: Text }
@@ -375,7 +376,7 @@ fn Node.json(self) -> Text {
 fn Waits.json(self, id: Int, at: Moment) -> Text {
   """
     \{"id": {id}, "priority": {@priority}, "submitted": "{at}", "machine_count": {@machine_count},
-    "partition": "{@partition}",
+    "partition": "{@partition}", "reservation": "{@reservation}",
     "processors": {@processors}, "memory_mb": 1024, "time_limit_seconds": {@limit}\}
     """
 }
@@ -763,6 +764,30 @@ test "a mistake in a reservation means no forecast" with Peers = only_batch() {
     Peers.reservations = [future, second]
     expect run_command("--lesson 90m 1:1G:10m")
       == CommandResult { exit_code: 3, stderr: "classjobs: {message}\n" }
+  })
+}
+
+test "jobs with no place are counted apart from those that are too large"
+    with Peers = SmallCluster {
+      nodes: batch_and_gpu(),
+      waiting: [
+        Waits { machine_count: 2, processors: 32, limit: "3600", partition: "batch" },
+        Waits { processors: 32, limit: "3600", partition: "old" },
+        Waits { processors: 32, limit: "3600", reservation: "gone" },
+        Waits { processors: 64, limit: "3600", partition: "batch" },
+      ],
+    } {
+  with_servers(story: () => {
+    expect printed_for("--partition batch 1:1G:10m") == Printed {
+      summary: [
+        "2 machines up, 4 jobs waiting, 0 ahead of the class.",
+        "Left out: 1 waiting job too large for the machines that are up.",
+        "No place in a partition or reservation: 3 waiting jobs.",
+        "The class may use 1 machine.",
+      ],
+      rows: ["1:1G:10m 10m 10m 10m recommended"],
+      exit_code: 0,
+    }
   })
 }
 

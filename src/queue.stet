@@ -12,6 +12,7 @@ pub data WaitingJob {
   memory_mb: u32,
   time_limit_seconds: u32??,
   partition: Text? = none,
+  reservation: Text? = none,
 } where time_limit_seconds is not none, "time_limit_seconds is needed"
 
 pub data RunningJob {

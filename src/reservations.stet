@@ -46,11 +46,16 @@ spec fn follows_reservations(
   held.size == own.size and every at, each in held { is_reserved_as(each, own[at], now) }
 }
 
-// Other jobs keep out of just those seconds that the reservation touches.
+// Other jobs keep out of just those seconds that the reservation touches. Its own jobs have the
+// whole seconds that are left of it, from the first second in which it has begun.
 spec fn is_reserved_as(held: Reserved, entry: Reservation, now: Moment) -> Bool {
-  held.name == entry.name and every time: Time {
-    held.closed.covers(time) == entry.as_maintenance().touches(now, time)
-  }
+  opening = max(entry.start, now).micros()
+  held.name == entry.name
+    and 0 <= now.micros() + held.start * 1_000_000 - opening < 1_000_000
+    and 0 <= entry.end.micros() - opening - (held.end - held.start) * 1_000_000 < 1_000_000
+    and every time: Time {
+      held.closed.covers(time) == entry.as_maintenance().touches(now, time)
+    }
 }
 
 // Returns a list for each of the machines, in their order.
@@ -81,5 +86,14 @@ fn reserved(entry: Reservation, now: Moment) -> Reserved {
   claim is_reserved_as(result, entry, now)
 
   closed = remaining_period(entry.as_maintenance(), now) else panic("the reservation isn't past")
-  Reserved { name: entry.name, closed }
+
+  // To round both ends inward would lose a second, and refuse a job that exactly fills the period.
+  opening = max(entry.start, now)
+  start = (opening - now).micros().ceil_div(1_000_000)
+  Reserved {
+    name: entry.name,
+    closed,
+    start,
+    end: start + (entry.end - opening).micros() / 1_000_000,
+  }
 }

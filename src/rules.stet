@@ -38,7 +38,7 @@ pub spec fn is_free_place(
 // The job starts as soon as enough machines are free, and is refused only if they never are.
 pub spec fn is_right_after(machines: [Machine], earlier: [Booking], booking: Booking) -> Bool {
   job = booking.job
-  placement = booking.placement else return has_too_few(job, machines)
+  placement = booking.placement else return has_no_place(machines, earlier, job)
   is_complete(placement, job, machines.size)
     and not has_too_few(job, machines)
     and (every time in 0..placement.start {
@@ -50,6 +50,12 @@ pub spec fn is_right_after(machines: [Machine], earlier: [Booking], booking: Boo
         == (is_free(machines, earlier, index, job, placement.start)
           and placement.machines.any(chosen => index <= chosen))
     }
+}
+
+// Only a job in a reservation can run out of time. Any other waits for as long as it has to.
+pub spec fn has_no_place(machines: [Machine], earlier: [Booking], job: Job) -> Bool {
+  (job.scope.reservation is not none or has_too_few(job, machines))
+    and every time: Time { free_count(machines, earlier, job, time) < job.machine_count }
 }
 
 // Even if they were all idle, too few of the machines could hold the job.
@@ -69,12 +75,23 @@ pub spec fn could_hold(machine: Machine, job: Job) -> Bool {
 }
 
 pub spec fn may_use(scope: Scope, machine: Machine) -> Bool {
-  if scope.partition is some(name) { machine.partitions.has(name) } else { true }
+  (if scope.partition is some(name) { machine.partitions.has(name) } else { true })
+    and if scope.reservation is some(name) {
+      machine.reservations.any(held => held.name == name)
+    } else {
+      true
+    }
 }
 
-// The job keeps to its partition, and out of every reservation.
+// The job keeps to its partition, and to its reservation or else out of them all.
 pub spec fn is_open_to(scope: Scope, machine: Machine, time: Int) -> Bool {
-  may_use(scope, machine) and every held in machine.reservations { not held.closed.covers(time) }
+  may_use(scope, machine)
+    and if scope.reservation is some(name) {
+      machine.reservations.first_where(held => held.name == name) is some(own)
+        and own.start <= time < own.end
+    } else {
+      every held in machine.reservations { not held.closed.covers(time) }
+    }
 }
 
 // The job has as many machines as it asked for, and they're all different.

@@ -62,7 +62,7 @@ pub fn Schedule.place(edit self, job: Job) -> Placement? {
     if is_before(time, result?.start) { not can_start(old @timelines, job, time) }
   }
 
-  claim (result is none) == has_too_few(job, @machines())
+  claim if job.scope.reservation is none { (result is none) == has_too_few(job, @machines()) }
   claim if result is none { @timelines == old @timelines }
   claim if result is some(placement) { takes_first_free(old @timelines, job, placement) }
   claim if result is some(placement) { is_complete(placement, job, @timelines.size) }
@@ -196,7 +196,13 @@ fn first_placement(timelines: [Timeline], job: Job) -> Placement? {
     if is_before(time, result?.start) { not can_start(timelines, job, time) }
   }
 
-  claim (result is none) == has_too_few(job, machines_of(timelines))
+  spec lacks_machines = has_too_few(job, machines_of(timelines))
+  claim if result is none {
+    lacks_machines or job.scope.reservation is not none
+  } else {
+    not lacks_machines
+  }
+
   claim if result is some(placement) { takes_first_free(timelines, job, placement) }
 
   // Each machine's first possible start, from `start` on.
@@ -211,10 +217,12 @@ fn first_placement(timelines: [Timeline], job: Job) -> Placement? {
       if is_before(time, soonest) { not can_start(timelines, job, time) }
     }
 
-    prove starts.count(start => start is not none)
-      == timelines
-        .map(timeline => timeline.machine)
-        .count(machine => may_use(job.scope, machine) and could_hold(machine, job))
+    spec with_start = starts.count(start => start is not none)
+    spec suitable = timelines
+      .map(timeline => timeline.machine)
+      .count(machine => may_use(job.scope, machine) and could_hold(machine, job))
+    prove with_start <= suitable
+    prove if job.scope.reservation is none { with_start == suitable }
 
     start = try soonest
 
@@ -288,11 +296,16 @@ spec fn skip_no_chance(timelines: [Timeline], job: Job, starts: [Time?]) -> Bool
   }
 }
 
-// The machines that have no start are those that are too small, or that the job may not use.
+// A machine has no start if it's too small or the job may not use it. Any other has one, unless the
+// job's reservation ends too soon.
 spec fn lack_only_unfit(timelines: [Timeline], job: Job, starts: [Time?]) -> Bool {
   starts.size == timelines.size and every index in 0..starts.size {
-    (starts[index] is not none)
-      == (may_use(job.scope, timelines[index].machine)
-        and could_hold(timelines[index].machine, job))
+    machine = timelines[index].machine
+    is_suitable = may_use(job.scope, machine) and could_hold(machine, job)
+    if starts[index] is none {
+      not is_suitable or job.scope.reservation is not none
+    } else {
+      is_suitable
+    }
   }
 }

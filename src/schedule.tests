@@ -46,6 +46,20 @@ test "a job gets the first machines that list its partition, and one with none g
   expect schedule.place(job(4, 5, machine_count: 3, partition: "batch")) is none
 }
 
+test "a wide job has no place if its machines are never free together in its reservation" {
+  reservations: [(Text, Time, Time)] = [("own", 0, 20)]
+  machines = [
+    machine(4, maintenance: [(10, 20)], reservations: reservations),
+    machine(4, running: [busy(4, until: 8)], reservations: reservations),
+    machine(4),
+  ]
+  jobs = [
+    job(4, 3, machine_count: 2, reservation: "own"),
+    job(4, 2, machine_count: 2, reservation: "own"),
+  ]
+  expect starts_of(machines, jobs) == [none, 8]
+}
+
 // ## A slow model, which tries every second in turn
 
 type Few = u32 where 1 <= it <= 4

@@ -115,6 +115,14 @@ test "a partition that's missing, null or empty is none" {
   expect cluster.waiting[0].job.scope.partition == partitions.first()
 }
 
+test "a job's reservation that's missing, null or empty is none" {
+  field = each("", `"reservation": null,`, `"reservation": "",`, `"reservation": "class",`)
+  waiting = page([waiting_job(1)]).replace(`"id"`, "{field}\"id\"")
+  var http = replying([waiting, no_jobs, no_jobs, no_maintenance, no_reservations, one_machine])
+  expected: Text? = if field.contains("class") { "class" } else { none }
+  expect read_from(edit http).waiting[0].job.scope.reservation == expected
+}
+
 test "a state that's neither true nor false isn't taken for up" {
   state = each(`"true"`, `"drained"`, "1")
   machines = one_machine.replace(`"rack": 3`, "\"down\": {state}")

@@ -238,6 +238,7 @@ spec fn is_same_request(entry: QueuedJob, reported: WaitingJob) -> Bool {
     and entry.job.resources.memory == reported.memory_mb
     and entry.job.length == if seconds == 0 { 365 * 86_400 } else { seconds }
     and is_same_name(entry.job.scope.partition, reported.partition)
+    and is_same_name(entry.job.scope.reservation, reported.reservation)
 }
 
 spec fn is_same_name(name: Text?, reported: Text?) -> Bool {
@@ -385,7 +386,11 @@ fn unless_empty(reported: Text?) -> Text? {
 fn queued(job: WaitingJob) -> QueuedJob {
   resources = Resources { processors: job.processors, memory: job.memory_mb }
   length = time_limit(job.time_limit_seconds) else unlimited_seconds
-  scope = Scope { partition: unless_empty(job.partition) }
+  scope = Scope {
+    partition: unless_empty(job.partition),
+    reservation: unless_empty(job.reservation),
+  }
+
   QueuedJob {
     priority: job.priority,
     job: Job { machine_count: job.machine_count, resources, length, scope },

@@ -118,6 +118,20 @@ test "a reservation closes the machines that it names, or else all of them" {
     == [[Period { start: 0, end: 5 }], [Period { start: 10, end: 21 }, Period { start: 0, end: 5 }]]
 }
 
+test "a reservation's own jobs have the whole seconds that are left of it" {
+  (start, end, expected) = each(
+    (10.5s, 20.5s, (11, 21)),
+    (10.5s, 20.4s, (11, 20)),
+    (10s, 20.9s, (10, 20)),
+    (-0.5s, 9.5s, (0, 9)),
+    (-1h, 0.5s, (0, 0)),
+  )
+  held = reserving([
+    Reservation { ..class, start: now + start, end: now + end },
+  ]).machines[0].reservations[0]
+  expect (Int(held.start), Int(held.end)) == expected
+}
+
 test "a past reservation is ignored, whatever is wrong with it" {
   past = Reservation {
     ..class,

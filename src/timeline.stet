@@ -3,7 +3,13 @@ import ./cluster { Job, Machine, Period, Resources, Time, Use, memory_at, proces
 import ./rules { could_hold, is_open_to, may_use }
 import ./usage { Usage }
 
-pub type Timeline { pub readonly machine: Machine, pub readonly planned: List<Use>, usage: Usage }
+// A job in a reservation looks for room in `usage`, and any other in `usage_or_reserved`.
+pub type Timeline {
+  pub readonly machine: Machine,
+  pub readonly planned: List<Use>,
+  usage: Usage,
+  usage_or_reserved: Usage,
+}
   // While any planned work runs, the machine has the processors and memory for all that's on it.
   claim every use in @planned {
     every time in use.period.start..use.period.end {
@@ -19,7 +25,8 @@ pub type Timeline { pub readonly machine: Machine, pub readonly planned: List<Us
     }
   }
 
-  claim @usage.added
+  claim @usage.added == @machine.running + maintenance_uses(@machine) + @planned
+  claim @usage_or_reserved.added
     == @machine.running + maintenance_uses(@machine) + reservation_uses(@machine) + @planned
 
 // Maintenance counts as a use of the whole machine. Every job needs a processor, so none fits
@@ -44,11 +51,11 @@ pub fn Timeline.new(machine: Machine) -> Timeline {
   claim result.machine == machine and result.planned.is_empty()
 
   var usage = Usage()
-  for use in machine.running + maintenance_uses(machine) + reservation_uses(machine) {
-    usage.add(use)
-  }
+  for use in machine.running + maintenance_uses(machine) { usage.add(use) }
 
-  Timeline { machine, planned: [], usage }
+  var usage_or_reserved = copy usage
+  for use in reservation_uses(machine) { usage_or_reserved.add(use) }
+  Timeline { machine, planned: [], usage, usage_or_reserved }
 }
 
 pub spec fn Timeline.has_room_at(self, need: Resources, time: Int) -> Bool {
@@ -64,13 +71,19 @@ pub spec fn Timeline.has_room(self, job: Job, start: Int) -> Bool {
 }
 
 // Returns the first time, from `not_before` on, at which this machine can run its share of the job
-// to the end. Returns none if the machine is too small, or the job may not use it.
+// to the end. Returns none if there's no such time.
 pub fn Timeline.first_start(self, job: Job, not_before: Time) -> Time? {
-  claim (result is none) == not (may_use(job.scope, @machine) and could_hold(@machine, job))
+  spec is_suitable = may_use(job.scope, @machine) and could_hold(@machine, job)
   claim if result is none {
-    every start: Int { not @has_room(job, start) }
-  } by {
-    prove not (@has_room_at(job.resources, start) and is_open_to(job.scope, @machine, start))
+    not is_suitable or job.scope.reservation is not none
+  } else {
+    is_suitable
+  }
+
+  claim if result is none {
+    every start: Int {
+      if start >= not_before { not @has_room(job, start) }
+    }
   }
 
   claim if result is some(found) { found >= not_before and @has_room(job, found) }
@@ -91,7 +104,11 @@ pub fn Timeline.first_start(self, job: Job, not_before: Time) -> Time? {
     maintenance_adds_nothing_else(@machine, time)
   }
 
-  @usage.first_gap(spare, job.length, not_before)
+  name =
+    job.scope.reservation else return @usage_or_reserved.first_gap(spare, job.length, not_before)
+  own = try @machine.reservations.first_where(held => held.name == name)
+  start = @usage.first_gap(spare, job.length, max(not_before, own.start))
+  if start + job.length <= own.end { start } else { none }
 }
 
 pub fn Timeline.plan(edit self, job: Job, start: Time) {
@@ -108,5 +125,6 @@ pub fn Timeline.plan(edit self, job: Job, start: Time) {
 
   use = job.use_from(start)
   @usage.add(use)
+  @usage_or_reserved.add(use)
   @planned.push(use)
 }

@@ -37,3 +37,20 @@ test "a job with no reservation keeps out of them all" {
   expect timeline.first_start(job(1, 5), 6) == 25
   expect timeline.first_start(job(1, 11), 0) == 40
 }
+
+test "a job runs wholly within its reservation, even where another overlaps it" {
+  timeline = Timeline(machine(4, reservations: [("other", 0, 99), ("own", 10, 30)]))
+  expect timeline.first_start(job(1, 20, reservation: "own"), 0) == 10
+  expect timeline.first_start(job(1, 21, reservation: "own"), 0) is none
+  expect timeline.first_start(job(1, 5, reservation: "own"), 25) == 25
+  expect timeline.first_start(job(1, 5, reservation: "own"), 26) is none
+  expect timeline.first_start(job(1, 5, reservation: "Own"), 0) is none
+}
+
+test "a job in a reservation still keeps to its partition, and out of maintenance" {
+  timeline = Timeline(machine(4, maintenance: [(14, 20)], partitions: ["batch"], reservations: [
+    ("own", 10, 30),
+  ]))
+  expect timeline.first_start(job(1, 5, partition: "batch", reservation: "own"), 0) == 20
+  expect timeline.first_start(job(1, 5, partition: "gpu", reservation: "own"), 0) is none
+}
