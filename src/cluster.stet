@@ -55,6 +55,10 @@ pub fn Machine.is_in(self, scope: Scope) -> Bool {
       and not @reservations.any(held => held.name == wanted))
 }
 
+pub fn Machine.is_suitable_for(self, job: Job) -> Bool {
+  @capacity.can_hold(job.resources) and @is_in(job.scope)
+}
+
 pub fn Resources.can_hold(self, need: Resources) -> Bool {
   need.processors <= @processors and need.memory <= @memory
 }

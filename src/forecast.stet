@@ -116,7 +116,13 @@ spec fn holds_no_more(fewer: [Booking], all: [Booking]) -> Bool {
 
 pub data Finishes { first: Time, middle: Time, last: Time }
 
-pub type Verdict = recommended(Finishes) | too_slow(Finishes) | too_large
+// With `out_of_room`, some students have no place. They count as finishing last, and a finish that
+// falls on one of them is none.
+pub type Verdict =
+  | recommended(Finishes)
+  | too_slow(Finishes)
+  | out_of_room(first: Time?, middle: Time?)
+  | too_large
 
 // Each exercise is tried on its own copy of the schedule, since the class will run only one.
 pub fn Backlog.forecast(self, exercise: Job, students: Positive, lesson: Duration) -> Verdict {
@@ -130,26 +136,46 @@ pub fn Backlog.forecast(self, exercise: Job, students: Positive, lesson: Duratio
     any class: List<Booking> {
       is_class_of(class, exercise, students)
         and follow_rules(@schedule.machines(), @schedule.bookings + class, @schedule.bookings.size)
+        and (every booking in class { booking.placement is not none })
         and is_summary_of(finishes, ends_of(class))
         and (result is :recommended(_)) == all_fit(ends_of(class), lesson)
     }
   }
 
-  var schedule = copy @schedule
-  times = submit_class(edit schedule, exercise, students) else return :too_large
+  // It's out of room only in a reservation, where the rules leave some student with no place.
+  claim if result is :out_of_room(first, middle) {
+    exercise.scope.reservation is not none and any class: List<Booking> {
+      is_class_of(class, exercise, students)
+        and follow_rules(@schedule.machines(), @schedule.bookings + class, @schedule.bookings.size)
+        and ends_of(class).size < students
+        and is_finish_of(first, 1, ends_of(class))
+        and is_finish_of(middle, (Int(students) + 1) / 2, ends_of(class))
+    }
+  }
 
-  // The class in the claim is the bookings that were just added.
+  if not @schedule.could_hold(exercise) { return :too_large }
+
+  var schedule = copy @schedule
+  times = submit_class(edit schedule, exercise, students)
+
+  // The class in the claims is the bookings that were just added.
   prove times == ends_of(schedule.bookings[@schedule.bookings.size..])
+  if times.size < students {
+    return :out_of_room(nth_finish(times, 1), nth_finish(times, (Int(students) + 1) / 2))
+  }
+
   judge(times, lesson)
 }
 
 spec fn is_class_of(class: [Booking], exercise: Job, students: Int) -> Bool {
-  class.size == students
-    and every booking in class { booking.job == exercise and booking.placement is not none }
+  class.size == students and every booking in class { booking.job == exercise }
 }
 
+// When the jobs that have a place end.
 spec fn ends_of(class: [Booking]) -> [Int] {
-  class.map(booking => (booking.placement?.start else 0) + booking.job.length)
+  class
+    .filter(booking => booking.placement is not none)
+    .map(booking => (booking.placement?.start else 0) + booking.job.length)
 }
 
 spec fn all_fit(times: [Int], lesson: Duration) -> Bool {
@@ -166,31 +192,47 @@ spec fn is_summary_of(finishes: Finishes, times: [Int]) -> Bool {
     and 2 * times.count(time => time <= finishes.middle) >= times.size
 }
 
-// Places a job for each student, and returns when each would finish.
-fn submit_class(edit schedule: Schedule, exercise: Job, students: Positive) -> List<Time>? {
+// The finish is that of the `n`th student to be done, counting from 1, or none if fewer ever are.
+spec fn is_finish_of(finish: Time?, n: Int, times: [Int]) -> Bool {
+  known = finish else return times.size < n
+  times.count(time => time < known) < n <= times.count(time => time <= known)
+}
+
+// Gives each student's job its turn, and returns when those that got a place would finish.
+fn submit_class(edit schedule: Schedule, exercise: Job, students: Positive) -> List<Time> {
   claim schedule.machines() == (old schedule).machines()
-  claim (result is none) == has_too_few(exercise, schedule.machines())
   claim follow_rules(schedule.machines(), schedule.bookings, (old schedule.bookings).size)
-  claim if result is some(times) {
-    times.size == students and adds_class(old schedule.bookings, schedule.bookings, exercise, times)
+  claim adds_class(old schedule.bookings, schedule.bookings, exercise, students, result)
+  claim if exercise.scope.reservation is none and not has_too_few(exercise, schedule.machines()) {
+    result.size == students
   }
 
   var times = List<Time>()
-  for student in 0..students {
-    invariant student == 0 or not has_too_few(exercise, schedule.machines())
-
-    placement = try schedule.place(exercise)
-    times.push(placement.start + exercise.length)
+  for _ in 0..students {
+    if schedule.place(exercise) is some(placement) { times.push(placement.start + exercise.length) }
   }
 
   times
 }
 
-// The new bookings are the students' jobs, which end at these times.
-spec fn adds_class(before: [Booking], after: [Booking], exercise: Job, times: [Time]) -> Bool {
+// The new bookings are the students' jobs, and those with a place end at these times.
+spec fn adds_class(
+  before: [Booking],
+  after: [Booking],
+  exercise: Job,
+  students: Int,
+  times: [Time],
+) -> Bool {
   before.is_prefix_of(after)
-    and is_class_of(after[before.size..], exercise, times.size)
+    and is_class_of(after[before.size..], exercise, students)
     and ends_of(after[before.size..]) == times
+}
+
+fn nth_finish(times: [Time], n: Int) -> Time? {
+  require n >= 1
+  claim is_finish_of(result, n, times)
+
+  times.sorted().get(n - 1)
 }
 
 fn judge(times: [Time], lesson: Duration) -> Verdict {

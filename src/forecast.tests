@@ -88,3 +88,16 @@ test "a job with no place in its partition is counted apart, unless it's too lar
   expect Backlog(snapshot, none) is Backlog { placed: 0, too_large: 1, unplaced: 2, .. }
   expect Backlog(snapshot, 2) is Backlog { placed: 0, too_large: 0, unplaced: 0, .. }
 }
+
+// The reservation has room for two students, one after the other.
+test "students with no place finish last, and nothing is recommended" {
+  backlog =
+    Backlog(Snapshot { machines: [machine(1, reservations: [("own", 5, 25)])], waiting: [] }, none)
+  exercise = job(1, 10, reservation: "own")
+  expect backlog.forecast(exercise, 2, 1h)
+    == :recommended(Finishes { first: 15, middle: 15, last: 25 })
+  expect backlog.forecast(exercise, each(3, 4), each(1s, 1h)) == :out_of_room(15, 25)
+  expect backlog.forecast(exercise, 5, 1h) == :out_of_room(15, none)
+  expect backlog.forecast(job(1, 21, reservation: "own"), 1, 1h) == :out_of_room(none, none)
+  expect backlog.forecast(job(2, 21, reservation: "own"), 1, 1h) == :too_large
+}

@@ -15,14 +15,16 @@ data Options {
   students: Positive = 30,  // how many students submit a job each
   priority: Int?,           // the priority of their jobs; without it, they go behind every job
   partition: Text?,         // the partition that their jobs go to
+  reservation: Text?,       // the reservation that their jobs run in
 }
 
 Options is cli.Cli {
   exercises as "EXERCISE"
   partition as "--partition NAME"
+  reservation as "--reservation NAME"
 }
 
-fn Options.scope(self) -> Scope { Scope { partition: @partition } }
+fn Options.scope(self) -> Scope { Scope { partition: @partition, reservation: @reservation } }
 
 type Exercises = List<Exercise> where it.size > 0
 
@@ -100,7 +102,11 @@ fn main() -> u8 {
 // Each exercise has a row, with its own label and its own forecast.
 spec fn are_forecasts(rows: [Row], backlog: Backlog, options: Options) -> Bool {
   rows.size == options.exercises.size and every index, size in options.exercises {
-    job = Job { ..size.job, scope: Scope { partition: options.partition } }
+    job = Job {
+      ..size.job,
+      scope: Scope { partition: options.partition, reservation: options.reservation },
+    }
+
     rows[index].label == size.label
       and rows[index].verdict == backlog.forecast(job, options.students, options.lesson)
   }

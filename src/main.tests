@@ -791,6 +791,104 @@ test "jobs with no place are counted apart from those that are too large"
   })
 }
 
+test "it says which exercises fit in the class's reservation"
+    with Peers = SmallCluster {
+      nodes: [Node { name: "n1" }, Node { name: "n2" }],
+      running: [Runs { processors: 32, limit: "36000" }],
+      waiting: [Waits { processors: 32, limit: "7200" }],
+      reservations: [Reserves { start: -10m, end: 65m, machines: ["n2"] }],
+    } {
+  with_servers(story: () => {
+    expect printed_for("--reservation class 4:8G:10m 4:8G:20m 8:8G:20m 1:1G:120m 64:1G:5m")
+      == Printed {
+        summary: [
+          "2 machines up, 1 job waiting, 1 ahead of the class.",
+          "The class may use 1 machine.",
+        ],
+        rows: [
+          "4:8G:10m 10m 20m 40m recommended",
+          "4:8G:20m 20m 40m - doesn't fit in the reservation",
+          "8:8G:20m 20m - - doesn't fit in the reservation",
+          "1:1G:120m - - - doesn't fit in the reservation",
+          "64:1G:5m - - - too large for the machines that it may use",
+        ],
+        exit_code: 0,
+      }
+  })
+}
+
+test "the class shares its reservation with a waiting job, and keeps out of maintenance"
+    with Peers = SmallCluster {
+      running: [Runs { processors: 16, limit: "3000" }],
+      waiting: [Waits { processors: 16, limit: "1800", reservation: "class" }],
+      maintenance: [Closes { start: 55m, end: 1h }],
+      reservations: [Reserves { start: 20m, end: 4h, machines: ["n1"] }],
+    } {
+  with_servers(story: () => {
+    (priority, ahead, finishes) =
+      each(("", 1, "1h10m 1h10m 1h10m"), ("--priority 5 ", 0, "30m 30m 40m"))
+    expect printed_for("--reservation class {priority}1:1G:10m") == Printed {
+      summary: [
+        "1 machine up, 1 job waiting, {ahead} ahead of the class.",
+        "The class may use 1 machine.",
+      ],
+      rows: ["1:1G:10m {finishes} recommended"],
+      exit_code: 0,
+    }
+  })
+}
+
+test "the class may use the machines that are up, and that both options allow"
+    with Peers = SmallCluster {
+      nodes: batch_and_gpu() + [Node { name: "n3", is_down: true, partitions: ["batch"] }],
+      reservations: [
+        Reserves { start: -1h, end: 3h },
+        Reserves { name: "physics", start: -1h, end: 3h, machines: ["n1"] },
+      ],
+    } {
+  with_servers(story: () => {
+    (partition, machines, last) =
+      each(("--partition batch ", "1 machine", "20m"), ("", "2 machines", "10m"))
+    expect printed_for("--reservation class {partition}2:2G:10m") == Printed {
+      summary: [
+        "2 machines up, 0 jobs waiting, 0 ahead of the class.",
+        "The class may use {machines}.",
+      ],
+      rows: ["2:2G:10m 10m 10m {last} recommended"],
+      exit_code: 0,
+    }
+  })
+}
+
+test "a past reservation is ignored, and can't be chosen" with Peers = only_batch() {
+  with_servers(story: () => {
+    Peers.reservations = [Reserves { start: -27h, end: -24h, machines: ["n9"] }]
+    expect printed_for("1:1G:10m").exit_code == 0
+    expect_names_to_choose_from("--reservation class 1:1G:10m", [])
+
+    Peers.reservations.push(Reserves { name: "physics", start: 5h, end: 6h })
+    expect run_command("--lesson 90m --reservation class 1:1G:10m") == CommandResult {
+      exit_code: 2,
+      stderr: "classjobs: the reservation class isn't listed, or is past. Partitions: \"batch\". Reservations: \"physics\".\n",
+    }
+  })
+}
+
+// The command's clock is a fraction of a second past the server's, so a reservation that has begun
+// has a little less than an hour left.
+test "a class may fill its reservation exactly, but not overrun it" with Peers = SmallCluster {} {
+  with_servers(story: () => {
+    set_peer("machines", :slow(300ms))
+    (start, end, row) = each(
+      (20m, 80m, "2:1G:30m 50m 50m 1h20m recommended"),
+      (20m, 80m - 1ms, "2:1G:30m 50m 50m - doesn't fit in the reservation"),
+      (-20m, 60m, "2:1G:30m 30m 30m - doesn't fit in the reservation"),
+    )
+    Peers.reservations = [Reserves { start, end }]
+    expect printed_for("--reservation class 2:1G:30m").rows == [row]
+  })
+}
+
 // ## A queue that never stands still
 
 type PerCall = Int where 0 <= it <= 3

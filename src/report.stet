@@ -49,6 +49,13 @@ fn cells(row: Row, scope: Scope) -> List<Text> {
   match row.verdict {
     :recommended(finishes) => [row.label] + time_cells(finishes) + ["recommended"]
     :too_slow(finishes) => [row.label] + time_cells(finishes) + ["ends after the lesson"]
+    :out_of_room(first, middle) => [
+      row.label,
+      time_or_dash(first),
+      time_or_dash(middle),
+      "-",
+      "doesn't fit in the reservation",
+    ]
     :too_large if scope.is_empty() => [
       row.label,
       "-",
@@ -63,6 +70,8 @@ fn cells(row: Row, scope: Scope) -> List<Text> {
 fn time_cells(finishes: Finishes) -> List<Text> {
   [finishes.first, finishes.middle, finishes.last].map(time => hours_and_minutes(time))
 }
+
+fn time_or_dash(finish: Time?) -> Text { finish.map(time => hours_and_minutes(time)) else "-" }
 
 // This rounds up, so a finish just after the lesson never looks as if it fits.
 fn hours_and_minutes(seconds: Time) -> Text {

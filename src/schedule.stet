@@ -51,6 +51,13 @@ pub fn Schedule.new(machines: [Machine]) -> Schedule {
   Schedule { timelines: machines.map(machine => Timeline(machine)), bookings: proof_only([]) }
 }
 
+// Whether enough of the machines that the job may use could hold it, if they were idle.
+pub fn Schedule.could_hold(self, job: Job) -> Bool {
+  claim result == not has_too_few(job, @machines())
+
+  @timelines.count(timeline => timeline.machine.is_suitable_for(job)) >= job.machine_count
+}
+
 // Places a job behind all that are placed already. Returns none if there's no place for it.
 pub fn Schedule.place(edit self, job: Job) -> Placement? {
   claim @machines() == (old self).machines()

@@ -113,7 +113,11 @@ pub fn Snapshot.new(
       and every index, entry in result.waiting { is_same_request(entry, in_order[index]) }
   }
 
-  claim if succeeds { result.choices.are_those_of(listed) }
+  // The class may name the partitions of any listed machine, and any reservation that isn't past.
+  claim if succeeds {
+    result.choices.are_those_of(listed)
+      and result.choices.reservations == unfinished.map(entry => entry.name)
+  }
 
   var machines = idle_machines(listed)
   for at, job in queue.running {
@@ -154,7 +158,7 @@ pub fn Snapshot.new(
     }),
     coming_back: serving.count(entry => entry.is_down),
     waiting: queue.waiting_in_order().map(job => queued(job)),
-    choices: Choices(listed),
+    choices: Choices(listed, current.map(entry => entry.name)),
   }
 }
 

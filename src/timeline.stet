@@ -91,7 +91,7 @@ pub fn Timeline.first_start(self, job: Job, not_before: Time) -> Time? {
     every start in not_before..found { not @has_room(job, start) }
   }
 
-  if not (@machine.is_in(job.scope) and @machine.capacity.can_hold(job.resources)) { return none }
+  if not @machine.is_suitable_for(job) { return none }
 
   spare = Resources {
     processors: @machine.capacity.processors - job.resources.processors,
