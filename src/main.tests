@@ -7,7 +7,7 @@ import server/scenarios {
 }
 import time
 import ./builders { running_job, waiting_job }
-import ./model { Class, World }
+import ./model { Class, Wish, World }
 import ./queue { RunningJob, WaitingJob }
 import ./snapshot { ListedMachine, Reservation }
 
@@ -1000,6 +1000,7 @@ ModelCluster is Peers {
       ("queue", ["GET", "jobs"]) => @world.jobs_reply(request.query["state"], after, request.at)
       ("machines", ["GET", "machines"]) => @world.machines_reply()
       ("machines", ["GET", "maintenance"]) => @world.maintenance_reply(request.at)
+      ("machines", ["GET", "reservations"]) => @world.reservations_reply(request.at)
       else => return FakeResponse { status: 404 }
     }
 
@@ -1008,28 +1009,59 @@ ModelCluster is Peers {
 }
 
 test "it prints what a slow model works out" (world: World, class: Class)
+    with Peers = ModelCluster { world: world.undivided() } {
+  with_servers(story: () => expect_model_answer(world.undivided(), Class {
+    ..class,
+    wish: Wish {},
+  }))
+}
+
+// Each cluster is tried with and without each option, since many choices are refused.
+test "it does so with partitions and reservations too" (world: World, class: Class)
     with Peers = ModelCluster { world } {
   with_servers(story: () => {
-    answer = world.answer(class)
-    run = run_command(class.command_line())
-    expect run.stderr == ""
-    expect run.exit_code == if answer.rows.any(row => row.ends_with("recommended")) { 0 } else { 1 }
-
-    lines = run.stdout.lines().map(line => line.words().list().join(" "))
-    up = world.hosts.count(host => not host.is_down).with_noun("machine", "machines")
-    waiting = world.waiting.size.with_noun("job", "jobs")
-    var summary: List<Text> = ["{up} up, {waiting} waiting, {answer.placed} ahead of the class."]
-    if answer.coming_back > 0 {
-      machines = answer.coming_back.with_noun("machine", "machines")
-      summary.push("Back after maintenance: {machines}.")
+    for partition in [none, class.wish.partition else :batch] {
+      for reservation in [none, class.wish.reservation else :class] {
+        expect_model_answer(world, Class { ..class, wish: Wish { partition, reservation } })
+      }
     }
-
-    if answer.left_out > 0 {
-      jobs = answer.left_out.with_noun("waiting job", "waiting jobs")
-      summary.push("Left out: {jobs} too large for the machines that are up.")
-    }
-
-    expect lines[..lines.size - 5] == summary
-    expect lines.last_items(2) == answer.rows
   })
+}
+
+fn expect_model_answer(world: World, class: Class) {
+  run = run_command(class.command_line())
+  if world.refuses(class.wish) {
+    expect run.exit_code == 2 and run.stdout == ""
+    return
+  }
+
+  answer = world.answer(class)
+  expect run.stderr == ""
+  expect run.exit_code == if answer.rows.any(row => row.ends_with("recommended")) { 0 } else { 1 }
+
+  lines = run.stdout.lines().map(line => line.words().list().join(" "))
+  up = world.hosts.count(host => not host.is_down).with_noun("machine", "machines")
+  waiting = world.waiting.size.with_noun("job", "jobs")
+  var summary: List<Text> = ["{up} up, {waiting} waiting, {answer.placed} ahead of the class."]
+  if answer.coming_back > 0 {
+    machines = answer.coming_back.with_noun("machine", "machines")
+    summary.push("Back after maintenance: {machines}.")
+  }
+
+  if answer.left_out > 0 {
+    jobs = answer.left_out.with_noun("waiting job", "waiting jobs")
+    summary.push("Left out: {jobs} too large for the machines that are up.")
+  }
+
+  if answer.no_place > 0 {
+    jobs = answer.no_place.with_noun("waiting job", "waiting jobs")
+    summary.push("No place in a partition or reservation: {jobs}.")
+  }
+
+  if class.wish != Wish {} {
+    summary.push("The class may use {answer.may_use.with_noun("machine", "machines")}.")
+  }
+
+  expect lines[..lines.size - 5] == summary
+  expect lines.last_items(2) == answer.rows
 }

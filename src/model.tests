@@ -1,6 +1,7 @@
 // A small cluster as the servers would send it, and a slow model of the whole command that tries
 // each minute in which something changes. It's written from README.md and NOTES.md, and uses none
 // of the program.
+import arrays
 
 type Few = Int where 1 <= it <= 3
 type Minutes = Int where 1 <= it <= 6
@@ -13,19 +14,28 @@ type Rank = Int where -1 <= it <= 1
 pub type Name = a | b | c
 pub type Names = List<Name> where it.size <= 3
 
+pub type Partition = batch | gpu
+pub type Partitions = List<Partition> where it.size <= 3
+pub type Course = class | physics
+type Term = Int where 1 <= it <= 24
+
 // Memory is in gigabytes.
 pub data Demand { processors: Few, memory: Few, minutes: Minutes }
-pub data Host { processors: Few, memory: Few, is_down: Bool }
+pub data Host { processors: Few, memory: Few, is_down: Bool, partitions: Partitions }
 pub data Running { demand: Demand, ran: Soon, on: Name, also_on: Name? }
-pub data Waiting { demand: Demand, machine_count: Few, priority: Rank, waited: Few }
+pub data Waiting { demand: Demand, machine_count: Few, priority: Rank, waited: Few, wish: Wish }
 pub data Closure { start: Near, minutes: Minutes, on: Names }
+pub data Hire { start: Near, minutes: Term, on: Names }
+pub data Wish { partition: Partition? = none, reservation: Course? = none }
 
 // The running jobs have the first ids. Up to two jobs have no limit, whatever their minutes.
+// Each course has a reservation in `hires`, which may be past.
 pub data World {
   hosts: [Host; 3],
   running: List<Running>,
   waiting: List<Waiting>,
   closures: List<Closure>,
+  hires: [Hire; 2],
   null_limit_id: JobId?,
   zero_limit_id: JobId?,
 } where running.size <= 6 and waiting.size <= 8 and closures.size <= 3
@@ -33,13 +43,33 @@ pub data World {
 pub type Students = Int where 1 <= it <= 6
 pub type Lesson = Int where 1 <= it <= 40
 
-pub data Class { exercises: [Demand; 2], students: Students, lesson: Lesson, priority: Rank? }
+pub data Class {
+  exercises: [Demand; 2],
+  students: Students,
+  lesson: Lesson,
+  priority: Rank?,
+  wish: Wish,
+}
+
+// The same cluster with no partitions, and no reservation that isn't past.
+pub fn World.undivided(self) -> World {
+  World {
+    ..self,
+    hosts: arrays.map(@hosts, host => Host { ..host, partitions: [] }),
+    waiting: @waiting.map(job => Waiting { ..job, wish: Wish {} }),
+    hires: arrays.map(@hires, hire => Hire { ..hire, start: -5, minutes: 1 }),
+  }
+}
 
 // ## What the servers send
 
 fn Running.names(self) -> List<Name> { Name.all.filter(name => name == @on or name == @also_on) }
 
 fn quoted(names: [Name]) -> Text { "[{names.map(name => "\"{name.name}\"").join(", ")}]" }
+
+fn name_or_null(name: Str?) -> Text {
+  if name is some(given) { "\"{given}\"" } else { "null" }
+}
 
 fn object(fields: [(Str, Text)]) -> Text {
   "\{{fields.map(((key, value)) => "\"{key}\": {value}").join(", ")}\}"
@@ -79,6 +109,8 @@ pub fn World.jobs_reply(self, state: Str, after: Int?, at: Moment) -> Text {
         ("priority", "{job.priority}"),
         ("submitted", "\"2027-03-01T0{9 - job.waited}:00:00Z\""),
         ("machine_count", "{job.machine_count}"),
+        ("partition", name_or_null(job.wish.partition?.name)),
+        ("reservation", name_or_null(job.wish.reservation?.name)),
       ]
       jobs.push((id, @job_json(id, job.demand, more)))
     }
@@ -96,6 +128,7 @@ pub fn World.machines_reply(self) -> Text {
       ("processors", "{host.processors}"),
       ("memory_mb", "{host.memory * 1024}"),
       ("down", "{host.is_down}"),
+      ("partitions", "[{host.partitions.map(each => name_or_null(each.name)).join(", ")}]"),
     ])
   })
 
@@ -113,14 +146,30 @@ pub fn World.maintenance_reply(self, at: Moment) -> Text {
   object([("maintenance", "[{periods.join(", ")}]")])
 }
 
+pub fn World.reservations_reply(self, at: Moment) -> Text {
+  periods = Course.all.map(course => {
+    hire = @hires[Int(course)]
+    object([
+      ("name", name_or_null(course.name)),
+      ("start", "\"{at + 1m * hire.start}\""),
+      ("end", "\"{at + 1m * hire.end()}\""),
+      ("machines", quoted(hire.on)),
+    ])
+  })
+
+  object([("reservations", "[{periods.join(", ")}]")])
+}
+
 // ## What the command should answer
 
 fn Demand.label(self) -> Text { "{@processors}:{@memory}G:{@minutes}m" }
 
 pub fn Class.command_line(self) -> Text {
   priority = if @priority is some(given) { " --priority {given}" } else { "" }
+  partition = if @wish.partition is some(given) { " --partition {given.name}" } else { "" }
+  reservation = if @wish.reservation is some(given) { " --reservation {given.name}" } else { "" }
   sizes = @exercises.map(size => size.label()).join(" ")
-  "--lesson {@lesson}m --students {@students}{priority} {sizes}"
+  "--lesson {@lesson}m --students {@students}{priority}{partition}{reservation} {sizes}"
 }
 
 data Hold { on: Name, start: Int, end: Int, demand: Demand }
@@ -138,9 +187,41 @@ fn World.has_no_limit(self, id: Int) -> Bool { @null_limit_id == id or @zero_lim
 
 const minutes_in_a_year = 525_600
 
+fn Hire.end(self) -> Int { @start + @minutes }
+
+fn Hire.is_for(self, name: Name) -> Bool { @end() > 0 and (@on.is_empty() or @on.has(name)) }
+
+// The machines that are up or coming back, and in the partition and the reservation.
+fn World.allowed(self, wish: Wish) -> List<Name> {
+  Name.all.filter(name => {
+    host = @hosts[Int(name)]
+    if wish.partition is some(partition) and not host.partitions.has(partition) { return false }
+    if wish.reservation is some(course) and not @hires[Int(course)].is_for(name) { return false }
+
+    not host.is_down or @comes_back(name)
+  })
+}
+
+fn World.large_enough(self, wish: Wish, demand: Demand) -> Int {
+  @allowed(wish).count(name => {
+    host = @hosts[Int(name)]
+    host.processors >= demand.processors and host.memory >= demand.memory
+  })
+}
+
+// The command's clock is a little past the server's. So a job is a moment too long if it would end
+// in the minute when someone else's reservation starts, or when its own ends, if that has begun.
+fn World.keeps_to_reservations(self, name: Name, own: Course?, start: Int, end: Int) -> Bool {
+  course = own else return @hires.all(hire => {
+    not hire.is_for(name) or end < hire.start or hire.end() <= start
+  })
+
+  hire = @hires[Int(course)]
+  hire.start <= start and if hire.start > 0 { end <= hire.end() } else { end < hire.end() }
+}
+
 fn World.fits(self, holds: [Hold], name: Name, demand: Demand, start: Int, end: Int) -> Bool {
   host = @hosts[Int(name)]
-  if host.is_down and not @comes_back(name) { return false }
 
   // Room is only lost when a job or a closure begins.
   beginnings =
@@ -169,12 +250,20 @@ fn World.run(
   demand: Demand,
   minutes: Int,
   machine_count: Int,
+  wish: Wish,
 ) -> Int? {
-  // Room is only gained when a job or a closure ends.
-  ends = holds.map(hold => hold.end) + @closures.map(closure => closure.start + closure.minutes)
+  // Room is only gained when a job or a closure ends, or a reservation starts or ends.
+  ends = holds.map(hold => hold.end)
+    + @closures.map(closure => closure.start + closure.minutes)
+    + @hires.map(hire => Int(hire.start))
+    + @hires.map(hire => hire.end())
   for start in [0] + ends.filter(time => time > 0).sorted() {
     end = start + minutes
-    free = Name.all.filter(name => @fits(holds, name, demand, start, end))
+    free = @allowed(wish).filter(name => {
+      @fits(holds, name, demand, start, end)
+        and @keeps_to_reservations(name, wish.reservation, start, end)
+    })
+
     if free.size < machine_count { continue }
 
     for name in free[..machine_count] { holds.push(Hold { on: name, start, end, demand }) }
@@ -189,11 +278,28 @@ fn printed(minutes: Int) -> Text {
 }
 
 // Each row has single spaces between its cells.
-pub data Answer { coming_back: Int, placed: Int, left_out: Int, rows: List<Text> }
+pub data Answer {
+  coming_back: Int,
+  placed: Int,
+  left_out: Int = 0,
+  no_place: Int = 0,
+  may_use: Int,
+  rows: List<Text> = [],
+}
+
+// The command should exit with 2.
+pub fn World.refuses(self, wish: Wish) -> Bool {
+  having = Partition.all.map(partition => @hosts.count(host => host.partitions.has(partition)))
+  if wish.partition is some(partition) and having[Int(partition)] == 0 { return true }
+  if wish.reservation is some(course) and @hires[Int(course)].end() <= 0 { return true }
+
+  wish == Wish {} and having.any(count => 0 < count < 3)
+}
 
 pub fn World.answer(self, class: Class) -> Answer {
   coming_back = Name.all.count(name => @comes_back(name))
-  var holds = List<Hold>(), answer = Answer { coming_back, placed: 0, left_out: 0, rows: [] }
+  var holds = List<Hold>()
+  var answer = Answer { coming_back, placed: 0, may_use: @allowed(class.wish).size }
   for id, job in @running {
     end = if @has_no_limit(id) { minutes_in_a_year } else { max(job.demand.minutes - job.ran, 1) }
     for name in job.names() {
@@ -207,28 +313,45 @@ pub fn World.answer(self, class: Class) -> Answer {
   for (id, job) in with_ids.sorted_by(((_, each)) => (-each.priority, -each.waited)) {
     minutes = if @has_no_limit(id) { minutes_in_a_year } else { Int(job.demand.minutes) }
     held_before = without_class.size
-    end = @run(edit without_class, job.demand, minutes, job.machine_count)
+    end = @run(edit without_class, job.demand, minutes, job.machine_count, job.wish)
     starts_at_once = end == minutes
     if job.priority < (class.priority else job.priority) and not starts_at_once { continue }
 
     holds.extend(without_class[held_before..])
-    if end is none { answer.left_out += 1 } else { answer.placed += 1 }
+    if @large_enough(Wish {}, job.demand) < job.machine_count {
+      answer.left_out += 1
+    } else if end is none {
+      answer.no_place += 1
+    } else {
+      answer.placed += 1
+    }
   }
 
   for size in class.exercises {
     var own = copy holds, ends = List<Int>()
     for _ in 0..class.students {
-      if @run(edit own, size, size.minutes, 1) is some(end) { ends.push(end) }
+      if @run(edit own, size, size.minutes, 1, class.wish) is some(end) { ends.push(end) }
     }
 
-    answer.rows.push("{size.label()} {outcome(ends.sorted(), class.lesson)}")
+    is_too_large = @large_enough(class.wish, size) == 0
+    answer.rows.push("{size.label()} {outcome(ends.sorted(), class, is_too_large)}")
   }
 
   answer
 }
 
-fn outcome(ends: [Int], lesson: Int) -> Text {
-  last = ends.last() else return "- - - too large for any machine that's up"
-  verdict = if last <= lesson { "recommended" } else { "ends after the lesson" }
-  "{printed(ends[0])} {printed(ends[ends.size.ceil_div(2) - 1])} {printed(last)} {verdict}"
+fn outcome(ends: [Int], class: Class, is_too_large: Bool) -> Text {
+  if is_too_large and class.wish == Wish {} { return "- - - too large for any machine that's up" }
+  if is_too_large { return "- - - too large for the machines that it may use" }
+
+  finishes = ends.map(end => printed(end)) + List.filled(class.students - ends.size, Text("-"))
+  verdict = if ends.size < class.students {
+    "doesn't fit in the reservation"
+  } else if ends[ends.size - 1] <= class.lesson {
+    "recommended"
+  } else {
+    "ends after the lesson"
+  }
+
+  "{finishes[0]} {finishes[finishes.size.ceil_div(2) - 1]} {finishes[finishes.size - 1]} {verdict}"
 }
