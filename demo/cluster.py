@@ -1,6 +1,6 @@
 """Serves a made-up busy cluster on this machine for as long as one command runs.
 
-usage: python3 demo/cluster.py [--machines N] [--waiting N] COMMAND...
+usage: python3 demo/cluster.py [--machines N] [--waiting N] [--divided] COMMAND...
 """
 import argparse
 import datetime
@@ -62,6 +62,23 @@ def make_cluster(machine_count, waiting_count):
     }
 
 
+def divide(cluster):
+    """Puts a quarter of the work in gpu, the rest in batch, and reserves four machines."""
+    now = datetime.datetime.now(datetime.timezone.utc)
+    for number, machine in enumerate(cluster["machines"]):
+        machine["partitions"] = ["gpu" if number % 4 == 0 else "batch"]
+    for number, job in enumerate(cluster["waiting"]):
+        job["partition"] = "gpu" if number % 4 == 0 else "batch"
+
+    reserved = [machine["name"] for machine in cluster["machines"][-4:]]
+    cluster["running"] = [job for job in cluster["running"] if job["machines"][0] not in reserved]
+    end = now + datetime.timedelta(minutes=100)
+    cluster["reservations"] = [
+        {"name": "class", "start": now.isoformat(), "end": end.isoformat(), "machines": reserved}
+    ]
+    return cluster
+
+
 def run_against(cluster, command, **options):
     """Runs the command with one server standing in for both of the cluster's."""
 
@@ -99,6 +116,8 @@ if __name__ == "__main__":
     parser = argparse.ArgumentParser()
     parser.add_argument("--machines", type=int, default=40)
     parser.add_argument("--waiting", type=int, default=300)
+    parser.add_argument("--divided", action="store_true")
     parser.add_argument("command", nargs=argparse.REMAINDER)
     args = parser.parse_args()
-    sys.exit(run_against(make_cluster(args.machines, args.waiting), args.command).returncode)
+    cluster = make_cluster(args.machines, args.waiting)
+    sys.exit(run_against(divide(cluster) if args.divided else cluster, args.command).returncode)

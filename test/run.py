@@ -1,12 +1,12 @@
 #!/usr/bin/env python3
-"""Runs the built program over real sockets, on the demo's cluster and on a large one."""
+"""Runs the built program over real sockets, on the demo's cluster and on large ones."""
 import os
 import pathlib
 import sys
 
 sys.dont_write_bytecode = True
 sys.path.insert(0, str(pathlib.Path(__file__).resolve().parent.parent / "demo"))
-from cluster import make_cluster, run_against
+from cluster import divide, make_cluster, run_against
 
 
 def forecast(cluster, arguments):
@@ -17,7 +17,7 @@ def forecast(cluster, arguments):
 
 
 def verdicts(lines):
-    return [line.split(maxsplit=4)[4] for line in lines[4:]]
+    return [line.split(maxsplit=4)[4] for line in lines[lines.index("") + 2:]]
 
 
 # The times move with the real clock, but none of these verdicts is close.
@@ -36,3 +36,14 @@ assert verdicts(lines) == expected, lines
 lines = forecast(make_cluster(1000, 10_000), f"--lesson 80m {sizes}")
 assert lines[0] == "1,000 machines up, 10,000 jobs waiting, 10,000 ahead of the class.", lines
 assert verdicts(lines) == expected, lines
+
+divided = divide(make_cluster(1000, 10_000))
+lines = forecast(divided, f"--lesson 90m --reservation class {sizes} 32:8G:30m")
+assert lines[:2] == [
+    "1,000 machines up, 10,000 jobs waiting, 10,000 ahead of the class.",
+    "The class may use 4 machines.",
+], lines
+assert verdicts(lines) == ["recommended"] * 3 + [
+    "too large for the machines that it may use",
+    "doesn't fit in the reservation",
+], lines
