@@ -15,7 +15,13 @@ pub fn Choices.new(listed: [ListedMachine], reservations: [Text]) -> Choices {
   claim result.are_those_of(listed) and result.reservations == reservations
 
   var names = Set<Text>()
-  for machine in listed { names.extend(machine.partitions) }
+  for at, machine in listed {
+    invariant every name: Text {
+      names.has(name) == listed[..at].any(each => each.partitions.has(name))
+    }
+
+    names.extend(machine.partitions)
+  }
 
   is_divided = listed.any(machine => not Set.of(machine.partitions).has_all(names))
   Choices { partitions: names.keys(), reservations, is_divided }

@@ -208,7 +208,9 @@ fn submit_class(edit schedule: Schedule, exercise: Job, students: Positive) -> L
   }
 
   var times = List<Time>()
-  for _ in 0..students {
+  for student in 0..students {
+    invariant adds_class(old schedule.bookings, schedule.bookings, exercise, student, times)
+
     if schedule.place(exercise) is some(placement) { times.push(placement.start + exercise.length) }
   }
 

@@ -58,6 +58,16 @@ spec fn is_reserved_as(held: Reserved, entry: Reservation, now: Moment) -> Bool 
     }
 }
 
+// Each second that a reservation's own jobs get begins within it, and is closed to other jobs. If
+// the reservation has begun, the second ends within it too.
+pub proof fn own_seconds_are_reserved(held: Reserved, entry: Reservation, now: Moment, time: Time) {
+  require is_reserved_as(held, entry, now) and held.start <= time < held.end
+
+  spec second = now.micros() + time * 1_000_000
+  claim entry.start.micros() <= second < entry.end.micros() and held.closed.covers(time)
+  claim if entry.start <= now { second + 1_000_000 <= entry.end.micros() }
+}
+
 // Returns a list for each of the machines, in their order.
 fn reservations_by_machine(
   machines: [ListedMachine],

@@ -177,6 +177,28 @@ pub proof fn rules_do_no_harm(machines: [Machine], bookings: [Booking], index: I
   }
 }
 
+// Nor is a job ever on a machine outside its partition or its reservation, or in a reservation if
+// it has none.
+pub proof fn no_job_trespasses(
+  machines: [Machine],
+  bookings: [Booking],
+  at: Size,
+  index: Int,
+  time: Int,
+) {
+  require take_free_places(machines, bookings)
+  require at < bookings.size and bookings[at].holds(index, time)
+
+  spec scope = bookings[at].job.scope
+  claim 0 <= index < machines.size
+  claim if scope.partition is some(name) { machines[index].partitions.has(name) }
+  claim if scope.reservation is some(name) {
+    machines[index].reservations.any(held => held.name == name and held.start <= time < held.end)
+  } else {
+    not machines[index].reservations.any(held => held.closed.covers(time))
+  }
+}
+
 // The rules allow a job only one start and one set of machines, so they decide the whole forecast.
 pub proof fn rules_leave_no_choice(
   machines: [Machine],
@@ -190,10 +212,10 @@ pub proof fn rules_leave_no_choice(
   claim a.placement?.start == b.placement?.start
   claim every index: Int { a.is_on(index) == b.is_on(index) }
 
+  if a.placement is some(placed) { enough_are_free(machines, earlier, a.job, placed) }
+  if b.placement is some(placed) { enough_are_free(machines, earlier, a.job, placed) }
   first = a.placement else return
   second = b.placement else return
-  enough_are_free(machines, earlier, a.job, first)
-  enough_are_free(machines, earlier, a.job, second)
 
   // One's machines are among the other's, and there are as many.
   if every index in first.machines { second.machines.has(index) } {

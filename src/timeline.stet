@@ -47,6 +47,15 @@ proof fn maintenance_adds_nothing_else(machine: Machine, time: Int) {
   }
 }
 
+proof fn reservations_add_nothing_else(machine: Machine, time: Int) {
+  claim if every held in machine.reservations { not held.closed.covers(time) } {
+    processors_at(reservation_uses(machine), time) == 0
+      and memory_at(reservation_uses(machine), time) == 0
+  } else {
+    processors_at(reservation_uses(machine), time) >= machine.capacity.processors
+  }
+}
+
 pub fn Timeline.new(machine: Machine) -> Timeline {
   claim result.machine == machine and result.planned.is_empty()
 
@@ -102,6 +111,14 @@ pub fn Timeline.first_start(self, job: Job, not_before: Time) -> Time? {
     @usage.is_within_at(spare, time) == @has_room_at(job.resources, time)
   } by {
     maintenance_adds_nothing_else(@machine, time)
+  }
+
+  prove every time: Int {
+    @usage_or_reserved.is_within_at(spare, time)
+      == (@usage.is_within_at(spare, time)
+        and every held in @machine.reservations { not held.closed.covers(time) })
+  } by {
+    reservations_add_nothing_else(@machine, time)
   }
 
   name =
