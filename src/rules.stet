@@ -233,7 +233,6 @@ proof fn enough_are_free(machines: [Machine], earlier: [Booking], job: Job, plac
     .filter(index => is_free(machines, earlier, index, job, placement.start))
   prove every index in placement.machines { free.has(Int(index)) } by {
     prove range_list(0, machines.size)[index] == index
-    prove is_free(machines, earlier, index, job, placement.start)
   }
 
   pigeonhole(placement.machines, index => Int(index), free)
