@@ -50,9 +50,10 @@ pub data Job {
 pub fn Scope.is_empty(self) -> Bool { @partition is none and @reservation is none }
 
 pub fn Machine.is_in(self, scope: Scope) -> Bool {
-  not (scope.partition is some(name) and not @partitions.has(name))
-    and not (scope.reservation is some(wanted)
-      and not @reservations.any(held => held.name == wanted))
+  if scope.partition is some(name) and not @partitions.has(name) { return false }
+
+  wanted = scope.reservation else return true
+  @reservations.any(held => held.name == wanted)
 }
 
 pub fn Machine.is_suitable_for(self, job: Job) -> Bool {

@@ -81,7 +81,7 @@ test "a job behind the class that can never run isn't counted" {
     is Backlog { placed: 0, too_large: 0, .. }
 }
 
-test "a job with no place in its partition is counted apart, unless it's too large for the cluster" {
+test "a job with no place is counted apart, unless it's too large for the cluster" {
   machines = [machine(4, partitions: ["batch"]), machine(8, partitions: ["gpu"])]
   jobs = [job(8, 9, partition: "batch"), job(4, 9, partition: "old"), job(9, 9, partition: "old")]
   snapshot = Snapshot { machines, waiting: jobs.map(next => QueuedJob { priority: 1, job: next }) }

@@ -36,34 +36,23 @@ pub fn describe_cluster(snapshot: Snapshot, backlog: Backlog, class: Scope) -> T
 pub fn describe_forecasts(rows: [Row], students: Int, lesson: Duration, scope: Scope) -> Text {
   class = students.with_noun("student", "students")
   header: List<Text> = ["EXERCISE", "FIRST", "MIDDLE", "LAST", "VERDICT"]
-  lines = unicode.format_table([header] + rows.map(row => cells(row, scope)), [
-    :left,
-    :right,
-    :right,
-    :right,
-  ])
+  body = rows.map(row => [row.label] + cells(row.verdict, scope))
+  lines = unicode.format_table([header] + body, [:left, :right, :right, :right])
   "Time from now until each finish, for {class} and a lesson of {hours_and_minutes(lesson.seconds())}:\n\n{lines}"
 }
 
-fn cells(row: Row, scope: Scope) -> List<Text> {
-  match row.verdict {
-    :recommended(finishes) => [row.label] + time_cells(finishes) + ["recommended"]
-    :too_slow(finishes) => [row.label] + time_cells(finishes) + ["ends after the lesson"]
+fn cells(verdict: Verdict, scope: Scope) -> List<Text> {
+  match verdict {
+    :recommended(finishes) => time_cells(finishes) + ["recommended"]
+    :too_slow(finishes) => time_cells(finishes) + ["ends after the lesson"]
     :out_of_room(first, middle) => [
-      row.label,
       time_or_dash(first),
       time_or_dash(middle),
       "-",
       "doesn't fit in the reservation",
     ]
-    :too_large if scope.is_empty() => [
-      row.label,
-      "-",
-      "-",
-      "-",
-      "too large for any machine that's up",
-    ]
-    :too_large => [row.label, "-", "-", "-", "too large for the machines that it may use"]
+    :too_large if scope.is_empty() => ["-", "-", "-", "too large for any machine that's up"]
+    :too_large => ["-", "-", "-", "too large for the machines that it may use"]
   }
 }
 
