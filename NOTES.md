@@ -5,7 +5,8 @@
   now, so rounding both ends inward would refuse three hours of work in a reservation from 09:00 to
   12:00. It's taken to fit: a reservation that hasn't begun opens at the forecast's next whole
   second, and keeps its length. So on the forecast's clock, it may close a fraction of a second
-  late.
+  late. One that has begun never does, but there a job is refused if it would start as a running job
+  ends and finish just as the reservation does, as it would be before maintenance.
 
 ## Rules that must always hold
 1. A job that's seen both waiting and running is counted once, and a job that starts during the

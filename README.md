@@ -15,6 +15,13 @@ A machine that's down while maintenance for it is under way comes back when that
 serves like any other. The first line doesn't count it as up, and is followed by `Back after
 maintenance: 1 machine.` Any other machine that's down stays down.
 
+A job that names a partition runs only on the machines that list it, and one that doesn't may use
+any. A job that names a reservation runs only on its machines and wholly within its period, even
+where another overlaps it, and still keeps to its partition and out of maintenance. Any other job
+keeps out of every reservation. A waiting job that these rules give no place holds nothing. If it's
+ahead of the class, it's counted in `No place in a partition or reservation: 1 waiting job.`, or in
+`Left out` if it's too large for the whole cluster.
+
 ## Try it
 Build it, and run it against a made-up cluster:
 
@@ -39,8 +46,29 @@ Each exercise is `PROCESSORS:MEMORY:TIME`, for one student's job on one machine.
 | `--lesson TIME` | How much of the lesson is left, in whole minutes, such as `90m` or `2h` |
 | `--students N` | How many students submit a job each (30 by default) |
 | `--priority N` | The priority of their jobs. Without it, they go behind every waiting job |
+| `--partition NAME` | The partition that their jobs go to |
+| `--reservation NAME` | The reservation that their jobs run in |
 | `QUEUE_URL`, `MACHINES_URL` | The two servers |
 | `QUEUE_TOKEN`, `MACHINES_TOKEN` | Optional bearer tokens, which need https unless the server is local |
+
+If the machines aren't all in the same partitions, `--partition` or `--reservation` is needed.
+Without one, or for a name that the cluster doesn't have, it gives no forecast but the names to
+choose from. With either, it says how many machines the class may use:
+
+    python3 demo/cluster.py --divided tmp/classjobs --lesson 90m --reservation class 4:8G:10m 32:8G:30m
+
+It prints:
+
+    40 machines up, 300 jobs waiting, 295 ahead of the class.
+    No place in a partition or reservation: 5 waiting jobs.
+    The class may use 4 machines.
+    Time from now until each finish, for 30 students and a lesson of 1h30m:
+
+    EXERCISE   FIRST  MIDDLE  LAST  VERDICT
+    4:8G:10m     10m     10m   10m  recommended
+    32:8G:30m    30m   1h00m     -  doesn't fit in the reservation
+
+Students whose jobs get no place count as finishing last, and a finish that falls on one is `-`.
 
 It exits with 0 if some exercise is recommended, 1 if none is, 2 for a wrong option or setting, and
 3 if the cluster couldn't be read, this computer's clock differs from a server's, or the forecast
@@ -51,6 +79,8 @@ with 50,000 about 25. The time grows with the square of the number of waiting jo
 without `--priority`. Jobs on hundreds of machines each can make it ten times as long.
 
 ## What it can't know
+- A partition's own limits, such as its longest job, aren't known. Nor is who's allowed to use a
+  partition or a reservation. So an exercise may be recommended that the cluster would refuse.
 - A job that starts late in the reading is seen only as waiting, so it holds the machines that the
   forecast would give it at once, which may not be the ones that it got. If it had no room in what
   was read, as when the job before it has only just ended, `--priority` may put the class ahead of
@@ -78,7 +108,8 @@ refused.
 
     GET /jobs?state=waiting
     {"jobs": [{"id": 8, "priority": 100, "submitted": "2027-03-01T08:00:00Z", "machine_count": 1,
-               "processors": 16, "memory_mb": 32768, "time_limit_seconds": 3600}]}
+               "processors": 16, "memory_mb": 32768, "time_limit_seconds": 3600,
+               "partition": "batch", "reservation": "class"}]}
 
     GET /jobs?state=running
     {"jobs": [{"id": 5, "started": "2027-03-01T08:30:00Z", "machines": ["n1"],
@@ -86,19 +117,28 @@ refused.
 
 The machine server sends each list whole. `down` may be left out, and maintenance that names no
 machines is for all of them. A period whose start and end are both past is ignored, and any other
-has to end after it starts.
+has to end after it starts. Reservations are read in the same way, and no two that aren't past may
+have one name. A 404 for them means that there are none.
+
+For `partitions`, `partition` and `reservation`, missing, null and empty all mean none. Names match
+exactly.
 
     GET /machines
-    {"machines": [{"name": "n1", "processors": 64, "memory_mb": 262144, "down": false}]}
+    {"machines": [{"name": "n1", "processors": 64, "memory_mb": 262144, "down": false,
+                   "partitions": ["batch", "short"]}]}
 
     GET /maintenance
     {"maintenance": [{"start": "2027-03-01T18:00:00Z", "end": "2027-03-02T06:00:00Z", "machines": ["n1"]}]}
 
+    GET /reservations
+    {"reservations": [{"name": "class", "start": "2027-03-01T09:00:00Z", "end": "2027-03-01T12:00:00Z",
+                       "machines": ["n1"]}]}
+
 ## What's proved, and what's tested
 Proved, for every input, from the lists that were read to the rows of the table:
-- **Reading.** No forecast is printed unless all four lists were read without a failure. A list of
-  jobs has every job of every page, and ends only where the server said that no job came after. The
-  waiting list is read before the running one.
+- **Reading.** No forecast is printed unless all five lists were read without a failure, apart from
+  a 404 for the reservations. A list of jobs has every job of every page, and ends only where the
+  server said that no job came after. The waiting list is read before the running one.
 - **The clock.** No forecast is printed unless every successful reply passed the check of the clock.
   That fails exactly when the Date that it reads is more than two minutes, in whole seconds, from
   the time that it's given.
@@ -107,18 +147,25 @@ Proved, for every input, from the lists that were read to the rows of the table:
 - **The machines.** Just those that were read as up, or as down during their maintenance, are used.
   In every second, each carries all the running jobs that name it and haven't reached their limit,
   or had their last minute or their 365 days, and it's closed in just the seconds that its
-  maintenance touches. The lists are refused exactly when they disagree about which machines there
-  are, or a maintenance period that isn't past doesn't end after it starts.
+  maintenance touches. It has just its own partitions and reservations. The lists are refused
+  exactly when they disagree about which machines there are, a period that isn't past doesn't end
+  after it starts, or two such reservations have one name.
 - **No harm.** Wherever the forecast places a job, the machine has the processors and memory for it
-  and for all that's running or placed there, and has no maintenance until the job ends.
+  and for all that's running or placed there, and has no maintenance until the job ends. The machine
+  is in the job's partition, and every second of the job begins within its reservation there. A job
+  with no reservation has no second that one touches. NOTES.md says how reservations are rounded.
 - **The queue.** Every waiting job gets its turn, once and in order. It's placed at the earliest time
-  when enough machines have room, on the first of them in the list, and moves no other job. It's left
-  out exactly when too few machines could hold it even if they were idle.
+  when enough of the machines that it may use have room, on the first of them in the list, and moves
+  no other job. It gets no place exactly when there's no such time, and is counted as left out
+  exactly when too few of all the machines could hold it even if they were idle.
 - **Who goes first.** Each job that would start at once, or that the class doesn't outrank, keeps
   that time and those machines, and is counted once. No other waiting job holds anything.
 - **The class.** A job for each student is then placed in the same way. The first, middle and last
-  finishes are those of these jobs, and the exercise is recommended exactly when all of them end
-  within the lesson. It's called too large exactly when none of the machines could hold it.
+  finishes are those of these jobs, and the exercise is recommended exactly when all of them have
+  a place and end within the lesson. It's called too large exactly when none of the machines that it
+  may use could hold it, and otherwise doesn't fit the reservation exactly when a job has no place.
+- **The choice.** No forecast is printed for a partition that no listed machine has, for a
+  reservation that's unlisted or past, or with neither option if the machines' partitions differ.
 - **The command.** Each exercise's row holds that forecast, for the cluster that was read and the
   options that were given. Once those are accepted, it exits with 0 exactly when the output was
   written and some row is recommended.
@@ -133,10 +180,12 @@ Only tested:
 - That the reading ends while jobs keep coming, if a page can hold twice as many as come in a call.
 - That times count from the end of the reading.
 - Reading a Date header, and that it's compared with the time when its reply arrived.
+- The count of machines that the class may use, and the message with the names to choose from.
 - Parsing the command line, turning the rows into text, and the exit codes other than 0.
 
-One test covers the whole command, from the servers' JSON to the printed table, by comparing it with
-a slow model on generated clusters of three machines (src/model.tests).
+Two tests cover the whole command, from the servers' JSON to the printed table, by comparing it with
+a slow model on generated clusters of three machines, with and without partitions and reservations
+(src/model.tests).
 
 The ranges of the numbers that come in are checked at run time, and so are the rising ids of the
 pages and arithmetic overflow.
