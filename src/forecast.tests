@@ -101,3 +101,9 @@ test "students with no place finish last, and nothing is recommended" {
   expect backlog.forecast(job(1, 21, reservation: "own"), 1, 1h) == :out_of_room(none, none)
   expect backlog.forecast(job(2, 21, reservation: "own"), 1, 1h) == :too_large
 }
+
+test "a student may finish just as someone else's reservation starts" {
+  snapshot = Snapshot { machines: [machine(1, reservations: [("other", 60, 120)])], waiting: [] }
+  expect Backlog(snapshot, none).forecast(job(1, 60), 2, 1m)
+    == :too_slow(Finishes { first: 60, middle: 60, last: 180 })
+}

@@ -146,13 +146,15 @@ pub fn World.maintenance_reply(self, at: Moment) -> Text {
   object([("maintenance", "[{periods.join(", ")}]")])
 }
 
+// The command's clock may be just `at`, or a little past it. The half second has it round these
+// times in the same way in both cases.
 pub fn World.reservations_reply(self, at: Moment) -> Text {
   periods = Course.all.map(course => {
     hire = @hires[Int(course)]
     object([
       ("name", name_or_null(course.name)),
-      ("start", "\"{at + 1m * hire.start}\""),
-      ("end", "\"{at + 1m * hire.end()}\""),
+      ("start", "\"{at + 1m * hire.start - 500ms}\""),
+      ("end", "\"{at + 1m * hire.end() - 500ms}\""),
       ("machines", quoted(hire.on)),
     ])
   })
@@ -209,8 +211,8 @@ fn World.large_enough(self, wish: Wish, demand: Demand) -> Int {
   })
 }
 
-// The command's clock is a little past the server's. So a job is a moment too long if it would end
-// in the minute when someone else's reservation starts, or when its own ends, if that has begun.
+// A reservation's times are half a second before the minute. So a job is a moment too long if it
+// would end on the minute when someone else's starts, or when its own ends, if that has begun.
 fn World.keeps_to_reservations(self, name: Name, own: Course?, start: Int, end: Int) -> Bool {
   course = own else return @hires.all(hire => {
     not hire.is_for(name) or end < hire.start or hire.end() <= start
