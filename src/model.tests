@@ -1,7 +1,6 @@
 // A small cluster as the servers would send it, and a slow model of the whole command that tries
 // each minute in which something changes. It's written from README.md and NOTES.md, and uses none
 // of the program.
-import arrays
 
 type Few = Int where 1 <= it <= 3
 type Minutes = Int where 1 <= it <= 6
@@ -53,12 +52,11 @@ pub data Class {
 
 // The same cluster with no partitions, and no reservation that isn't past.
 pub fn World.undivided(self) -> World {
-  World {
-    ..self,
-    hosts: arrays.map(@hosts, host => Host { ..host, partitions: [] }),
-    waiting: @waiting.map(job => Waiting { ..job, wish: Wish {} }),
-    hires: arrays.map(@hires, hire => Hire { ..hire, start: -5, minutes: 1 }),
-  }
+  var world = copy self
+  for edit host in world.hosts { host.partitions = [] }
+  for edit job in world.waiting { job.wish = Wish {} }
+  for edit hire in world.hires { hire = Hire { ..hire, start: -5, minutes: 1 } }
+  world
 }
 
 // ## What the servers send
