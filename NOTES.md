@@ -1,12 +1,10 @@
 # Notes
 
 ## Open questions
-- Should a job that exactly fills a reservation have a place? The forecast counts whole seconds from
-  now, so rounding both ends inward would refuse three hours of work in a reservation from 09:00 to
-  12:00. It's taken to fit: a reservation that hasn't begun opens at the forecast's next whole
-  second, and keeps its length. So on the forecast's clock, it may close a fraction of a second
-  late. One that has begun never does, but there a job is refused if it would start as a running job
-  ends and finish just as the reservation does, as it would be before maintenance.
+- Does `--priority` put the class ahead of a job that would start before the lesson does? It's taken
+  not to, since that job is no longer waiting when the students submit (rule 7). A job that would
+  start just as the lesson does goes first too, as one that would start at once always has. That
+  includes a job that's waiting for the class's reservation, if it opens with the lesson.
 
 ## Rules that must always hold
 1. A job that's seen both waiting and running is counted once, and a job that starts during the
@@ -18,17 +16,22 @@
 4. A job starts as soon as it can without delaying any job ahead of it.
 5. An exercise is recommended only if every student's job has a place, and ends within the lesson.
 6. Nothing is recommended from a partial reading of the cluster.
-7. A waiting job that would start at once never loses its machines to the class, and is counted
-   once.
+7. A waiting job that would start at once, or by the time the lesson does, never loses its machines
+   to the class, and is counted once.
 8. Nothing is recommended when a reply shows the clock to be more than two minutes off.
 9. No job is ever placed outside its partition or its reservation, nor, if it has no reservation,
    where it would run into one.
 10. A cluster with no partitions or reservations gets the answers that the other rules alone would
     give, about as fast.
+11. No student's job starts before the lesson does.
+12. Without `--starts-in`, or with `0m`, the answers are those for a lesson that starts as the
+    reading ends, about as fast.
 
 ## Other rules
-- The students all submit at the moment when the reading ends, by this computer's clock, and the
-  lesson counts from then. A finish exactly at its end fits.
+- The lesson starts `--starts-in` after the reading ends, by this computer's clock. The students all
+  submit then, and their finishes and `--lesson` count from then. A finish exactly at its end fits.
+- `--starts-in` may be in any unit that comes to whole minutes, such as `120s` or `1d`.
+- A reservation that will be over by the lesson can still be chosen, and no exercise fits in it.
 - Each exercise is forecast by itself, as the only one that the class runs.
 - The middle student is the one who brings the class to half done: the 15th of 30.
 - Jobs of equal priority go by submission time and then by id, and the class goes behind them all.
@@ -36,7 +39,11 @@
 - Of the machines that a job may use and that can start it soonest, it gets those that the server
   lists first.
 - A job may end just as maintenance starts, or a reservation that it keeps out of. Those are rounded
-  outward to whole seconds. For its own jobs, what's left of a reservation is rounded down.
+  outward to whole seconds.
+- A job that exactly fills a reservation has a place. For its own jobs, a reservation that hasn't
+  begun at the reading opens at the forecast's next whole second, and keeps its length, so it may
+  close a fraction of a second late. What's left of one that has begun is rounded down, which can
+  refuse a job that would finish just as it ends.
 - Running jobs are taken as they're reported, even if they overfill a machine or run into
   maintenance or a reservation. The forecast adds nothing where there's no room.
 - A job that's running past its time limit holds its machines for one more minute.
