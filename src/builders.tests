@@ -37,12 +37,14 @@ pub fn job(
   machine_count: Positive = 1,
   partition: Text? = none,
   reservation: Text? = none,
+  submitted: Time = 0,
 ) -> Job {
   Job {
     machine_count,
     resources: Resources { processors, memory },
     length,
     scope: Scope { partition, reservation },
+    submitted,
   }
 }
 

@@ -39,12 +39,13 @@ pub data Machine {
 pub data Scope { partition: Text? = none, reservation: Text? = none }
 
 // What a job asks for: the same resources on each of its machines, all at once, for `length`
-// seconds.
+// seconds. It can't start before `submitted`, which is 0 for a job that's waiting already.
 pub data Job {
   machine_count: Positive = 1,
   resources: Resources,
   length: Positive,
   scope: Scope = Scope {},
+  submitted: Time = 0,
 } where resources.processors >= 1
 
 pub fn Scope.is_empty(self) -> Bool { @partition is none and @reservation is none }

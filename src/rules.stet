@@ -119,7 +119,7 @@ pub spec fn is_free(
   start: Int,
 ) -> Bool {
   machine = machines.get(index) else return false
-  every time in start..start + job.length {
+  start >= job.submitted and every time in start..start + job.length {
     processors_at(machine.running, time)
           + booked_processors(bookings, index, time)
           + job.resources.processors

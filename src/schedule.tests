@@ -17,6 +17,11 @@ test "a small job doesn't delay the second job ahead of it either" {
   expect starts_of(machines, [job(2, 5), job(4, 5), job(1, 16), job(1, 15)]) == [10, 15, 20, 0]
 }
 
+test "a job that's submitted later leaves the time before it free" {
+  jobs = [job(4, 5, submitted: 10), job(4, 5, submitted: 10), job(4, 10)]
+  expect starts_of([machine(4)], jobs) == [10, 15, 0]
+}
+
 test "a job on several machines waits until enough are free at once" {
   var schedule = Schedule([
     machine(4, maintenance: [(12, 30)]),
@@ -74,7 +79,13 @@ data SmallMachine {
   maintenance: List<(Soon, Length)>,
 }
 
-data SmallJob { machine_count: Width, processors: Few, memory: Few, length: Length }
+data SmallJob {
+  machine_count: Width,
+  processors: Few,
+  memory: Few,
+  length: Length,
+  submitted: Soon?,
+}
 
 // Each machine has a list of (start, end, processors, memory).
 type Model { machines: List<SmallMachine>, held: List<List<(Int, Int, Int, Int)>> }
@@ -99,7 +110,7 @@ fn Model.place(edit self, wanted: SmallJob) -> Placement? {
 
   if large_enough < wanted.machine_count { return none }
 
-  var start = 0
+  var start: Int = wanted.submitted else 0
   loop {
     var free = List<Size>()
     for index in 0..@machines.size {
@@ -135,7 +146,11 @@ test "every job goes where the model puts it" (hosts: List<SmallMachine>, jobs: 
     )
   )
   for wanted in jobs {
-    real = job(wanted.processors, wanted.length, wanted.memory, wanted.machine_count)
+    real = Job {
+      ..job(wanted.processors, wanted.length, wanted.memory, wanted.machine_count),
+      submitted: wanted.submitted else 0,
+    }
+
     expect schedule.place(real) == model.place(wanted)
   }
 }

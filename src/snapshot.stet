@@ -241,6 +241,7 @@ spec fn is_same_request(entry: QueuedJob, reported: WaitingJob) -> Bool {
     and entry.job.resources.processors == reported.processors
     and entry.job.resources.memory == reported.memory_mb
     and entry.job.length == if seconds == 0 { 365 * 86_400 } else { seconds }
+    and entry.job.submitted == 0
     and is_same_name(entry.job.scope.partition, reported.partition)
     and is_same_name(entry.job.scope.reservation, reported.reservation)
 }

@@ -74,7 +74,7 @@ pub spec fn Timeline.has_room_at(self, need: Resources, time: Int) -> Bool {
 }
 
 pub spec fn Timeline.has_room(self, job: Job, start: Int) -> Bool {
-  every time in start..start + job.length {
+  start >= job.submitted and every time in start..start + job.length {
     @has_room_at(job.resources, time) and is_open_to(job.scope, @machine, time)
   }
 }
@@ -121,10 +121,10 @@ pub fn Timeline.first_start(self, job: Job, not_before: Time) -> Time? {
     reservations_add_nothing_else(@machine, time)
   }
 
-  name =
-    job.scope.reservation else return @usage_or_reserved.first_gap(spare, job.length, not_before)
+  earliest = max(not_before, job.submitted)
+  name = job.scope.reservation else return @usage_or_reserved.first_gap(spare, job.length, earliest)
   own = try @machine.reservations.first_where(held => held.name == name)
-  start = @usage.first_gap(spare, job.length, max(not_before, own.start))
+  start = @usage.first_gap(spare, job.length, max(earliest, own.start))
   if start + job.length <= own.end { start } else { none }
 }
 

@@ -54,3 +54,13 @@ test "a job in a reservation still keeps to its partition, and out of maintenanc
   expect timeline.first_start(job(1, 5, partition: "batch", reservation: "own"), 0) == 20
   expect timeline.first_start(job(1, 5, partition: "gpu", reservation: "own"), 0) is none
 }
+
+test "a job doesn't start before it's submitted" {
+  timeline = Timeline(machine(4, maintenance: [(20, 30)], reservations: [("own", 50, 70)]))
+  expect timeline.first_start(job(1, 10, submitted: 10), 0) == 10
+  expect timeline.first_start(job(1, 10, submitted: 11), 0) == 30
+  expect timeline.first_start(job(1, 10, submitted: 5), 8) == 8
+  expect timeline.first_start(job(1, 10, reservation: "own", submitted: 10), 0) == 50
+  expect timeline.first_start(job(1, 10, reservation: "own", submitted: 60), 0) == 60
+  expect timeline.first_start(job(1, 10, reservation: "own", submitted: 61), 0) is none
+}
