@@ -1,4 +1,4 @@
-// When the students would finish an exercise, if they all submitted it now.
+// When the students would finish an exercise, if they all submitted it as the lesson starts.
 import ./cluster { Job, Machine, Positive, Time }
 import ./rules {
   Booking, booked_memory, booked_processors, follow_rules, has_too_few, is_too_large,
@@ -9,6 +9,7 @@ import ./snapshot { QueuedJob, Snapshot }
 // The waiting jobs that go before the class. Those behind it can't delay it, so they hold nothing.
 // A job with no place is `too_large` for the whole cluster, or else `unplaced`.
 pub type Backlog {
+  pub readonly lesson_start: Time,
   pub readonly schedule: Schedule,
   pub readonly placed: Int,
   pub readonly too_large: Int,
@@ -16,16 +17,18 @@ pub type Backlog {
 }
 
 // The class submits last, so it loses a tie. With no priority, it's behind every job. It's also
-// behind any job that would start at once, since that's running before a student can submit.
-pub fn Backlog.new(snapshot: Snapshot, class_priority: Int?) -> Backlog {
-  claim result.schedule.machines() == snapshot.machines
+// behind any job that would start by `lesson_start`, since that's no longer waiting when a student
+// can submit.
+pub fn Backlog.new(snapshot: Snapshot, class_priority: Int?, lesson_start: Time = 0) -> Backlog {
+  claim result.schedule.machines() == snapshot.machines and result.lesson_start == lesson_start
 
   // Every waiting job has its turn without the class, once and in order. Those that are ahead of
   // the class keep just the start and the machines that they got, and no other holds anything.
   claim any turns: List<Booking> {
     turns.map(turn => turn.job) == snapshot.waiting.map(queued => queued.job)
       and follow_rules(snapshot.machines, turns, 0)
-      and result.schedule.bookings == turns_ahead(turns, snapshot.waiting, class_priority)
+      and result.schedule.bookings
+        == turns_ahead(turns, snapshot.waiting, class_priority, lesson_start)
   }
 
   claim result.too_large
@@ -33,10 +36,11 @@ pub fn Backlog.new(snapshot: Snapshot, class_priority: Int?) -> Backlog {
   claim result.placed == result.schedule.bookings.count(ahead => ahead.placement is not none)
   claim result.unplaced == result.schedule.bookings.size - result.placed - result.too_large
 
-  // The jobs behind the class are played too, since they decide which later ones start at once, and
-  // on which machines.
+  // The jobs behind the class are played too, since they decide which later ones start by the
+  // lesson, and on which machines.
   var without_class = Schedule(snapshot.machines)
   var backlog = Backlog {
+    lesson_start,
     schedule: Schedule(snapshot.machines),
     placed: 0,
     too_large: 0,
@@ -50,7 +54,7 @@ pub fn Backlog.new(snapshot: Snapshot, class_priority: Int?) -> Backlog {
       == snapshot.waiting[..at].map(each => each.job)
     invariant follow_rules(snapshot.machines, without_class.bookings, 0)
     invariant backlog.schedule.bookings
-      == turns_ahead(without_class.bookings, snapshot.waiting, class_priority)
+      == turns_ahead(without_class.bookings, snapshot.waiting, class_priority, lesson_start)
     invariant holds_no_more(backlog.schedule.bookings, without_class.bookings)
     invariant backlog.too_large
       == backlog.schedule.bookings.count(ahead => is_too_large(ahead.job, snapshot.machines))
@@ -61,7 +65,8 @@ pub fn Backlog.new(snapshot: Snapshot, class_priority: Int?) -> Backlog {
 
     placement = without_class.place(queued.job)
     is_outranked = class_priority is some(priority) and queued.priority < priority
-    if is_outranked and placement?.start != 0 { continue }
+    has_started = placement is some(place) and place.start <= lesson_start
+    if is_outranked and not has_started { continue }
 
     backlog.schedule.book(queued.job, placement)
     if placement is not none {
@@ -83,26 +88,40 @@ fn exceeds_cluster(job: Job, machines: [Machine]) -> Bool {
 }
 
 // `turns` and `waiting` have the same jobs at the same positions.
-spec fn turns_ahead(turns: [Booking], waiting: [QueuedJob], class_priority: Int?) -> [Booking] {
+spec fn turns_ahead(
+  turns: [Booking],
+  waiting: [QueuedJob],
+  class_priority: Int?,
+  lesson_start: Time,
+) -> [Booking] {
   turn = turns.last() else return []
   queued = waiting.get(turns.size - 1) else return []
-  earlier = turns_ahead(turns[..turns.size - 1], waiting, class_priority)
-  if queued.priority >= (class_priority else queued.priority) or turn.placement?.start == 0 {
+  earlier = turns_ahead(turns[..turns.size - 1], waiting, class_priority, lesson_start)
+  if queued.priority >= (class_priority else queued.priority) or starts_by(turn, lesson_start) {
     earlier + [turn]
   } else {
     earlier
   }
 }
 
-// No priority lets the class drop or move a job that would start at once, or count it twice.
+spec fn starts_by(turn: Booking, time: Int) -> Bool {
+  turn.placement is some(placement) and placement.start <= time
+}
+
+// No priority lets the class drop or move a job that would start at once or by the lesson, or count
+// it twice.
 pub proof fn starting_job_is_kept(
   turns: [Booking],
   waiting: [QueuedJob],
   class_priority: Int?,
+  lesson_start: Time,
   starting: Booking,
 ) {
-  require turns.size <= waiting.size and starting.placement?.start == 0
-  claim turns_ahead(turns, waiting, class_priority).count_of(starting) == turns.count_of(starting)
+  require turns.size <= waiting.size
+    and starting.placement is some(placement)
+    and placement.start <= lesson_start
+  claim turns_ahead(turns, waiting, class_priority, lesson_start).count_of(starting)
+    == turns.count_of(starting)
 }
 
 spec fn holds_no_more(fewer: [Booking], all: [Booking]) -> Bool {
@@ -114,6 +133,7 @@ spec fn holds_no_more(fewer: [Booking], all: [Booking]) -> Bool {
   }
 }
 
+// These count from the lesson's start.
 pub data Finishes { first: Time, middle: Time, last: Time }
 
 // With `out_of_room`, some students have no place. They count as finishing last, and a finish that
@@ -130,11 +150,13 @@ pub fn Backlog.forecast(self, exercise: Job, students: Positive, lesson: Duratio
   claim if result is :too_slow(finishes) { finishes.last * 1_000_000 > lesson.micros() }
   claim (result is :too_large) == has_too_few(exercise, @schedule.machines())
 
-  // The finishes are those of a job for each student, placed by the rules behind the backlog. The
-  // exercise is recommended exactly when every one of those jobs ends within the lesson.
+  // The finishes are those of a job for each student, submitted as the lesson starts and placed by
+  // the rules behind the backlog. The exercise is recommended exactly when every one of those jobs
+  // ends within the lesson.
+  spec student_job = Job { ..exercise, submitted: @lesson_start }
   claim if result is :recommended(finishes) | :too_slow(finishes) {
     any class: List<Booking> {
-      is_class_of(class, exercise, students)
+      is_class_of(class, student_job, students)
         and follow_rules(@schedule.machines(), @schedule.bookings + class, @schedule.bookings.size)
         and (every booking in class { booking.placement is not none })
         and is_summary_of(finishes, ends_of(class))
@@ -145,7 +167,7 @@ pub fn Backlog.forecast(self, exercise: Job, students: Positive, lesson: Duratio
   // It's out of room only in a reservation, where the rules leave some student with no place.
   claim if result is :out_of_room(first, middle) {
     exercise.scope.reservation is not none and any class: List<Booking> {
-      is_class_of(class, exercise, students)
+      is_class_of(class, student_job, students)
         and follow_rules(@schedule.machines(), @schedule.bookings + class, @schedule.bookings.size)
         and ends_of(class).size < students
         and is_finish_of(first, 1, ends_of(class))
@@ -156,7 +178,7 @@ pub fn Backlog.forecast(self, exercise: Job, students: Positive, lesson: Duratio
   if not @schedule.could_hold(exercise) { return :too_large }
 
   var schedule = copy @schedule
-  times = submit_class(edit schedule, exercise, students)
+  times = submit_class(edit schedule, Job { ..exercise, submitted: @lesson_start }, students)
 
   // The class in the claims is the bookings that were just added.
   prove times == ends_of(schedule.bookings[@schedule.bookings.size..])
@@ -171,11 +193,11 @@ spec fn is_class_of(class: [Booking], exercise: Job, students: Int) -> Bool {
   class.size == students and every booking in class { booking.job == exercise }
 }
 
-// When the jobs that have a place end.
+// When the jobs that have a place end, counted from when they were submitted.
 spec fn ends_of(class: [Booking]) -> [Int] {
   class
     .filter(booking => booking.placement is not none)
-    .map(booking => (booking.placement?.start else 0) + booking.job.length)
+    .map(booking => (booking.placement?.start else 0) + booking.job.length - booking.job.submitted)
 }
 
 spec fn all_fit(times: [Int], lesson: Duration) -> Bool {
@@ -198,7 +220,8 @@ spec fn is_finish_of(finish: Time?, n: Int, times: [Int]) -> Bool {
   times.count(time => time < known) < n <= times.count(time => time <= known)
 }
 
-// Gives each student's job its turn, and returns when those that got a place would finish.
+// Gives each student's job its turn, and returns how long after submitting it those that got a
+// place would finish.
 fn submit_class(edit schedule: Schedule, exercise: Job, students: Positive) -> List<Time> {
   claim schedule.machines() == (old schedule).machines()
   claim follow_rules(schedule.machines(), schedule.bookings, (old schedule.bookings).size)
@@ -211,7 +234,9 @@ fn submit_class(edit schedule: Schedule, exercise: Job, students: Positive) -> L
   for student in 0..students {
     invariant adds_class(old schedule.bookings, schedule.bookings, exercise, student, times)
 
-    if schedule.place(exercise) is some(placement) { times.push(placement.start + exercise.length) }
+    if schedule.place(exercise) is some(placement) {
+      times.push(placement.start + exercise.length - exercise.submitted)
+    }
   }
 
   times

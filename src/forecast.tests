@@ -107,3 +107,46 @@ test "a student may finish just as someone else's reservation starts" {
   expect Backlog(snapshot, none).forecast(job(1, 60), 2, 1m)
     == :too_slow(Finishes { first: 60, middle: 60, last: 180 })
 }
+
+// ## A lesson that starts later
+
+fn one_finish(time: Time) -> Finishes { Finishes { first: time, middle: time, last: time } }
+
+test "the finishes and the lesson count from its start" {
+  snapshot = Snapshot { machines: [machine(4, running: [busy(4, until: 120)])], waiting: [] }
+  expect Backlog(snapshot, none, 60).forecast(job(1, 30), 4, 90s) == :recommended(one_finish(90))
+  expect Backlog(snapshot, none, 59).forecast(job(1, 30), 4, 90s) == :too_slow(one_finish(91))
+  expect Backlog(snapshot, none, each(120, 500)).forecast(job(1, 30), 4, 90s)
+    == :recommended(one_finish(30))
+}
+
+test "the class can't use a gap before the lesson" {
+  snapshot = Snapshot { machines: [machine(4, maintenance: [(100, 200)])], waiting: [] }
+  expect Backlog(snapshot, none, 91).forecast(job(1, 10), 1, 1m) == :too_slow(one_finish(119))
+}
+
+// The waiting jobs have the machine from 20 to 120, and from then to 1120.
+test "no priority passes a job that has started by the lesson, even one that has ended" {
+  waiting = [job(4, 100), job(4, 1000)].map(next => QueuedJob { priority: 1, job: next })
+  snapshot = Snapshot { machines: [machine(4, running: [busy(4, until: 20)])], waiting }
+  for (lesson_start, ahead, finish) in [
+    (19, 0, 11),
+    (20, 1, 110),
+    (119, 1, 11),
+    (120, 2, 1010),
+    (5000, 2, 10),
+  ] {
+    backlog = Backlog(snapshot, 2, Time(lesson_start))
+    expect backlog.placed == ahead
+    expect backlog.forecast(job(4, 10), 1, 1h) == :recommended(one_finish(Time(finish)))
+  }
+}
+
+// The wide job is behind the class, but until the lesson it keeps the long one from starting.
+test "a job that's held back until the lesson is still behind the class" {
+  waiting = [job(4, 10), job(2, 1000)].map(next => QueuedJob { priority: 1, job: next })
+  snapshot = Snapshot { machines: [machine(4, running: [busy(2, until: 100)])], waiting }
+  backlog = Backlog(snapshot, 2, 50)
+  expect backlog.placed == 0
+  expect backlog.forecast(job(2, 10), 1, 1h) == :recommended(one_finish(10))
+}
