@@ -7,11 +7,12 @@ import ./forecast { Backlog }
 import ./report { Row }
 import ./servers { Servers }
 
-// Estimates whether a class's jobs would finish during the lesson, if they were submitted now.
+// Estimates whether a class's jobs would finish during the lesson, if submitted as it starts.
 // QUEUE_URL and MACHINES_URL say where the cluster's two servers are.
 data Options {
   exercises: Exercises,     // a size to try, as PROCESSORS:MEMORY:TIME, such as 4:8G:20m
-  lesson: LessonLength,     // how much of the lesson is left, such as 90m
+  lesson: LessonLength,     // how long the lesson is, or how much of it is left, such as 90m
+  starts_in: Delay = 0s,    // how long from now the lesson starts, such as 18h
   students: Positive = 30,  // how many students submit a job each
   priority: Int?,           // the priority of their jobs; without it, they go behind every job
   partition: Text?,         // the partition that their jobs go to
@@ -20,6 +21,7 @@ data Options {
 
 Options is cli.Cli {
   exercises as "EXERCISE"
+  starts_in as "--starts-in TIME"
   partition as "--partition NAME"
   reservation as "--reservation NAME"
 }
@@ -31,6 +33,9 @@ type Exercises = List<Exercise> where it.size > 0
 // Finishes are printed in minutes, so this keeps the verdict in step with the times beside it.
 type LessonLength = Duration
   where it > 0s and it.round_down(1m) == it, "must be one or more whole minutes"
+
+type Delay = Duration
+  where it >= 0s and it.round_down(1m) == it, "must be zero or more whole minutes"
 
 table Exit         | code: u8 {
   recommended      | 0
@@ -53,15 +58,20 @@ fn main() -> u8 {
   }
 
   // The forecasts are for that cluster, and for the class that the instructor described.
-  claim before Backlog.new(cluster, priority) {
+  claim before Backlog.new(cluster, priority, lesson_start) {
     (any Servers.read_cluster returned read { read == cluster })
-      and any cli.read<Options> returned given { given.priority == priority }
+      and any cli.read<Options> returned given {
+        given.priority == priority and given.starts_in.micros() == lesson_start * 1_000_000
+      }
   }
 
-  claim before report.describe_forecasts(shown, students, lesson, _) {
+  claim before report.describe_forecasts(shown, students, lesson, starts_in, _) {
     any cli.read<Options> returned given {
       any Backlog.new returned ahead {
-        students == given.students and lesson == given.lesson and are_forecasts(shown, ahead, given)
+        students == given.students
+          and lesson == given.lesson
+          and starts_in == given.starts_in
+          and are_forecasts(shown, ahead, given)
       }
     }
   }
@@ -69,9 +79,10 @@ fn main() -> u8 {
   // Once the options are accepted, it exits with 0 exactly when it has printed a recommendation.
   claim if cli.read<Options> returned _ {
     (result == 0)
-      == (io.write_stdout returned _ and any report.describe_forecasts(shown, _, _, _) returned _ {
-        shown.any(row => row.verdict is :recommended(_))
-      })
+      == (io.write_stdout returned _
+        and any report.describe_forecasts(shown, _, _, _, _) returned _ {
+          shown.any(row => row.verdict is :recommended(_))
+        })
   }
 
   options = cli.read<Options>("classjobs") catch e { return cli.report(e) }
@@ -80,14 +91,14 @@ fn main() -> u8 {
   scope = options.scope()
   snapshot.choices.check(scope) catch e { return stop(:bad_setting, "{e}. {snapshot.choices}") }
 
-  backlog = Backlog(snapshot, options.priority)
+  backlog = Backlog(snapshot, options.priority, options.starts_in.seconds())
   rows = options.exercises.map(size => Row {
     label: size.label,
     verdict: backlog.forecast(Job { ..size.job, scope }, options.students, options.lesson),
   })
 
   text = report.describe_cluster(snapshot, backlog, scope)
-    + report.describe_forecasts(rows, options.students, options.lesson, scope)
+    + report.describe_forecasts(rows, options.students, options.lesson, options.starts_in, scope)
   io.write_stdout(text) catch e {
     return stop(:no_forecast, "the forecast wasn't printed: {e}")
   }

@@ -33,12 +33,29 @@ pub fn describe_cluster(snapshot: Snapshot, backlog: Backlog, class: Scope) -> T
   text
 }
 
-pub fn describe_forecasts(rows: [Row], students: Int, lesson: Duration, scope: Scope) -> Text {
-  class = students.with_noun("student", "students")
+pub fn describe_forecasts(
+  rows: [Row],
+  students: Int,
+  lesson: Duration,
+  starts_in: Duration,
+  scope: Scope,
+) -> Text {
   header: List<Text> = ["EXERCISE", "FIRST", "MIDDLE", "LAST", "VERDICT"]
   body = rows.map(row => [row.label] + cells(row.verdict, scope))
   lines = unicode.format_table([header] + body, [:left, :right, :right, :right])
-  "Time from now until each finish, for {class} and a lesson of {hours_and_minutes(lesson.seconds())}:\n\n{lines}"
+  "{heading(students, lesson, starts_in, scope)}\n\n{lines}"
+}
+
+fn heading(students: Int, lesson: Duration, starts_in: Duration, scope: Scope) -> Text {
+  class = students.with_noun("student", "students")
+  subject = "for {class} and a lesson of {hours_and_minutes(lesson.seconds())}"
+  if starts_in == 0s { return "Time from now until each finish, {subject}:" }
+
+  delay = hours_and_minutes(starts_in.seconds())
+  line = "Time from the lesson's start until each finish, {subject} that starts in {delay}:"
+  if scope.reservation is not none { return line }
+
+  "Jobs submitted between now and the lesson aren't known.\n{line}"
 }
 
 fn cells(verdict: Verdict, scope: Scope) -> List<Text> {
