@@ -7,7 +7,7 @@ import server/scenarios {
 }
 import time
 import ./builders { running_job, waiting_job }
-import ./model { Class, Wish, World }
+import ./model { Class, Delay, Wish, World }
 import ./queue { RunningJob, WaitingJob }
 import ./snapshot { ListedMachine, Reservation }
 
@@ -1155,20 +1155,34 @@ test "it prints what a slow model works out" (world: World, class: Class)
     with Peers = ModelCluster { world: world.undivided() } {
   with_servers(story: () => expect_model_answer(world.undivided(), Class {
     ..class,
+    starts_in: none,
     wish: Wish {},
   }))
 }
 
-// Each cluster is tried with and without each option, since many choices are refused.
 test "it does so with partitions and reservations too" (world: World, class: Class)
     with Peers = ModelCluster { world } {
+  with_servers(story: () => expect_model_answers(world, Class { ..class, starts_in: none }))
+}
+
+test "it does so for a lesson that starts later" (world: World, class: Class, delay: Delay)
+    with Peers = ModelCluster { world } {
   with_servers(story: () => {
-    for partition in [none, class.wish.partition else :batch] {
-      for reservation in [none, class.wish.reservation else :class] {
-        expect_model_answer(world, Class { ..class, wish: Wish { partition, reservation } })
-      }
-    }
+    later = Class { ..class, starts_in: delay }
+    expect_model_answers(world, later)
+
+    Peers.world = world.undivided()
+    expect_model_answer(world.undivided(), Class { ..later, wish: Wish {} })
   })
+}
+
+// The cluster is tried with and without each option, since many choices are refused.
+fn expect_model_answers(world: World, class: Class) {
+  for partition in [none, class.wish.partition else :batch] {
+    for reservation in [none, class.wish.reservation else :class] {
+      expect_model_answer(world, Class { ..class, wish: Wish { partition, reservation } })
+    }
+  }
 }
 
 fn expect_model_answer(world: World, class: Class) {
@@ -1204,6 +1218,8 @@ fn expect_model_answer(world: World, class: Class) {
   if class.wish != Wish {} {
     summary.push("The class may use {answer.may_use.with_noun("machine", "machines")}.")
   }
+
+  if (class.starts_in else 0) > 0 and class.wish.reservation is none { summary.push(unknown_jobs) }
 
   expect lines[..lines.size - 5] == summary
   expect lines.last_items(2) == answer.rows

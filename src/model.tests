@@ -41,11 +41,13 @@ pub data World {
 
 pub type Students = Int where 1 <= it <= 6
 pub type Lesson = Int where 1 <= it <= 40
+pub type Delay = Int where 0 <= it <= 15
 
 pub data Class {
   exercises: [Demand; 2],
   students: Students,
   lesson: Lesson,
+  starts_in: Delay?,
   priority: Rank?,
   wish: Wish,
 }
@@ -168,8 +170,9 @@ pub fn Class.command_line(self) -> Text {
   priority = if @priority is some(given) { " --priority {given}" } else { "" }
   partition = if @wish.partition is some(given) { " --partition {given.name}" } else { "" }
   reservation = if @wish.reservation is some(given) { " --reservation {given.name}" } else { "" }
+  starts_in = if @starts_in is some(given) { " --starts-in {given}m" } else { "" }
   sizes = @exercises.map(size => size.label()).join(" ")
-  "--lesson {@lesson}m --students {@students}{priority}{partition}{reservation} {sizes}"
+  "--lesson {@lesson}m{starts_in} --students {@students}{priority}{partition}{reservation} {sizes}"
 }
 
 data Hold { on: Name, start: Int, end: Int, demand: Demand }
@@ -251,13 +254,14 @@ fn World.run(
   minutes: Int,
   machine_count: Int,
   wish: Wish,
+  submitted: Int = 0,
 ) -> Int? {
   // Room is only gained when a job or a closure ends, or a reservation starts or ends.
   ends = holds.map(hold => hold.end)
     + @closures.map(closure => closure.start + closure.minutes)
     + @hires.map(hire => Int(hire.start))
     + @hires.map(hire => hire.end())
-  for start in [0] + ends.filter(time => time > 0).sorted() {
+  for start in [submitted] + ends.filter(time => time > submitted).sorted() {
     end = start + minutes
     free = @allowed(wish).filter(name => {
       @fits(holds, name, demand, start, end)
@@ -297,6 +301,7 @@ pub fn World.refuses(self, wish: Wish) -> Bool {
 }
 
 pub fn World.answer(self, class: Class) -> Answer {
+  lesson_start: Int = class.starts_in else 0
   coming_back = Name.all.count(name => @comes_back(name))
   var holds = List<Hold>()
   var answer = Answer { coming_back, placed: 0, may_use: @allowed(class.wish).size }
@@ -314,8 +319,8 @@ pub fn World.answer(self, class: Class) -> Answer {
     minutes = if @has_no_limit(id) { minutes_in_a_year } else { Int(job.demand.minutes) }
     held_before = without_class.size
     end = @run(edit without_class, job.demand, minutes, job.machine_count, job.wish)
-    starts_at_once = end == minutes
-    if job.priority < (class.priority else job.priority) and not starts_at_once { continue }
+    still_waits = end.map(time => time - minutes > lesson_start) else true
+    if job.priority < (class.priority else job.priority) and still_waits { continue }
 
     holds.extend(without_class[held_before..])
     if @large_enough(Wish {}, job.demand) < job.machine_count {
@@ -330,7 +335,9 @@ pub fn World.answer(self, class: Class) -> Answer {
   for size in class.exercises {
     var own = copy holds, ends = List<Int>()
     for _ in 0..class.students {
-      if @run(edit own, size, size.minutes, 1, class.wish) is some(end) { ends.push(end) }
+      if @run(edit own, size, size.minutes, 1, class.wish, lesson_start) is some(end) {
+        ends.push(end - lesson_start)
+      }
     }
 
     is_too_large = @large_enough(class.wish, size) == 0
