@@ -9,10 +9,10 @@ sys.path.insert(0, str(pathlib.Path(__file__).resolve().parent.parent / "demo"))
 from cluster import divide, make_cluster, run_against
 
 
-def forecast(cluster, arguments):
+def forecast(cluster, arguments, exit_code=0):
     command = [os.environ["PROGRAM"], *arguments.split()]
     run = run_against(cluster, command, capture_output=True, text=True, timeout=300)
-    assert run.returncode == 0 and run.stderr == "", run
+    assert run.returncode == exit_code and run.stderr == "", run
     return run.stdout.splitlines()
 
 
@@ -47,3 +47,16 @@ assert verdicts(lines) == ["recommended"] * 3 + [
     "too large for the machines that it may use",
     "doesn't fit in the reservation",
 ], lines
+
+# The reservation is over by tomorrow, and the maintenance is under way in five hours.
+lines = forecast(divided, f"--lesson 90m --reservation class --starts-in 1d {sizes}", exit_code=1)
+assert verdicts(lines) == ["doesn't fit in the reservation"] * 3 + [
+    "too large for the machines that it may use",
+], lines
+
+lines = forecast(make_cluster(1000, 10_000), f"--lesson 90m --starts-in 5h {sizes}", exit_code=1)
+assert lines[:2] == [
+    "1,000 machines up, 10,000 jobs waiting, 10,000 ahead of the class.",
+    "Jobs submitted between now and the lesson aren't known.",
+], lines
+assert verdicts(lines) == ["ends after the lesson"] * 3 + expected[3:], lines
