@@ -150,6 +150,13 @@ pub fn Backlog.forecast(self, exercise: Job, students: Positive, lesson: Duratio
   claim if result is :too_slow(finishes) { finishes.last * 1_000_000 > lesson.micros() }
   claim (result is :too_large) == has_too_few(exercise, @schedule.machines())
 
+  // No student gets a head start on the lesson, so no finish is sooner than the exercise is long.
+  claim if result is :recommended(finishes) | :too_slow(finishes) {
+    finishes.first >= exercise.length
+  }
+
+  claim if result is :out_of_room(some(first), _) { first >= exercise.length }
+
   // The finishes are those of a job for each student, submitted as the lesson starts and placed by
   // the rules behind the backlog. The exercise is recommended exactly when every one of those jobs
   // ends within the lesson.
@@ -229,6 +236,8 @@ fn submit_class(edit schedule: Schedule, exercise: Job, students: Positive) -> L
   claim if exercise.scope.reservation is none and not has_too_few(exercise, schedule.machines()) {
     result.size == students
   }
+
+  claim every time in result { time >= exercise.length }
 
   var times = List<Time>()
   for student in 0..students {

@@ -199,6 +199,19 @@ pub proof fn no_job_trespasses(
   }
 }
 
+// Nor does a job hold any machine before it's submitted.
+pub proof fn no_job_starts_early(
+  machines: [Machine],
+  bookings: [Booking],
+  at: Size,
+  index: Int,
+  time: Int,
+) {
+  require take_free_places(machines, bookings)
+  require at < bookings.size and bookings[at].holds(index, time)
+  claim time >= bookings[at].job.submitted
+}
+
 // The rules allow a job only one start and one set of machines, so they decide the whole forecast.
 pub proof fn rules_leave_no_choice(
   machines: [Machine],
