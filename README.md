@@ -1,15 +1,16 @@
 # Will Class Jobs Start
 `classjobs` estimates whether a workshop's jobs would finish during the lesson, if the students
-submitted them to a busy cluster now. It reads the queue from one server and the machines from
-another, and plays the queue forward by priority, letting a small job slip into any gap that delays
-nobody ahead. It only reads, and submits nothing.
+submitted them to a busy cluster as it starts, now or later. It reads the queue from one server and
+the machines from another, and plays the queue forward by priority, letting a small job slip into
+any gap that delays nobody ahead. It only reads, and submits nothing.
 
 Every job is taken to run for its whole time limit, and nobody else to submit one, so the result is
 an estimate.
 
-The whole waiting list is played forward without the class first. A job that would start at once
-keeps those machines and counts as ahead of the class, whatever its priority, since it would be
-running before a student could submit. Other jobs of a lower priority than the class hold nothing.
+The whole waiting list is played forward without the class first. A job that would start at once,
+or by the time the lesson does, keeps those machines and counts as ahead of the class, whatever its
+priority, since it would be running before a student could submit. Other jobs of a lower priority
+than the class hold nothing.
 
 A machine that's down while maintenance for it is under way comes back when that's over, and then
 serves like any other. The first line doesn't count it as up, and is followed by `Back after
@@ -43,7 +44,8 @@ Each exercise is `PROCESSORS:MEMORY:TIME`, for one student's job on one machine.
 
 | Option or variable | Meaning |
 |-|-|
-| `--lesson TIME` | How much of the lesson is left, in whole minutes, such as `90m` or `2h` |
+| `--lesson TIME` | How long the lesson is, or how much of it is left, in whole minutes, such as `90m` or `2h` |
+| `--starts-in TIME` | How long after the reading the lesson starts, in whole minutes, such as `18h` or `45m`. Without it, or with `0m`, it starts now |
 | `--students N` | How many students submit a job each (30 by default) |
 | `--priority N` | The priority of their jobs. Without it, they go behind every waiting job |
 | `--partition NAME` | The partition that their jobs go to |
@@ -70,6 +72,25 @@ It prints:
 
 Students whose jobs get no place count as finishing last, and a finish that falls on one is `-`.
 
+With `--starts-in`, the students all submit as the lesson starts, and their finishes and `--lesson`
+count from then:
+
+    python3 demo/cluster.py tmp/classjobs --lesson 90m --starts-in 18h 1:1G:5m 16:32G:30m
+
+It prints:
+
+    40 machines up, 300 jobs waiting, 300 ahead of the class.
+    Jobs submitted between now and the lesson aren't known.
+    Time from the lesson's start until each finish, for 30 students and a lesson of 1h30m that starts in 18h00m:
+
+    EXERCISE    FIRST  MIDDLE  LAST  VERDICT
+    1:1G:5m        5m      5m    5m  recommended
+    16:32G:30m    30m     30m   30m  recommended
+
+The lines about the cluster still describe it as it's read now, so a job that's ahead of the class
+is counted even if it will have ended by the lesson. `--partition` and `--reservation` are checked
+against what's read now too. With `--reservation`, the line about unknown jobs is left out.
+
 It exits with 0 if some exercise is recommended, 1 if none is, 2 for a wrong option or setting, and
 3 if the cluster couldn't be read, this computer's clock differs from a server's, or the forecast
 couldn't be printed.
@@ -79,6 +100,8 @@ with 50,000 about 25. The time grows with the square of the number of waiting jo
 without `--priority`. Jobs on hundreds of machines each can make it ten times as long.
 
 ## What it can't know
+- Jobs that are submitted between now and the lesson aren't known, and aren't guessed at. They can
+  make the answer too hopeful, and more so the later the lesson is.
 - A partition's own limits, such as its longest job, aren't known. Nor is who's allowed to use a
   partition or a reservation. So an exercise may be recommended that the cluster would refuse.
 - A job that starts late in the reading is seen only as waiting, so it holds the machines that the
@@ -158,12 +181,14 @@ Proved, for every input, from the lists that were read to the rows of the table:
   when enough of the machines that it may use have room, on the first of them in the list, and moves
   no other job. It gets no place exactly when there's no such time, and is counted as left out
   exactly when too few of all the machines could hold it even if they were idle.
-- **Who goes first.** Each job that would start at once, or that the class doesn't outrank, keeps
-  that time and those machines, and is counted once. No other waiting job holds anything.
-- **The class.** A job for each student is then placed in the same way. The first, middle and last
-  finishes are those of these jobs, and the exercise is recommended exactly when all of them have
-  a place and end within the lesson. It's called too large exactly when none of the machines that it
-  may use could hold it, and otherwise doesn't fit the reservation exactly when a job has no place.
+- **Who goes first.** Each job that would start by the time the lesson does, or that the class
+  doesn't outrank, keeps that time and those machines, and is counted once. No other waiting job
+  holds anything.
+- **The class.** A job for each student is then placed in the same way, and none starts before the
+  lesson does. The first, middle and last finishes are those of these jobs, counted from the
+  lesson's start, and the exercise is recommended exactly when all of them have a place and end
+  within the lesson. It's called too large exactly when none of the machines that it may use could
+  hold it, and otherwise doesn't fit the reservation exactly when a job has no place.
 - **The choice.** No forecast is printed for a partition that no listed machine has, for a
   reservation that's unlisted or past, or with neither option if the machines' partitions differ.
 - **The command.** Each exercise's row holds that forecast, for the cluster that was read and the
@@ -178,14 +203,15 @@ Only tested:
   `down`.
 - That a job that starts during the reading isn't missed, which also depends on the server's paging.
 - That the reading ends while jobs keep coming, if a page can hold twice as many as come in a call.
-- That times count from the end of the reading.
+- That times, and `--starts-in`, count from the end of the reading.
+- That the output without `--starts-in` is the same as with `0m`.
 - Reading a Date header, and that it's compared with the time when its reply arrived.
 - The count of machines that the class may use, and the message with the names to choose from.
 - Parsing the command line, turning the rows into text, and the exit codes other than 0.
 
-Two tests cover the whole command, from the servers' JSON to the printed table, by comparing it with
-a slow model on generated clusters of three machines, with and without partitions and reservations
-(src/model.tests).
+Three tests cover the whole command, from the servers' JSON to the printed table, by comparing it
+with a slow model on generated clusters of three machines, with and without partitions, reservations
+and `--starts-in` (src/model.tests).
 
 The ranges of the numbers that come in are checked at run time, and so are the rising ids of the
 pages and arithmetic overflow.
