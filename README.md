@@ -158,56 +158,64 @@ exactly.
                        "machines": ["n1"]}]}
 
 ## What's proved, and what's tested
-Proved, for every input, from the lists that were read to the rows of the table:
+These are proved for every input, from the lists that were read to the rows of the table.
+
+The proofs count in whole seconds, with times rounded as NOTES.md says. That can make a gap or a
+reservation a second too short for a job that would exactly fill it. Such a job then waits for a
+later gap, or gets no place. If it's ahead of the class, the class may take its room and be wrongly
+recommended. REVIEWS.md has examples.
+
 - **Reading.** No forecast is printed unless all five lists were read without a failure, apart from
-  a 404 for the reservations. A list of jobs has every job of every page, and ends only where the
-  server said that no job came after. The waiting list is read before the running one.
+  a 404 for the reservations. The waiting list is read before the running one. A list of jobs keeps
+  every job on the pages that were read, and ends only where the server said that no job came after.
+  That no page is skipped is only tested.
 - **The clock.** No forecast is printed unless every successful reply passed the check of the clock.
-  That fails exactly when the Date that it reads is more than two minutes, in whole seconds, from
-  the time that it's given.
-- **Each job once.** Joining those two lists keeps each job exactly once, as running if it was seen
+  A reply fails it exactly when its Date is more than two minutes off. Reading the Date and this
+  computer's clock is only tested.
+- **Each job once.** A job in either list is counted exactly once, and as running if it was seen
   running. The waiting jobs go by priority, then by submission time, and then by id.
-- **The machines.** Just those that were read as up, or as down during their maintenance, are used.
-  In every second, each carries all the running jobs that name it and haven't reached their limit,
-  or had their last minute or their 365 days, and it's closed in just the seconds that its
-  maintenance touches. It has just its own partitions and reservations. The lists are refused
-  exactly when they disagree about which machines there are, a period that isn't past doesn't end
-  after it starts, or two such reservations have one name.
+- **The machines.** The forecast uses just the machines that are up, or down during their
+  maintenance. Each has just its own running jobs, maintenance, partitions and reservations. A
+  running job stays until its limit, for one more minute if that has passed, or for 365 days if it
+  has none.
+- **Lists that don't agree.** The lists are refused exactly when they repeat a machine or name one
+  that isn't listed, a period doesn't end after it starts, or two reservations have one name.
+  Periods that are past are ignored.
 - **No harm.** Wherever the forecast places a job, the machine has the processors and memory for it
-  and for all that's running or placed there, and has no maintenance until the job ends. The machine
-  is in the job's partition, and every second of the job begins within its reservation there. A job
-  with no reservation has no second that one touches. NOTES.md says how reservations are rounded.
+  and for all that's running or placed there, and has no maintenance while the job runs. The machine
+  is in the job's partition. A job with a reservation keeps to its machines and its period, though
+  it may end less than a second late. Any other job keeps out of every reservation.
 - **The queue.** Every waiting job gets its turn, once and in order. It's placed at the earliest time
   when enough of the machines that it may use have room, on the first of them in the list, and moves
-  no other job. It gets no place exactly when there's no such time, and is counted as left out
-  exactly when too few of all the machines could hold it even if they were idle.
-- **Who goes first.** Each job that would start by the time the lesson does, or that the class
-  doesn't outrank, keeps that time and those machines, and is counted once. No other waiting job
-  holds anything.
+  no other job. It gets no place exactly when there's no such time.
+- **Who goes first.** A waiting job keeps that time and those machines if it would start by the time
+  the lesson does, or if the class doesn't outrank it. No other waiting job holds anything. Each job
+  that's ahead of the class is counted once: as placed, as too large for the machines that are up or
+  coming back, or as having no place.
 - **The class.** A job for each student is then placed in the same way, and none starts before the
   lesson does. The first, middle and last finishes are those of these jobs, counted from the
   lesson's start, and the exercise is recommended exactly when all of them have a place and end
   within the lesson. It's called too large exactly when none of the machines that it may use could
-  hold it, and otherwise doesn't fit the reservation exactly when a job has no place.
+  hold it. Otherwise, it doesn't fit the reservation exactly when some student's job has no place.
 - **The choice.** No forecast is printed for a partition that no listed machine has, for a
   reservation that's unlisted or past, or with neither option if the machines' partitions differ.
 - **The command.** Each exercise's row holds that forecast, for the cluster that was read and the
   options that were given. Once those are accepted, it exits with 0 exactly when the output was
   written and some row is recommended.
 
-src/rules.stet states the scheduling rules that these claims use. The proofs stop at the values that
-were parsed and at the rows, and they don't say that a forecast ends or doesn't panic.
+src/rules.stet states the scheduling rules that these claims use.
 
 Only tested:
+- That it gives a forecast at all when nothing is wrong, and doesn't hang or panic.
 - Which requests are sent, their retries and tokens, and what the fields of a reply mean, including
   `down`.
 - That a job that starts during the reading isn't missed, which also depends on the server's paging.
 - That the reading ends while jobs keep coming, if a page can hold twice as many as come in a call.
 - That times, and `--starts-in`, count from the end of the reading.
 - That the output without `--starts-in` is the same as with `0m`.
-- Reading a Date header, and that it's compared with the time when its reply arrived.
-- The count of machines that the class may use, and the message with the names to choose from.
-- Parsing the command line, turning the rows into text, and the exit codes other than 0.
+- All of the printed text: the table, the lines above it, and the names to choose from. That
+  includes the count of machines that the class may use.
+- Parsing the command line, and the exit codes other than 0.
 
 Three tests cover the whole command, from the servers' JSON to the printed table, by comparing it
 with a slow model on generated clusters of three machines, with and without partitions, reservations
