@@ -64,3 +64,53 @@ otherwise, the command is `--lesson 90m 1:1G:10m`.
 8. **A broken machine comes back if the whole cluster is in maintenance.** One machine is busy for
    9h, another is down, and maintenance for all ends in 10m. That gives `20m, recommended`, though
    it does say `Back after maintenance: 1 machine.`
+
+## 2027-01-09, a second review, at 36c7b85
+No new bug was found. The one above is still there. The cases have the same defaults as above.
+
+### What was tried
+All of it was with the built program, against fake servers, where the first review hadn't looked.
+- https with a trusted certificate, an untrusted one and one for another host. Addresses with a path
+  or a query, and malformed tokens. A full disk for the output.
+- Chunked replies, dropped connections, a server that fails every second call, `Retry-After`, and
+  replies just under and over 1 GB once unzipped. Odd text in ignored fields and in names, and other
+  ways to write times and sizes.
+- 400 queues in which jobs start and arrive between calls, with pages of 2 to 8 jobs. Every reading
+  ended, and no job that was there at first was missed or counted twice.
+- 500 random clusters against the program from before `--starts-in` (76ac40d), without the option
+  and with `0m`. The output was the same, and so was the time for 25,000 jobs.
+- A reservation that's exactly filled after a running job, after maintenance, and between two other
+  reservations. Each had a place.
+- 5,000 students, 200 exercises, 20,000 machines, 10,000 maintenance periods, and 50,000 jobs on 100
+  machines. Each took 6 s or less. For wide jobs, see 15.
+
+### For the owner to decide
+These go on from the list above. None is counted as a bug.
+
+9. **A job that ends early can make the class much later, and README.md doesn't say so.** It says
+   that jobs use their whole limits, which sounds like the worst case. A job has 16 processors for 2
+   more hours, and one waits for 10h. That gives `20m, recommended`. If the first ends before the
+   students submit, the second starts, and the answer is 10h10m. Real jobs often end early, and
+   `--starts-in` gives them longer to.
+10. **Any maintenance in the coming year holds back a waiting job with no limit.** Such a job waits
+    for the idle machine, and there's an hour of maintenance in 300 days. That gives `10m,
+    recommended`, with no warning, against 8760h10m without the maintenance. It's right only if the
+    real scheduler holds the job back too.
+11. **A machine whose maintenance runs over is taken never to come back.** A second machine is down,
+    and a job waits for both, for 5h. Run `--lesson 90m --starts-in 2h 1:1G:45m`. If the maintenance
+    ends in five seconds, it's 3h46m. If it ended five seconds ago, it's `45m, recommended`, though
+    it does say that a job was left out.
+12. **A reply that reports its own failure is believed.** The machine is busy for 2h, and the queue
+    server answers 200 with `{"jobs": [], "errors": ["timeout"]}`. Other fields are ignored, so that
+    gives `10m, recommended`.
+13. **One stranger's odd entry still stops the whole forecast,** with exit 3. It may be a job with 0
+    processors, a running job with `"machines": []`, or maintenance with `"end": null`. The message
+    names a place in the reply, such as `jobs[0].processors`, and not the job's id or its page.
+14. **The check of the clock can be skipped, or blame the wrong thing.** A Date that ends in `-0000`
+    or `UTC`, and not `GMT`, counts as unreadable, so case 6 happens with it too. A reply that a
+    cache has held for five minutes, and that says so in `Age`, is refused with "this computer's
+    clock differs", though the clock is right.
+15. **Wide jobs can cost over a hundred times as much, where README.md says ten.** The demo's 1,000
+    machines and 10,000 waiting jobs took 0.8 s. With each job on 100 to 499 machines, and 8 to 64
+    processors of each, they took 92 s. That's years of work for the cluster, so it's an unlikely
+    queue. With a tenth of the jobs on 100 to 900 machines, they took about 10 s.
