@@ -5,6 +5,7 @@ import server/scenarios {
   Behavior, CommandResult, FakeResponse, PeerRequest, Peers, checkpoint, peer_address, run_command,
   set_peer, set_peer_behavior,
 }
+import tasks
 import time
 import ./builders { running_job, waiting_job }
 import ./model { Class, Delay, Wish, World }
@@ -334,7 +335,8 @@ data Runs { ran: Duration = 0s, processors: Int, limit: Text }
 data Closes { start: Duration, end: Duration, machines: List<Text> = [] }
 data Reserves { name: Text = "class", start: Duration, end: Duration, machines: List<Text> = [] }
 
-// A server's skew is how far its clock is ahead of the command's.
+// A server's skew is how far its clock is ahead of the command's. With an `origin`, times count
+// from that, and not from each call.
 shared type SmallCluster {
   nodes: List<Node> = [Node { name: "n1" }],
   waiting: List<Waits> = [],
@@ -344,6 +346,7 @@ shared type SmallCluster {
   queue_skew: Duration = 0s,
   machines_skew: Duration = 0s,
   sends_date: Bool = true,
+  origin: Moment? = none,
 }
 
 SmallCluster is Peers {
@@ -351,7 +354,7 @@ SmallCluster is Peers {
     at = request.at + if request.peer == "queue" { @queue_skew } else { @machines_skew }
     FakeResponse {
       headers: if @sends_date { [("Date", time.format_http(at))] } else { [] },
-      body: "\{\"{request.route[1]}\": [{@items(request, at).join(", ")}]\}",
+      body: "\{\"{request.route[1]}\": [{@items(request, @origin else at).join(", ")}]\}",
     }
   }
 }
@@ -1028,6 +1031,111 @@ test "the lines above the table describe the cluster now, and not at the lesson"
       ],
       rows: ["1:1G:10m 10m 10m 10m recommended"],
       exit_code: 0,
+    }
+  })
+}
+
+// ## Jobs that fit exactly
+
+// A reading takes about 10 ms, so one that begins this far into a second ends in that second too.
+type Lateness = Int where 0 <= it <= 980
+
+// Waits until it's this many milliseconds into the next second, and returns that second.
+fn wait_for_next_second(lateness: Lateness) -> Moment {
+  second = Clock.now().round_down(1s) + 1s
+  _ = tasks.sleep(second + 1ms * lateness - Clock.now())
+  second
+}
+
+fn wait_for_any_part_of_a_second() -> Moment { wait_for_next_second(each(0, 500, 980)) }
+
+test "a waiting job takes a gap that it exactly fills, and none that's shorter"
+    with Peers = SmallCluster { running: [Runs { processors: 32, limit: "600" }] } {
+  with_servers(story: () => {
+    (limit, start, row, exit_code) = each(
+      ("7200", 130m, "1:1G:10m 12h10m 12h10m 12h10m ends after the lesson", 1),
+      ("7201", 130m, "1:1G:10m 20m 20m 20m recommended", 0),
+      ("7200", 130m - 500ms, "1:1G:10m 20m 20m 20m recommended", 0),
+    )
+    Peers.waiting = [Waits { processors: 32, limit }]
+    Peers.maintenance = [Closes { start, end: 12h }]
+    Peers.origin = wait_for_any_part_of_a_second()
+    expect printed_for("1:1G:10m") == Printed {
+      summary: ["1 machine up, 1 job waiting, 1 ahead of the class."],
+      rows: [row],
+      exit_code,
+    }
+  })
+}
+
+test "a waiting job takes a night between two reservations"
+    with Peers = SmallCluster { waiting: [Waits { processors: 32, limit: "57600" }] } {
+  with_servers(story: () => {
+    Peers.reservations = List.filled_by(7, day => Reserves {
+      name: "day-{day}",
+      start: 24h * day + 1h,
+      end: 24h * day + 9h,
+      machines: ["n1"],
+    })
+
+    Peers.origin = wait_for_any_part_of_a_second()
+    expect printed_for("--starts-in 10h 1:1G:10m") == Printed {
+      summary: ["1 machine up, 1 job waiting, 1 ahead of the class.", unknown_jobs],
+      rows: ["1:1G:10m 23h10m 23h10m 23h10m ends after the lesson"],
+      exit_code: 1,
+    }
+  })
+}
+
+test "the class may finish just as maintenance starts"
+    with Peers = SmallCluster {
+      running: [Runs { processors: 32, limit: "600" }],
+      maintenance: [Closes { start: 70m, end: 12h }],
+    } {
+  with_servers(story: () => {
+    Peers.origin = wait_for_any_part_of_a_second()
+    expect printed_for("2:1G:30m") == Printed {
+      summary: ["1 machine up, 0 jobs waiting, 0 ahead of the class."],
+      rows: ["2:1G:30m 40m 40m 1h10m recommended"],
+      exit_code: 0,
+    }
+  })
+}
+
+fn reserved_until_maintenance() -> SmallCluster {
+  SmallCluster {
+    reservations: [Reserves { start: 1h, end: 150m, machines: ["n1"] }],
+    maintenance: [Closes { start: 150m, end: 9h }],
+  }
+}
+
+test "the class may fill a reservation that maintenance follows"
+    with Peers = reserved_until_maintenance() {
+  with_servers(story: () => {
+    expected = """
+      EXERCISE  FIRST  MIDDLE   LAST  VERDICT
+      1:1G:90m  2h30m   2h30m  2h30m  recommended
+      2:1G:45m  1h45m   1h45m  2h30m  recommended
+
+      """
+    Peers.origin = wait_for_any_part_of_a_second()
+    run = run_command("--lesson 3h --reservation class 1:1G:90m 2:1G:45m")
+    expect run.exit_code == 0 and run.stdout.ends_with(expected)
+  })
+}
+
+test "so may a waiting job, which leaves the class no room"
+    with Peers = reserved_until_maintenance() {
+  with_servers(story: () => {
+    Peers.waiting = [Waits { processors: 32, limit: "5400", reservation: "class" }]
+    Peers.origin = wait_for_any_part_of_a_second()
+    expect printed_for("--reservation class 1:1G:10m") == Printed {
+      summary: [
+        "1 machine up, 1 job waiting, 1 ahead of the class.",
+        "The class may use 1 machine.",
+      ],
+      rows: ["1:1G:10m - - - doesn't fit in the reservation"],
+      exit_code: 1,
     }
   })
 }
