@@ -8,7 +8,7 @@ import server/scenarios {
 import tasks
 import time
 import ./builders { running_job, waiting_job }
-import ./model { Class, Delay, Wish, World }
+import ./model { Class, Delay, Lateness, Wish, World }
 import ./queue { RunningJob, WaitingJob }
 import ./snapshot { ListedMachine, Reservation }
 
@@ -1037,9 +1037,6 @@ test "the lines above the table describe the cluster now, and not at the lesson"
 
 // ## Jobs that fit exactly
 
-// A reading takes about 10 ms, so one that begins this far into a second ends in that second too.
-type Lateness = Int where 0 <= it <= 980
-
 // Waits until it's this many milliseconds into the next second, and returns that second.
 fn wait_for_next_second(lateness: Lateness) -> Moment {
   second = Clock.now().round_down(1s) + 1s
@@ -1137,6 +1134,53 @@ test "so may a waiting job, which leaves the class no room"
       rows: ["1:1G:10m - - - doesn't fit in the reservation"],
       exit_code: 1,
     }
+  })
+}
+
+type Seconds = Int where 2 <= it <= 2400
+type Spare = Int where -1 <= it <= 1
+type Opener = job | maintenance | reservation
+type Closer = maintenance | reservation
+
+// The machine is taken until `opens` and again from `closes`. In between, it may be reserved for
+// the class.
+data Gap { opener: Opener, closer: Closer, is_reserved: Bool }
+
+fn Gap.cluster(self, opens: Duration, closes: Duration) -> SmallCluster {
+  var cluster = SmallCluster {}
+  match @opener {
+    :job => cluster.running.push(Runs { ran: 1h - opens, processors: 32, limit: "3600" })
+    :maintenance => cluster.maintenance.push(Closes { start: -1h, end: opens })
+    :reservation => cluster.reservations.push(Reserves { name: "before", start: -1h, end: opens })
+  }
+
+  match @closer {
+    :maintenance => cluster.maintenance.push(Closes { start: closes, end: 9h })
+    :reservation => cluster.reservations.push(Reserves { name: "after", start: closes, end: 9h })
+  }
+
+  if @is_reserved {
+    cluster.reservations.push(Reserves { start: opens, end: closes })
+  }
+
+  cluster
+}
+
+fn Gap.takes(self, length: Seconds) -> Bool {
+  reservation = if @is_reserved { "--reservation class " } else { "" }
+  printed_for("{reservation}--students 1 1:1G:{length}s").exit_code == 0
+}
+
+test "with whole seconds, a job gets a gap exactly when it fits" (
+  gap: Gap,
+  opens: Seconds,
+  length: Seconds,
+  spare: Spare,
+  lateness: Lateness,
+) with Peers = gap.cluster(1s * opens, 1s * (opens + length + spare)) {
+  with_servers(story: () => {
+    Peers.origin = wait_for_next_second(lateness)
+    expect gap.takes(length) == (spare >= 0)
   })
 }
 
@@ -1247,11 +1291,12 @@ shared type ModelCluster { world: World }
 ModelCluster is Peers {
   fn respond(edit self, request: PeerRequest) -> FakeResponse {
     after = request.query.get("after")?.to_int()
+    at = request.at.round_down(1s) + 1s
     body = match (request.peer, request.route) {
-      ("queue", ["GET", "jobs"]) => @world.jobs_reply(request.query["state"], after, request.at)
+      ("queue", ["GET", "jobs"]) => @world.jobs_reply(request.query["state"], after, at)
       ("machines", ["GET", "machines"]) => @world.machines_reply()
-      ("machines", ["GET", "maintenance"]) => @world.maintenance_reply(request.at)
-      ("machines", ["GET", "reservations"]) => @world.reservations_reply(request.at)
+      ("machines", ["GET", "maintenance"]) => @world.maintenance_reply(at)
+      ("machines", ["GET", "reservations"]) => @world.reservations_reply(at)
       else => return FakeResponse { status: 404 }
     }
 
@@ -1294,6 +1339,7 @@ fn expect_model_answers(world: World, class: Class) {
 }
 
 fn expect_model_answer(world: World, class: Class) {
+  _ = wait_for_next_second(world.lateness)
   run = run_command(class.command_line())
   if world.refuses(class.wish) {
     expect run.exit_code == 2 and run.stdout == ""

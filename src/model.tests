@@ -27,8 +27,13 @@ pub data Closure { start: Near, minutes: Minutes, on: Names }
 pub data Hire { start: Near, minutes: Term, on: Names }
 pub data Wish { partition: Partition? = none, reservation: Course? = none }
 
+// How many milliseconds into a second a reading begins. It takes about 10, and so ends in that
+// second too.
+pub type Lateness = Int where 0 <= it <= 980
+
 // The running jobs have the first ids. Up to two jobs have no limit, whatever their minutes.
-// Each course has a reservation in `hires`, which may be past.
+// Each course has a reservation in `hires`, which may be past. Minutes count from the first whole
+// second after the reading, and with `has_fractions` the servers' times are half a second off them.
 pub data World {
   hosts: [Host; 3],
   running: List<Running>,
@@ -37,6 +42,8 @@ pub data World {
   hires: [Hire; 2],
   null_limit_id: JobId?,
   zero_limit_id: JobId?,
+  has_fractions: Bool,
+  lateness: Lateness,
 } where running.size <= 6 and waiting.size <= 8 and closures.size <= 3
 
 pub type Students = Int where 1 <= it <= 6
@@ -62,6 +69,10 @@ pub fn World.undivided(self) -> World {
 }
 
 // ## What the servers send
+
+fn World.fraction(self) -> Duration {
+  if @has_fractions { 500ms } else { 0s }
+}
 
 fn Running.names(self) -> List<Name> { Name.all.filter(name => name == @on or name == @also_on) }
 
@@ -97,7 +108,7 @@ pub fn World.jobs_reply(self, state: Str, after: Int?, at: Moment) -> Text {
   if state == "running" {
     for id, job in @running {
       more: List<(Str, Text)> = [
-        ("started", "\"{at - 1m * job.ran}\""),
+        ("started", "\"{at - 1m * job.ran - @fraction()}\""),
         ("machines", quoted(job.names())),
       ]
       jobs.push((id, @job_json(id, job.demand, more)))
@@ -135,26 +146,23 @@ pub fn World.machines_reply(self) -> Text {
   object([("machines", "[{machines.join(", ")}]")])
 }
 
-// The command's clock is a little past `at`, and it rounds a start down to a second. The half
-// second keeps that on the minute.
+// Any fraction is inside the period, which is then rounded outward to the minute.
 pub fn World.maintenance_reply(self, at: Moment) -> Text {
   periods = @closures.map(closure => object([
-    ("start", "\"{at + 1m * closure.start + 500ms}\""),
-    ("end", "\"{at + 1m * (closure.start + closure.minutes)}\""),
+    ("start", "\"{at + 1m * closure.start + @fraction()}\""),
+    ("end", "\"{at + 1m * (closure.start + closure.minutes) - @fraction()}\""),
     ("machines", quoted(closure.on)),
   ]))
   object([("maintenance", "[{periods.join(", ")}]")])
 }
 
-// The command's clock may be just `at`, or a little past it. The half second has it round these
-// times in the same way in both cases.
 pub fn World.reservations_reply(self, at: Moment) -> Text {
   periods = Course.all.map(course => {
     hire = @hires[Int(course)]
     object([
       ("name", name_or_null(course.name)),
-      ("start", "\"{at + 1m * hire.start - 500ms}\""),
-      ("end", "\"{at + 1m * hire.end() - 500ms}\""),
+      ("start", "\"{at + 1m * hire.start - @fraction()}\""),
+      ("end", "\"{at + 1m * hire.end() - @fraction()}\""),
       ("machines", quoted(hire.on)),
     ])
   })
@@ -179,10 +187,11 @@ data Hold { on: Name, start: Int, end: Int, demand: Demand }
 
 fn Closure.is_for(self, name: Name) -> Bool { @on.is_empty() or @on.has(name) }
 
-// A closure that starts in minute 0 is still half a second away.
+// With fractions, a closure that starts in minute 0 is still half a second away.
 fn World.comes_back(self, name: Name) -> Bool {
   @hosts[Int(name)].is_down and @closures.any(closure => {
-    closure.is_for(name) and closure.start < 0 < closure.start + closure.minutes
+    has_begun = closure.start < 0 or (closure.start == 0 and not @has_fractions)
+    closure.is_for(name) and has_begun and closure.start + closure.minutes > 0
   })
 }
 
@@ -212,15 +221,20 @@ fn World.large_enough(self, wish: Wish, demand: Demand) -> Int {
   })
 }
 
-// A reservation's times are half a second before the minute. So a job is a moment too long if it
-// would end on the minute when someone else's starts, or when its own ends, if that has begun.
+// A job may end just as a reservation starts or ends. With fractions, that's half a second before
+// the minute, so a job that would end on the minute is a moment too long.
+fn World.ends_by(self, end: Int, minute: Int) -> Bool {
+  if @has_fractions { end < minute } else { end <= minute }
+}
+
+// A reservation that hasn't begun keeps its length for its own jobs, whatever its fraction.
 fn World.keeps_to_reservations(self, name: Name, own: Course?, start: Int, end: Int) -> Bool {
   course = own else return @hires.all(hire => {
-    not hire.is_for(name) or end < hire.start or hire.end() <= start
+    not hire.is_for(name) or @ends_by(end, hire.start) or hire.end() <= start
   })
 
   hire = @hires[Int(course)]
-  hire.start <= start and if hire.start > 0 { end <= hire.end() } else { end < hire.end() }
+  hire.start <= start and if hire.start > 0 { end <= hire.end() } else { @ends_by(end, hire.end()) }
 }
 
 fn World.fits(self, holds: [Hold], name: Name, demand: Demand, start: Int, end: Int) -> Bool {

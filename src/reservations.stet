@@ -68,6 +68,14 @@ pub proof fn own_seconds_are_reserved(held: Reserved, entry: Reservation, now: M
   claim if entry.start <= now { second + 1_000_000 <= entry.end.micros() }
 }
 
+// If its times are whole seconds, its own jobs get all that's left of it, and no more.
+pub proof fn whole_reservation_is_exact(held: Reserved, entry: Reservation, now: Moment) {
+  require is_whole_second(now) and is_whole_second(entry.start) and is_whole_second(entry.end)
+  require is_reserved_as(held, entry, now)
+  claim now.micros() + held.start * 1_000_000 == max(entry.start, now).micros()
+  claim now.micros() + held.end * 1_000_000 == entry.end.micros()
+}
+
 // Returns a list for each of the machines, in their order.
 fn reservations_by_machine(
   machines: [ListedMachine],

@@ -72,6 +72,9 @@ pub fn Snapshot.new(
   reservations: [Reservation],
   now: Moment,
 ) -> Snapshot {
+  // The forecast's seconds have to be the servers' seconds, or rounding would shorten every gap.
+  proved require is_whole_second(now)
+
   // The lists are refused exactly when they disagree about which machines there are, some period
   // that isn't past doesn't end after it starts, or two such reservations have one name.
   spec unfinished = reservations.filter(entry => not (entry.start <= now and entry.end <= now))
@@ -160,6 +163,30 @@ pub fn Snapshot.new(
     waiting: queue.waiting_in_order().map(job => queued(job)),
     choices: Choices(listed, current.map(entry => entry.name)),
   }
+}
+
+spec fn is_whole_second(moment: Moment) -> Bool { moment.micros() % 1_000_000 == 0 }
+
+// Where a server's times are whole seconds, rounding takes nothing from any gap. A running job
+// holds no second that ends after its limit.
+pub proof fn whole_limit_is_exact(job: RunningJob, now: Moment, time: Time) {
+  require is_whole_second(now) and is_whole_second(job.started)
+
+  spec seconds = reported_seconds(job.time_limit_seconds)
+  spec limit = job.started.micros() + seconds * 1_000_000
+  claim if seconds > 0 and limit > now.micros() {
+    is_running_at(job, now, time) == (now.micros() + (time + 1) * 1_000_000 <= limit)
+  }
+}
+
+// And maintenance, or someone else's reservation, closes only the seconds that are wholly within
+// it.
+pub proof fn whole_period_is_exact(entry: Maintenance, now: Moment, time: Time) {
+  require is_whole_second(now) and is_whole_second(entry.start) and is_whole_second(entry.end)
+
+  spec second = now.micros() + time * 1_000_000
+  claim entry.touches(now, time)
+    == (entry.start.micros() <= second and second + 1_000_000 <= entry.end.micros())
 }
 
 spec fn has_no_repeats(listed: [ListedMachine]) -> Bool {
