@@ -26,8 +26,12 @@
 11. No student's job starts before the lesson does.
 12. Without `--starts-in`, or with `0m`, the answers are those for a lesson that starts as the
     reading ends, about as fast.
+13. Where the servers' times are whole seconds, rounding never costs a job a gap or a reservation
+    that it fits.
 
 ## Other rules
+- The reading is taken to end on a whole second of this computer's clock, which is less than a
+  second after it really does. What has begun, is past or has reached its limit is judged then.
 - The lesson starts `--starts-in` after the reading ends, by this computer's clock. The students all
   submit then, and their finishes and `--lesson` count from then. A finish exactly at its end fits.
 - `--starts-in` may be in any unit that comes to whole minutes, such as `120s` or `1d`.
@@ -38,12 +42,11 @@
   Priorities don't change as jobs wait, and quotas and dependencies aren't modeled.
 - Of the machines that a job may use and that can start it soonest, it gets those that the server
   lists first.
-- A job may end just as maintenance starts, or a reservation that it keeps out of. Those are rounded
-  outward to whole seconds.
-- A job that exactly fills a reservation has a place. For its own jobs, a reservation that hasn't
-  begun at the reading opens at the forecast's next whole second, and keeps its length, so it may
-  close a fraction of a second late. What's left of one that has begun is rounded down, which can
-  refuse a job that would finish just as it ends.
+- A job may end just as maintenance or a reservation starts, or just as its own reservation ends.
+- A server's time that has a fraction of a second is rounded, which can cost a job an exact fit. A
+  running job's end is rounded up, and maintenance and reservations outward.
+- For its own jobs, such a reservation opens at the next whole second, and keeps its length if it
+  hasn't begun, so it may close a fraction of a second late. If it has, its end is rounded down.
 - Running jobs are taken as they're reported, even if they overfill a machine or run into
   maintenance or a reservation. The forecast adds nothing where there's no room.
 - A job that's running past its time limit holds its machines for one more minute.

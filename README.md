@@ -160,10 +160,10 @@ exactly.
 ## What's proved, and what's tested
 These are proved for every input, from the lists that were read to the rows of the table.
 
-The proofs count in whole seconds, with times rounded as NOTES.md says. That can make a gap or a
-reservation a second too short for a job that would exactly fill it. Such a job then waits for a
-later gap, or gets no place. If it's ahead of the class, the class may take its room and be wrongly
-recommended. REVIEWS.md has examples.
+The proofs count in whole seconds, and a server's time that has a fraction is rounded as NOTES.md
+says. That can make a gap or a reservation a second too short for a job that would exactly fill it.
+Such a job then waits for a later gap, or gets no place. If it's ahead of the class, the class may
+take its room and be wrongly recommended.
 
 - **Reading.** No forecast is printed unless all five lists were read without a failure, apart from
   a 404 for the reservations. The waiting list is read before the running one. A list of jobs keeps
@@ -178,6 +178,8 @@ recommended. REVIEWS.md has examples.
   maintenance. Each has just its own running jobs, maintenance, partitions and reservations. A
   running job stays until its limit, for one more minute if that has passed, or for 365 days if it
   has none.
+- **Exact fits.** The forecast starts on a whole second, so a server's time that's a whole second
+  isn't rounded. A job may then end just as maintenance or a reservation starts, or as its own ends.
 - **Lists that don't agree.** The lists are refused exactly when they repeat a machine or name one
   that isn't listed, a period doesn't end after it starts, or two reservations have one name.
   Periods that are past are ignored.
@@ -211,15 +213,15 @@ Only tested:
   `down`.
 - That a job that starts during the reading isn't missed, which also depends on the server's paging.
 - That the reading ends while jobs keep coming, if a page can hold twice as many as come in a call.
-- That times, and `--starts-in`, count from the end of the reading.
+- That times, and `--starts-in`, count from the first whole second at or after the reading's end.
 - That the output without `--starts-in` is the same as with `0m`.
 - All of the printed text: the table, the lines above it, and the names to choose from. That
   includes the count of machines that the class may use.
 - Parsing the command line, and the exit codes other than 0.
 
 Three tests cover the whole command, from the servers' JSON to the printed table, by comparing it
-with a slow model on generated clusters of three machines, with and without partitions, reservations
-and `--starts-in` (src/model.tests).
+with a slow model on generated clusters of three machines, with and without partitions, reservations,
+`--starts-in` and fractions of a second (src/model.tests).
 
 The ranges of the numbers that come in are checked at run time, and so are the rising ids of the
 pages and arithmetic overflow.

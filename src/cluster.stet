@@ -1,5 +1,5 @@
-// The plain values that a forecast is made of. Times are whole seconds from the moment of the
-// forecast, and memory is in megabytes.
+// The plain values that a forecast is made of. Times are whole seconds from the second on which
+// the forecast starts, and memory is in megabytes.
 
 pub type Time = Int where it >= 0
 pub type Positive = u32 where it >= 1

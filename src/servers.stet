@@ -164,7 +164,9 @@ pub fn Servers.read_cluster(self) -> Snapshot {
     fail error.other("can't read the machines: {e}")
   }
 
-  Snapshot(queue.reconcile(waiting, running), listed, maintenance, reservations, Clock.now())
+  // A job that fits a gap of whole seconds now still fits it from the next whole second.
+  next_second = Moment.from_seconds(Clock.now().micros().ceil_div(1_000_000))
+  Snapshot(queue.reconcile(waiting, running), listed, maintenance, reservations, next_second)
 }
 
 // A server that has no such list answers 404.
