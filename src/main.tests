@@ -1137,6 +1137,22 @@ test "so may a waiting job, which leaves the class no room"
   })
 }
 
+// The job before it ends 0.4 s after the reservation opens, so it would end 0.4 s into physics.
+test "a job doesn't overrun its own reservation into the next one"
+    with Peers = SmallCluster {
+      running: [Runs { ran: -900ms, processors: 32, limit: "3600" }],
+      reservations: [
+        Reserves { start: 1h + 500ms, end: 150m + 500ms },
+        Reserves { name: "physics", start: 150m + 500ms, end: 9h },
+      ],
+    } {
+  with_servers(story: () => {
+    Peers.origin = wait_for_any_part_of_a_second()
+    expect printed_for("--reservation class 1:1G:90m").rows
+      == ["1:1G:90m - - - doesn't fit in the reservation"]
+  })
+}
+
 type Seconds = Int where 2 <= it <= 2400
 type Spare = Int where -1 <= it <= 1
 type Opener = job | maintenance | reservation
