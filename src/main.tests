@@ -1158,11 +1158,11 @@ type Spare = Int where -1 <= it <= 1
 type Opener = job | maintenance | reservation
 type Closer = maintenance | reservation
 
-// The machine is taken until `opens` and again from `closes`. In between, it may be reserved for
-// the class.
 data Gap { opener: Opener, closer: Closer, is_reserved: Bool }
 
-fn Gap.cluster(self, opens: Duration, closes: Duration) -> SmallCluster {
+// The machine is taken until `opens` and again from `closes`. The class may have it reserved for
+// that time, and for `lead` before it.
+fn Gap.cluster(self, opens: Duration, closes: Duration, lead: Duration = 0s) -> SmallCluster {
   var cluster = SmallCluster {}
   match @opener {
     :job => cluster.running.push(Runs { ran: 1h - opens, processors: 32, limit: "3600" })
@@ -1176,7 +1176,7 @@ fn Gap.cluster(self, opens: Duration, closes: Duration) -> SmallCluster {
   }
 
   if @is_reserved {
-    cluster.reservations.push(Reserves { start: opens, end: closes })
+    cluster.reservations.push(Reserves { start: opens - lead, end: closes })
   }
 
   cluster
@@ -1197,6 +1197,23 @@ test "with whole seconds, a job gets a gap exactly when it fits" (
   with_servers(story: () => {
     Peers.origin = wait_for_next_second(lateness)
     expect gap.takes(length) == (spare >= 0)
+  })
+}
+
+test "with fractions, a job never gets a gap that it would overrun" with Peers = SmallCluster {} {
+  with_servers(story: () => {
+    gap = Gap { opener: each(Opener.all), closer: each(Closer.all), is_reserved: each(true, false) }
+    opens = 10m + each(0s, 1us, 500ms, 1s - 1us)
+    spare = each(-1us, -400ms, 1s)
+
+    // The class could use a lead that overlaps another reservation.
+    lead = if gap.opener is :reservation { 0s } else { each(0s, 400ms) }
+    cluster = gap.cluster(opens, opens + 1m + spare, lead)
+    Peers.running = cluster.running
+    Peers.maintenance = cluster.maintenance
+    Peers.reservations = cluster.reservations
+    Peers.origin = wait_for_next_second(500)
+    expect gap.takes(60) == (spare > 0s)
   })
 }
 

@@ -227,14 +227,17 @@ fn World.ends_by(self, end: Int, minute: Int) -> Bool {
   if @has_fractions { end < minute } else { end <= minute }
 }
 
-// A reservation that hasn't begun keeps its length for its own jobs, whatever its fraction.
+// A reservation that hasn't begun keeps its length for its own jobs, whatever its fraction, unless
+// another has the machine just after it.
 fn World.keeps_to_reservations(self, name: Name, own: Course?, start: Int, end: Int) -> Bool {
   course = own else return @hires.all(hire => {
     not hire.is_for(name) or @ends_by(end, hire.start) or hire.end() <= start
   })
 
   hire = @hires[Int(course)]
-  hire.start <= start and if hire.start > 0 { end <= hire.end() } else { @ends_by(end, hire.end()) }
+  is_followed = @hires.any(next => next.is_for(name) and next.start <= hire.end() < next.end())
+  keeps_length = hire.start > 0 and not is_followed
+  hire.start <= start and if keeps_length { end <= hire.end() } else { @ends_by(end, hire.end()) }
 }
 
 fn World.fits(self, holds: [Hold], name: Name, demand: Demand, start: Int, end: Int) -> Bool {

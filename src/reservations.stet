@@ -76,6 +76,19 @@ pub proof fn whole_reservation_is_exact(held: Reserved, entry: Reservation, now:
   claim now.micros() + held.end * 1_000_000 == entry.end.micros()
 }
 
+// Whatever the rounding, a reservation's own jobs get no instant after its end that another of the
+// machine's reservations has.
+spec fn overruns_none(held: [Reserved], name: Text, current: [Reservation], now: Moment) -> Bool {
+  own = current.filter(entry => entry.machines.is_empty() or entry.machines.has(name))
+  held.size == own.size and every at, each in held {
+    every other in own {
+      each.end <= each.start
+        or min(now.micros() + each.end * 1_000_000, other.end.micros())
+          <= max(own[at].end, other.start).micros()
+    }
+  }
+}
+
 // Returns a list for each of the machines, in their order.
 fn reservations_by_machine(
   machines: [ListedMachine],

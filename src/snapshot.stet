@@ -98,6 +98,13 @@ pub fn Snapshot.new(
     }
   }
 
+  // No job is let into another's reservation by the rounding of its own.
+  claim if succeeds {
+    every index, machine in result.machines {
+      overruns_none(machine.reservations, usable[index].name, unfinished, now)
+    }
+  }
+
   // A machine that's down isn't open for work now, or counted as up.
   claim if succeeds {
     every index, machine in result.machines {
