@@ -28,6 +28,8 @@
     reading ends, about as fast.
 13. Where the servers' times are whole seconds, rounding never costs a job a gap or a reservation
     that it fits.
+14. No job is placed into maintenance or another's reservation, even by a fraction of a second. It
+    may use all of its own reservation, though, even where another overlaps that.
 
 ## Other rules
 - The reading is taken to end on a whole second of this computer's clock, which is less than a
@@ -45,8 +47,10 @@
 - A job may end just as maintenance or a reservation starts, or just as its own reservation ends.
 - A server's time that has a fraction of a second is rounded, which can cost a job an exact fit. A
   running job's end is rounded up, and maintenance and reservations outward.
-- For its own jobs, such a reservation opens at the next whole second, and keeps its length if it
-  hasn't begun, so it may close a fraction of a second late. If it has, its end is rounded down.
+- For its own jobs, such a reservation opens at the next whole second and keeps its length, so it
+  may close a fraction of a second late. Its end is rounded down instead if it has begun, and on any
+  machine where that fraction would be in another reservation.
+- The servers' times are read to the microsecond, and any finer digits are dropped.
 - Running jobs are taken as they're reported, even if they overfill a machine or run into
   maintenance or a reservation. The forecast adds nothing where there's no room.
 - A job that's running past its time limit holds its machines for one more minute.

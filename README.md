@@ -186,7 +186,8 @@ take its room and be wrongly recommended.
 - **No harm.** Wherever the forecast places a job, the machine has the processors and memory for it
   and for all that's running or placed there, and has no maintenance while the job runs. The machine
   is in the job's partition. A job with a reservation keeps to its machines and its period, though
-  it may end less than a second late. Any other job keeps out of every reservation.
+  if those times have fractions it may end less than a second late, where no other reservation has
+  that time. Any other job keeps out of every reservation.
 - **The queue.** Every waiting job gets its turn, once and in order. It's placed at the earliest time
   when enough of the machines that it may use have room, on the first of them in the list, and moves
   no other job. It gets no place exactly when there's no such time.

@@ -23,7 +23,7 @@ pub spec fn memory_at(all_uses: [Use], time: Int) -> Int {
 }
 
 // A reservation, as one of its machines sees it. Jobs with no reservation keep out of `closed`.
-// Its own jobs run between `start` and `end`, which are rounded differently and may be the same.
+// Its own jobs run between `start` and `end`, which are rounded differently and may leave no time.
 pub data Reserved { name: Text, closed: Period, start: Time, end: Time }
 
 pub data Machine {

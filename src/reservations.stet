@@ -42,17 +42,43 @@ spec fn follows_reservations(
   current: [Reservation],
   now: Moment,
 ) -> Bool {
-  own = current.filter(entry => entry.machines.is_empty() or entry.machines.has(name))
-  held.size == own.size and every at, each in held { is_reserved_as(each, own[at], now) }
+  own = those_for(name, current)
+  are_reserved_as(held, own, own, now)
+}
+
+spec fn those_for(name: Text, reservations: [Reservation]) -> [Reservation] {
+  reservations.filter(entry => entry.machines.is_empty() or entry.machines.has(name))
+}
+
+spec fn are_reserved_as(
+  held: [Reserved],
+  entries: [Reservation],
+  others: [Reservation],
+  now: Moment,
+) -> Bool {
+  held.size == entries.size
+    and every at, each in held { is_reserved_as(each, entries[at], others, now) }
 }
 
 // Other jobs keep out of just those seconds that the reservation touches. Its own jobs have the
-// whole seconds that are left of it, from the first second in which it has begun.
-spec fn is_reserved_as(held: Reserved, entry: Reservation, now: Moment) -> Bool {
+// whole seconds that are left of it, from the first second in which it has begun. They lose the
+// last of those if it would overrun into one of the `others`.
+spec fn is_reserved_as(
+  held: Reserved,
+  entry: Reservation,
+  others: [Reservation],
+  now: Moment,
+) -> Bool {
   opening = max(entry.start, now).micros()
+  full_end = held.start + (entry.end.micros() - opening).floor_div(1_000_000)
+  is_followed = others.any(other => {
+    max(entry.end, other.start).micros()
+      < min(now.micros() + full_end * 1_000_000, other.end.micros())
+  })
+
   held.name == entry.name
     and 0 <= now.micros() + held.start * 1_000_000 - opening < 1_000_000
-    and 0 <= entry.end.micros() - opening - (held.end - held.start) * 1_000_000 < 1_000_000
+    and held.end == (if is_followed { full_end - 1 } else { full_end })
     and every time: Time {
       held.closed.covers(time) == entry.as_maintenance().touches(now, time)
     }
@@ -60,8 +86,14 @@ spec fn is_reserved_as(held: Reserved, entry: Reservation, now: Moment) -> Bool 
 
 // Each second that a reservation's own jobs get begins within it, and is closed to other jobs. If
 // the reservation has begun, the second ends within it too.
-pub proof fn own_seconds_are_reserved(held: Reserved, entry: Reservation, now: Moment, time: Time) {
-  require is_reserved_as(held, entry, now) and held.start <= time < held.end
+pub proof fn own_seconds_are_reserved(
+  held: Reserved,
+  entry: Reservation,
+  others: [Reservation],
+  now: Moment,
+  time: Time,
+) {
+  require is_reserved_as(held, entry, others, now) and held.start <= time < held.end
 
   spec second = now.micros() + time * 1_000_000
   claim entry.start.micros() <= second < entry.end.micros() and held.closed.covers(time)
@@ -69,9 +101,14 @@ pub proof fn own_seconds_are_reserved(held: Reserved, entry: Reservation, now: M
 }
 
 // If its times are whole seconds, its own jobs get all that's left of it, and no more.
-pub proof fn whole_reservation_is_exact(held: Reserved, entry: Reservation, now: Moment) {
+pub proof fn whole_reservation_is_exact(
+  held: Reserved,
+  entry: Reservation,
+  others: [Reservation],
+  now: Moment,
+) {
   require is_whole_second(now) and is_whole_second(entry.start) and is_whole_second(entry.end)
-  require is_reserved_as(held, entry, now)
+  require is_reserved_as(held, entry, others, now)
   claim now.micros() + held.start * 1_000_000 == max(entry.start, now).micros()
   claim now.micros() + held.end * 1_000_000 == entry.end.micros()
 }
@@ -79,7 +116,7 @@ pub proof fn whole_reservation_is_exact(held: Reserved, entry: Reservation, now:
 // Whatever the rounding, a reservation's own jobs get no instant after its end that another of the
 // machine's reservations has.
 spec fn overruns_none(held: [Reserved], name: Text, current: [Reservation], now: Moment) -> Bool {
-  own = current.filter(entry => entry.machines.is_empty() or entry.machines.has(name))
+  own = those_for(name, current)
   held.size == own.size and every at, each in held {
     every other in own {
       each.end <= each.start
@@ -101,11 +138,30 @@ fn reservations_by_machine(
   }
 
   var lists = List.filled(machines.size, List<Reserved>())
-  for entry in current {
+  for at, entry in current {
+    invariant lists.size == machines.size and every index, list in lists {
+      name = machines[index].name
+      are_reserved_as(list, those_for(name, current[..at]), those_for(name, current), now)
+    }
+
     held = reserved(entry, now)
     names = Set.of(entry.machines)
+
+    // Rounding may have it close a fraction of a second late, which mustn't be in another's time.
+    closing = now + 1s * held.end
+    overrun = current.filter(other => max(entry.end, other.start) < min(closing, other.end))
     for index, machine in machines {
-      if names.is_empty() or names.has(machine.name) { lists[index].push(held) }
+      invariant lists.size == machines.size and every each, list in lists {
+        name = machines[each].name
+        done = if each < index { at + 1 } else { at }
+        are_reserved_as(list, those_for(name, current[..done]), those_for(name, current), now)
+      }
+
+      if not names.is_empty() and not names.has(machine.name) { continue }
+
+      is_followed =
+        overrun.any(other => other.machines.is_empty() or other.machines.has(machine.name))
+      lists[index].push(if is_followed { Reserved { ..held, end: held.end - 1 } } else { held })
     }
   }
 
@@ -114,7 +170,7 @@ fn reservations_by_machine(
 
 fn reserved(entry: Reservation, now: Moment) -> Reserved {
   proved require entry.start < entry.end and now < entry.end
-  claim is_reserved_as(result, entry, now)
+  claim is_reserved_as(result, entry, [], now)
 
   closed = remaining_period(entry.as_maintenance(), now) else panic("the reservation isn't past")
 

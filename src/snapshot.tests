@@ -132,6 +132,16 @@ test "a reservation's own jobs have the whole seconds that are left of it" {
   expect (Int(held.start), Int(held.end)) == expected
 }
 
+test "they lose the last second on just the machines where it would overrun into another" {
+  (start, end, expected) =
+    each((20.5s, 1h, 20), (20.9s, 1h, 20), (-1h, 20.6s, 20), (21s, 1h, 21), (-1h, 20.5s, 21))
+  snapshot = reserving([
+    Reservation { ..class, start: now + 10.5s, end: now + 20.5s },
+    Reservation { name: "next", start: now + start, end: now + end, machines: ["b"] },
+  ])
+  expect snapshot.machines.map(each => Int(each.reservations[0].end)) == [21, expected]
+}
+
 test "a past reservation is ignored, whatever is wrong with it" {
   past = Reservation {
     ..class,
