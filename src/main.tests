@@ -607,6 +607,43 @@ test "a slow reading isn't taken for a wrong clock" with Peers = busy_for_two_ho
   })
 }
 
+test "there's no forecast from a reply that reports an error" with Peers = SmallCluster {} {
+  with_servers(story: () => {
+    (peer, path, body, what) = each(
+      ("queue", "/jobs", `{"jobs": [], "errors": ["timeout"]}`, "waiting jobs"),
+      ("machines", "/maintenance", `{"maintenance": [], "errors": [{"code": 7}]}`, "maintenance"),
+    )
+    set_peer_behavior(peer, Behavior { path, body })
+    run = run_command("--lesson 90m 1:1G:10m")
+    expect run.stdout == "" and run.exit_code == 3
+    expect run.stderr.contains(what) and run.stderr.contains("reported an error")
+  })
+}
+
+test "warnings, an empty list of errors and a 404's errors don't stop the forecast"
+    with Peers = SmallCluster {} {
+  with_servers(story: () => {
+    (peer, behavior) = each(
+      (
+        "queue",
+        Behavior { path: "/jobs", body: `{"jobs": [], "errors": [], "warnings": ["slow"]}` },
+      ),
+      ("queue", Behavior { path: "/jobs", body: `{"jobs": [], "errors": null}` }),
+      (
+        "machines",
+        Behavior {
+          path: "/reservations",
+          response: :status(404),
+          body: `{"errors": ["not found"]}`,
+        },
+      ),
+    )
+    set_peer_behavior(peer, behavior)
+    printed = printed_for("1:1G:10m")
+    expect printed.rows == ["1:1G:10m 10m 10m 10m recommended"] and printed.exit_code == 0
+  })
+}
+
 // ## Partitions and reservations
 
 test "a job in an unknown partition holds nothing, and is reported"
