@@ -94,11 +94,14 @@ fn date_of(headers: web.Headers, now: Moment) -> Moment? {
   time.parse_http(try headers.get("date"), now)
 }
 
+// Any reply may have this beside its list, or in place of it.
+data Outcome { errors: json.RawJson? }
 data JobPage<T> { jobs: List<T> }
 data MachineList { machines: List<ListedMachine> }
 data MaintenanceList { maintenance: List<Maintenance> }
 data ReservationList { reservations: List<Reservation> }
 
+Outcome is Json
 JobPage<T: Json> is Json
 MachineList is Json
 MaintenanceList is Json
@@ -114,6 +117,15 @@ pub fn Servers.read_cluster(self) -> Snapshot {
   claim if succeeds {
     after web.Client.request(_, _, _) returned response {
       any check_clock(_, headers, _) returned _ { headers == response.headers }
+    }
+  }
+
+  // No successful reply reported an error.
+  claim if succeeds {
+    after web.Client.request(_, _, _) returned response {
+      any web.Response.parse_json<Outcome>(parsed) returned outcome {
+        parsed.body == response.body and (outcome.errors?.json() else "null") is "null" | "[]"
+      }
     }
   }
 

@@ -199,7 +199,7 @@ test "a value that's out of range is refused by name" {
     .contains("must end after it starts")
 }
 
-// ## The clock
+// ## Any one reply of a reading
 
 // Five pages, a look ahead and the end of the waiting jobs, and then the other four lists.
 fn whole_reading() -> List<Text> {
@@ -215,6 +215,52 @@ fn whole_reading() -> List<Text> {
 }
 
 type ReplyIndex = Int where 0 <= it < 12
+
+fn failure_with_body(body: Text, at: ReplyIndex) -> Text {
+  var bodies = whole_reading()
+  bodies[at] = body
+  failure_of(bodies)
+}
+
+table list_and_server(at: ReplyIndex) -> (Str, Str) {
+  0..=6 => ("waiting jobs", "queue")
+  7..=8 => ("running jobs", "queue")
+  9     => ("maintenance periods", "machine")
+  10    => ("reservations", "machine")
+  else  => ("machines", "machine")
+}
+
+fn with_errors(body: Str, errors: Str) -> Text { "{body.trim_suffix("}")}, \"errors\": {errors}\}" }
+
+// A server that has failed may send its list, leave it out, or send nonsense in its place.
+test "any one reply that reports an error stops the reading, and is named" {
+  at = ReplyIndex(each(0..12))
+  whole = whole_reading()[at]
+  body = each(whole, `{"meta": 1}`, "{whole.cut(':').0}: null\}")
+  errors = each(
+    `["timeout"]`,
+    `[{"code": 7}]`,
+    "[null]",
+    "[[]]",
+    `"down"`,
+    `""`,
+    `"[]"`,
+    `{}`,
+    "false",
+    "0",
+  )
+  (list, server) = list_and_server(at)
+  expect failure_with_body(with_errors(body, errors), at)
+    == "can't read the {list}: the {server} server reported an error"
+}
+
+test "no reply is refused for errors that are null or empty, or that aren't its own" {
+  at = ReplyIndex(each(0..12))
+  errors = each("null", "[]", "[ \n ]", `[], "error": "x", "meta": {"errors": ["x"]}`)
+  expect failure_with_body(with_errors(whole_reading()[at], errors), at) == "it was read"
+}
+
+// ## The clock
 
 // Every other reply has the right date.
 fn failure_with_date(date: Text, at: ReplyIndex) -> Text {
