@@ -15,7 +15,7 @@
    that has come back from maintenance.
 4. A job starts as soon as it can without delaying any job ahead of it.
 5. An exercise is recommended only if every student's job has a place, and ends within the lesson.
-6. Nothing is recommended from a partial reading of the cluster.
+6. Nothing is recommended from a partial reading of the cluster, or a reply that reports an error.
 7. A waiting job that would start at once, or by the time the lesson does, never loses its machines
    to the class, and is counted once.
 8. Nothing is recommended when a reply shows the clock to be more than two minutes off.
@@ -71,6 +71,8 @@
   seen only if it's found running.
 - A Date header is compared with the clock in whole seconds, once all of its reply has arrived.
   That of a reply that failed is ignored, even a 404 that means there are no reservations.
+- A reply that reports an error isn't tried again, and the server's own words aren't shown. If its
+  Date is wrong too, the message is about that.
 - There's no overall time limit, and a slow run doesn't come off the lesson. The reading never ends
   if jobs keep coming faster than the server pages them.
 - A call has 30 seconds, and three tries if the server is unreachable, busy or failing. It gives up

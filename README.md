@@ -116,6 +116,9 @@ without `--priority`. Jobs on hundreds of machines each can make it ten times as
 ## What the servers send
 Times are RFC 3339, and other fields are ignored. A reply may be gzipped, and may hold up to 1 GB.
 
+In any successful reply, `errors` has to be missing, null or `[]`. Otherwise there's no forecast,
+and the message says which list it was, and that the server reported an error.
+
 If a successful reply's Date header is more than two minutes from this computer's clock, either way,
 there's no forecast. The message says which server it was, and about how many minutes.
 
@@ -166,9 +169,9 @@ Such a job then waits for a later gap, or gets no place. If it's ahead of the cl
 take its room and be wrongly recommended.
 
 - **Reading.** No forecast is printed unless all five lists were read without a failure, apart from
-  a 404 for the reservations. The waiting list is read before the running one. A list of jobs keeps
-  every job on the pages that were read, and ends only where the server said that no job came after.
-  That no page is skipped is only tested.
+  a 404 for the reservations, and no successful reply reported an error. The waiting list is read
+  before the running one. A list of jobs keeps every job on the pages that were read, and ends only
+  where the server said that no job came after. That no page is skipped is only tested.
 - **The clock.** No forecast is printed unless every successful reply passed the check of the clock.
   A reply fails it exactly when its Date is more than two minutes off. Reading the Date and this
   computer's clock is only tested.

@@ -66,6 +66,12 @@ fn ask(server: Server, path: Url) -> web.Response {
 
 fn read_reply<T: Json + Owned + Equal>(server: Server, response: web.Response) -> T {
   check_clock(server.name, response.headers, Clock.now())
+
+  // This comes first, since a server that has failed may not send its list at all.
+  if response.parse_json<Outcome>().errors is some(errors) and errors.json() is not "null" | "[]" {
+    fail error.other("the {server.name} server reported an error")
+  }
+
   response.parse_json<T>()
 }
 
