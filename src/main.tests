@@ -346,6 +346,7 @@ shared type SmallCluster {
   queue_skew: Duration = 0s,
   machines_skew: Duration = 0s,
   sends_date: Bool = true,
+  zone: Text = "GMT",
   origin: Moment? = none,
 }
 
@@ -353,7 +354,11 @@ SmallCluster is Peers {
   fn respond(edit self, request: PeerRequest) -> FakeResponse {
     at = request.at + if request.peer == "queue" { @queue_skew } else { @machines_skew }
     FakeResponse {
-      headers: if @sends_date { [("Date", time.format_http(at))] } else { [] },
+      headers: if @sends_date {
+        [("Date", time.format_http(at).replace("GMT", @zone))]
+      } else {
+        []
+      },
       body: "\{\"{request.route[1]}\": [{@items(request, @origin else at).join(", ")}]\}",
     }
   }
@@ -596,6 +601,20 @@ test "there's a forecast if the clocks are a minute apart, or there's no Date he
       rows: ["1:1G:20m {finish} {finish} {finish} ends after the lesson"],
       exit_code: 1,
     }
+  })
+}
+
+test "a Date in UTC is checked like one in GMT" with Peers = SmallCluster {} {
+  with_servers(story: () => {
+    Peers.zone = each("GMT", "UTC", "+0000", "-0000")
+    printed = printed_for("1:1G:10m")
+    expect printed.rows == ["1:1G:10m 10m 10m 10m recommended"] and printed.exit_code == 0
+
+    Peers.queue_skew = -2h
+    Peers.machines_skew = -2h
+    run = run_command("--lesson 90m 1:1G:10m")
+    expect run.stdout == "" and run.exit_code == 3
+    expect run.stderr.contains("clock differs") and run.stderr.contains("by about 120 minutes")
   })
 }
 
