@@ -274,8 +274,18 @@ fn failure_with_date(date: Text, at: ReplyIndex) -> Text {
   "it was read"
 }
 
-fn expect_clock_is_judged(skew_seconds: Int, at: ReplyIndex) {
-  failure = failure_with_date(time.format_http(Clock.now() + 1s * skew_seconds), at)
+// The ways to write the time zone. Letter case doesn't matter in a Date.
+table Zone   | written: Str {
+  gmt        | "GMT"
+  utc        | "UTC"
+  lower_case | "utc"
+  plus_zero  | "+0000"
+  minus_zero | "-0000"
+}
+
+fn expect_clock_is_judged(skew_seconds: Int, zone: Zone, at: ReplyIndex) {
+  date = time.format_http(Clock.now() + 1s * skew_seconds).replace("GMT", zone.written)
+  failure = failure_with_date(date, at)
   if skew_seconds.abs() <= 120 {
     expect failure == "it was read"
   } else {
@@ -285,12 +295,16 @@ fn expect_clock_is_judged(skew_seconds: Int, at: ReplyIndex) {
   }
 }
 
-test "any one reply that's over two minutes off stops the reading" (skew: i32, at: ReplyIndex) {
-  expect_clock_is_judged(skew, at)
+test "any one reply that's over two minutes off stops the reading" (
+  skew: i32,
+  zone: Zone,
+  at: ReplyIndex,
+) {
+  expect_clock_is_judged(skew, zone, at)
 }
 
 test "two minutes is the limit either way, for every reply" {
-  expect_clock_is_judged(each(-121, -120, 120, 121), ReplyIndex(each(0..12)))
+  expect_clock_is_judged(each(-121, -120, 120, 121), each(Zone.all), ReplyIndex(each(0..12)))
 }
 
 test "a Date that can't be read is ignored" {
