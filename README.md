@@ -120,7 +120,8 @@ In any successful reply, `errors` has to be missing, null or `[]`. Otherwise the
 and the message says which list it was, and that the server reported an error.
 
 If a successful reply's Date header is more than two minutes from this computer's clock, either way,
-there's no forecast. The message says which server it was, and about how many minutes.
+there's no forecast. The message says which server it was, and about how many minutes. A Date that
+ends in `UTC`, `+0000` or `-0000` is read as `GMT`, and one in any other zone can't be read.
 
 The queue server lists jobs in rising order of id, as many at a time as it likes. The next page is
 asked for with `&after=ID`, which means every job with a higher id, whether or not a job has that

@@ -96,8 +96,12 @@ fn check_clock(server_name: Str, headers: web.Headers, now: Moment) {
   )
 }
 
+// HTTP has only GMT, but some servers have other names for it.
 fn date_of(headers: web.Headers, now: Moment) -> Moment? {
-  time.parse_http(try headers.get("date"), now)
+  date = try headers.get("date")
+  (local_time, zone) = date.cut_last(' ')
+  is_utc = zone?.upper_ascii() is some("UTC" | "+0000" | "-0000")
+  time.parse_http(if is_utc { "{local_time} GMT" } else { date }, now)
 }
 
 // Any reply may have this beside its list, or in place of it.
