@@ -347,18 +347,21 @@ shared type SmallCluster {
   machines_skew: Duration = 0s,
   sends_date: Bool = true,
   zone: Text = "GMT",
+  age: Text? = none,
   origin: Moment? = none,
 }
 
 SmallCluster is Peers {
   fn respond(edit self, request: PeerRequest) -> FakeResponse {
     at = request.at + if request.peer == "queue" { @queue_skew } else { @machines_skew }
+    var headers = List<(Text, Text)>()
+    if @sends_date {
+      headers.push(("Date", time.format_http(at).replace("GMT", @zone)))
+    }
+
+    if @age is some(age) { headers.push(("Age", age)) }
     FakeResponse {
-      headers: if @sends_date {
-        [("Date", time.format_http(at).replace("GMT", @zone))]
-      } else {
-        []
-      },
+      headers,
       body: "\{\"{request.route[1]}\": [{@items(request, @origin else at).join(", ")}]\}",
     }
   }
@@ -615,6 +618,31 @@ test "a Date in UTC is checked like one in GMT" with Peers = SmallCluster {} {
     run = run_command("--lesson 90m 1:1G:10m")
     expect run.stdout == "" and run.exit_code == 3
     expect run.stderr.contains("clock differs") and run.stderr.contains("by about 120 minutes")
+  })
+}
+
+test "a reply that a cache has held isn't blamed on the clock"
+    with Peers = SmallCluster { queue_skew: -5m, machines_skew: -5m, age: "300" } {
+  with_servers(story: () => {
+    run = run_command("--lesson 90m 1:1G:10m")
+    expect run.stdout == "" and run.exit_code == 3
+    expect run.stderr.contains("cache") and run.stderr.contains("about 5 minutes")
+    expect not run.stderr.contains("clock")
+  })
+}
+
+test "an Age that doesn't explain the Date changes nothing" with Peers = SmallCluster {} {
+  with_servers(story: () => {
+    (skew, age, exit_code) = each((-2h, "300", 3), (-5m, "soon", 3), (-1m, "60", 0))
+    Peers.queue_skew = skew
+    Peers.machines_skew = skew
+    without = run_command("--lesson 90m 1:1G:10m")
+    expect without.exit_code == exit_code
+    expect without.stderr.contains("clock") == (exit_code == 3)
+    expect without.stdout.ends_with("10m     10m   10m  recommended\n") == (exit_code == 0)
+
+    Peers.age = age
+    expect run_command("--lesson 90m 1:1G:10m") == without
   })
 }
 
