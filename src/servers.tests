@@ -263,11 +263,13 @@ test "no reply is refused for errors that are null or empty, or that aren't its 
 // ## The clock
 
 // Every other reply has the right date.
-fn failure_with_date(date: Text, at: ReplyIndex) -> Text {
+fn failure_with_date(date: Text, at: ReplyIndex, age: Text? = none) -> Text {
+  right_date = time.format_http(Clock.now())
   var http = web.FakeHttp {}
   for index, body in whole_reading() {
-    header = if index == at { date } else { time.format_http(Clock.now()) }
-    http.replies.push(web.reply(200, body, [("Date", header)]))
+    var headers: List<(Str, Str)> = [("Date", if index == at { date } else { right_date })]
+    if index == at and age is some(seconds) { headers.push(("Age", seconds)) }
+    http.replies.push(web.reply(200, body, headers))
   }
 
   _ = read_from(edit http) catch e { return "{e}" }
@@ -305,6 +307,41 @@ test "any one reply that's over two minutes off stops the reading" (
 
 test "two minutes is the limit either way, for every reply" {
   expect_clock_is_judged(each(-121, -120, 120, 121), each(Zone.all), ReplyIndex(each(0..12)))
+}
+
+// The reply has been held for `age` seconds, and its server's clock is `drift` seconds ahead.
+fn expect_right_blame(age: Int, drift: Int, at: ReplyIndex) {
+  date = time.format_http(Clock.now() + 1s * (drift - age))
+  without = failure_with_date(date, at)
+  failure = failure_with_date(date, at, "{age}")
+  if without == "it was read" or drift.abs() > 120 {
+    expect failure == without
+  } else {
+    (list, server) = list_and_server(at)
+    minutes = if age < 90 { "1 minute" } else { "{(F64(age) / 60.0).round()} minutes" }
+    expect failure
+      == "can't read the {list}: the {server} server's reply came from a cache, and is about {minutes} old"
+  }
+}
+
+type Drift = Int where -300 <= it <= 300
+
+test "a cache is blamed exactly when its Age explains a refusal" (
+  age: u32,
+  drift: Drift,
+  at: ReplyIndex,
+) {
+  expect_right_blame(age, drift, at)
+}
+
+test "two minutes is the limit for that too" {
+  expect_right_blame(each(0, 1, 89, 90, 241, 100_000), each(-121, -120, 120, 121), 0)
+}
+
+test "an Age that can't be read, or is far too long, changes nothing" {
+  date = time.format_http(Clock.now() + each(-5m, 0s, 5m))
+  age = each("", "-300", "300s", "300.0", "{Int.max_value()}", "9".repeat(30))
+  expect failure_with_date(date, 0, age) == failure_with_date(date, 0)
 }
 
 test "a Date that can't be read is ignored" {
