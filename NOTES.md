@@ -18,7 +18,7 @@
 6. Nothing is recommended from a partial reading of the cluster, or a reply that reports an error.
 7. A waiting job that would start at once, or by the time the lesson does, never loses its machines
    to the class, and is counted once.
-8. Nothing is recommended when a reply shows the clock to be more than two minutes off.
+8. Nothing is recommended from a reply whose Date is more than two minutes off, whatever its Age.
 9. No job is ever placed outside its partition or its reservation, nor, if it has no reservation,
    where it would run into one.
 10. A cluster with no partitions or reservations gets the answers that the other rules alone would
@@ -71,6 +71,7 @@
   seen only if it's found running.
 - A Date header is compared with the clock in whole seconds, once all of its reply has arrived.
   That of a reply that failed is ignored, even a 404 that means there are no reservations.
+- How old a cached reply is said to be is its Age, to the nearest minute and at least one.
 - A reply that reports an error isn't tried again, and the server's own words aren't shown. If its
   Date is wrong too, the message is about that.
 - There's no overall time limit, and a slow run doesn't come off the lesson. The reading never ends

@@ -92,8 +92,8 @@ is counted even if it will have ended by the lesson. `--partition` and `--reserv
 against what's read now too. With `--reservation`, the line about unknown jobs is left out.
 
 It exits with 0 if some exercise is recommended, 1 if none is, 2 for a wrong option or setting, and
-3 if the cluster couldn't be read, this computer's clock differs from a server's, or the forecast
-couldn't be printed.
+3 if the cluster couldn't be read, this computer's clock differs from a server's, a reply was stale,
+or the forecast couldn't be printed.
 
 Against the demo's server, 1,000 machines with 10,000 waiting jobs take about 2 seconds, and 2,000
 with 50,000 about 25. The time grows with the square of the number of waiting jobs, with or
@@ -121,7 +121,9 @@ and the message says which list it was, and that the server reported an error.
 
 If a successful reply's Date header is more than two minutes from this computer's clock, either way,
 there's no forecast. The message says which server it was, and about how many minutes. A Date that
-ends in `UTC`, `+0000` or `-0000` is read as `GMT`, and one in any other zone can't be read.
+ends in `UTC`, `+0000` or `-0000` is read as `GMT`, and one in any other zone can't be read. If
+adding the reply's `Age` header to its Date would pass the check, it's still refused, but the
+message says that it came from a cache, and about how many minutes old it is.
 
 The queue server lists jobs in rising order of id, as many at a time as it likes. The next page is
 asked for with `&after=ID`, which means every job with a higher id, whether or not a job has that
@@ -175,7 +177,7 @@ take its room and be wrongly recommended.
   where the server said that no job came after. That no page is skipped is only tested.
 - **The clock.** No forecast is printed unless every successful reply passed the check of the clock.
   A reply fails it exactly when its Date is more than two minutes off. Reading the Date and this
-  computer's clock is only tested.
+  computer's clock is only tested, and so is whether the clock or a cache is blamed.
 - **Each job once.** A job in either list is counted exactly once, and as running if it was seen
   running. The waiting jobs go by priority, then by submission time, and then by id.
 - **The machines.** The forecast uses just the machines that are up, or down during their

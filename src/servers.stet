@@ -87,13 +87,25 @@ fn check_clock(server_name: Str, headers: web.Headers, now: Moment) {
   date = date_of(headers, now) else return
 
   // A Date has no fraction of a second, so the clock's is dropped too.
-  difference = (date - now.round_down(1s)).abs()
-  if difference <= max_clock_difference { return }
+  ahead = date - now.round_down(1s)
+  if ahead.abs() <= max_clock_difference { return }
 
-  minutes = (difference + 30s) / 1m
+  // A stale reply is refused all the same, so its Age only changes the message.
+  if age_of(headers) is some(age) and (ahead + age).abs() <= max_clock_difference {
+    held: LogLine = if age < 90s { "1 minute" } else { "{nearest_minutes(age)} minutes" }
+    fail error.other("the {server_name} server's reply came from a cache, and is about {held} old")
+  }
+
+  minutes = nearest_minutes(ahead.abs())
   fail error.other(
     "this computer's clock differs from the {server_name} server's by about {minutes} minutes"
   )
+}
+
+fn nearest_minutes(length: Duration) -> Int { (length + 30s) / 1m }
+
+fn age_of(headers: web.Headers) -> Duration? {
+  Duration.from_seconds(try headers.get("age")?.parse_digits(10))
 }
 
 // HTTP has only GMT, but some servers have other names for it.
