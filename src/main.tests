@@ -166,6 +166,30 @@ test "a wrong command line is refused before any call" {
   })
 }
 
+test "a refused option isn't told to be something that's refused too" {
+  with_servers(story: () => {
+    (option, line, wanted) = each(
+      ("--students", "--lesson 90m --students -1", ""),
+      ("--lesson", "--lesson 90", "whole minutes"),
+      ("--starts-in", "--lesson 90m --starts-in=-5m", "whole minutes"),
+    )
+    run = run_command("{line} 1:1G:10m")
+    expect run.exit_code == 2 and run.stdout == ""
+    expect run.stderr.contains(option) and run.stderr.contains(wanted)
+    for advice in ["from 0", "250ms", "30s"] { expect not run.stderr.contains(advice) }
+  })
+}
+
+test "a list that's null is refused, with no advice for a programmer" with Peers = SmallCluster {} {
+  with_servers(story: () => {
+    list = each("reservations", "machines")
+    set_peer_behavior("machines", Behavior { path: "/{list}", body: "\{\"{list}\": null\}" })
+    run = run_command("--lesson 90m 1:1G:10m")
+    expect run.exit_code == 3 and run.stdout == "" and run.stderr.contains("can't read the {list}")
+    for advice in ["default", "= []"] { expect not run.stderr.contains(advice) }
+  })
+}
+
 test "a missing address is named" {
   scenarios.run(main, autostart: false, () => {
     expect run_command("--lesson 1h 1:1G:10m")
