@@ -180,6 +180,26 @@ test "a refused option isn't told to be something that's refused too" {
   })
 }
 
+// Any word of a message that begins with a digit may be taken for something to type.
+fn values_in(message: Str) -> List<Text> {
+  message.words()
+    .map(word => Text(word.trim_chars(ascii_set(",.()"))))
+    .filter(word => { word.bytes.first() is some(byte) and byte.is_digit() })
+}
+
+test "every value that a refusal suggests is accepted" {
+  option = each("--lesson=", "--starts-in=", "--students=", "--priority=", "")
+  wrong =
+    each("x", "0", "-1", "90", "1.5", "-5m", "0m", "90s", "40000y", "4294967296", "9".repeat(30))
+  scenarios.run(main, autostart: false, () => {
+    for value in values_in(run_command("--lesson 1h 1:1G:10m {option}{wrong}").stderr) {
+      // With no servers, this is as far as an accepted command line gets.
+      expect run_command("--lesson 1h 1:1G:10m {option}{value}").stderr
+        == "classjobs: QUEUE_URL isn't set\n"
+    }
+  })
+}
+
 test "a list that's null is refused, with no advice for a programmer" with Peers = SmallCluster {} {
   with_servers(story: () => {
     list = each("reservations", "machines")
@@ -187,6 +207,66 @@ test "a list that's null is refused, with no advice for a programmer" with Peers
     run = run_command("--lesson 90m 1:1G:10m")
     expect run.exit_code == 3 and run.stdout == "" and run.stderr.contains("can't read the {list}")
     for advice in ["default", "= []"] { expect not run.stderr.contains(advice) }
+  })
+}
+
+// Only a programmer could act on a message that has code in it, such as `= []` or web.Client.
+fn expect_no_code(message: Str) {
+  expect not message.has('`')
+  for word in message.words() {
+    (_, after_dot) = word.cut('.')
+    expect not (after_dot is some(name) and name.has('_') and not word.starts_with("\""))
+  }
+}
+
+test "no refusal of a reply has advice for a programmer" with Peers = SmallCluster {} {
+  with_servers(story: () => {
+    (peer, list) = each(
+      ("queue", "jobs"),
+      ("machines", "maintenance"),
+      ("machines", "reservations"),
+      ("machines", "machines"),
+    )
+    path = "/{list}"
+    set_peer_behavior(
+      peer,
+      each(
+        Behavior { path, body: "\{\"{list}\": {each("null", "7", "\{\}", "[null]", "[\{\}]")}\}" },
+        Behavior { path, body: each("", "null", "[]", "\{\}") },
+        Behavior {
+          path,
+          response: :status(each(302, 401, 500)),
+          headers: [("Location", "/moved")],
+        },
+      ),
+    )
+    run = run_command("--lesson 90m 1:1G:10m")
+    expect run.exit_code == 3 and run.stdout == "" and run.stderr.contains("can't read the ")
+    expect_no_code(run.stderr)
+  })
+}
+
+test "nor has that of a running job whose machines are null" {
+  with_servers(story: () => {
+    job = json.encode(running_job(1)).replace(`["a"]`, "null")
+    set_peer_behavior("queue", Behavior {
+      path: "/jobs?state=running",
+      body: "\{\"jobs\": [{job}]\}",
+    })
+
+    run = run_command("--lesson 90m 1:1G:10m")
+    expect run.exit_code == 3 and run.stderr.contains("jobs[0].machines")
+    expect_no_code(run.stderr)
+  })
+}
+
+test "nor has that of a token that would be sent in the clear" {
+  urls: [Str] = ["QUEUE_URL=http://queue.example", "MACHINES_URL=http://machines.example"]
+  name = each("QUEUE_TOKEN", "MACHINES_TOKEN")
+  scenarios.run(main, autostart: false, settings: urls + ["{name}=placeholder"], () => {
+    run = run_command("--lesson 90m 1:1G:10m")
+    expect run.exit_code == 2 and run.stderr.contains(name) and run.stderr.contains("https")
+    expect_no_code(run.stderr)
   })
 }
 
