@@ -36,6 +36,7 @@
   second after it really does. What has begun, is past or has reached its limit is judged then.
 - The lesson starts `--starts-in` after the reading ends, by this computer's clock. The students all
   submit then, and their finishes and `--lesson` count from then. A finish exactly at its end fits.
+- A refusal suggests only what the instructor could type and have accepted.
 - `--starts-in` may be in any unit that comes to whole minutes, such as `120s` or `1d`.
 - A reservation that will be over by the lesson can still be chosen, and no exercise fits in it.
 - Each exercise is forecast by itself, as the only one that the class runs.

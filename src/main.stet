@@ -1,7 +1,8 @@
 import cli
 import io
+import system { unquoted_line }
 import ./choices { Choices }
-import ./cluster { Job, Positive, Scope }
+import ./cluster { Job, Scope }
 import ./exercise { Exercise }
 import ./forecast { Backlog }
 import ./report { Row }
@@ -13,7 +14,7 @@ data Options {
   exercises: Exercises,     // a size to try, as PROCESSORS:MEMORY:TIME, such as 4:8G:20m
   lesson: LessonLength,     // how long the lesson is, or how much of it is left, such as 90m
   starts_in: Delay = 0s,    // how long from now the lesson starts, such as 18h
-  students: Positive = 30,  // how many students submit a job each
+  students: Students = 30,  // how many students submit a job each
   priority: Int?,           // the priority of their jobs; without it, they go behind every job
   partition: Text?,         // the partition that their jobs go to
   reservation: Text?,       // the reservation that their jobs run in
@@ -29,6 +30,9 @@ Options is cli.Cli {
 fn Options.scope(self) -> Scope { Scope { partition: @partition, reservation: @reservation } }
 
 type Exercises = List<Exercise> where it.size > 0
+
+// With a u32, a negative number would be told that the range starts at 0.
+type Students = Int where 1 <= it <= 4_294_967_295
 
 // Finishes are printed in minutes, so this keeps the verdict in step with the times beside it.
 type LessonLength = Duration
@@ -85,7 +89,7 @@ fn main() -> u8 {
         })
   }
 
-  options = cli.read<Options>("classjobs") catch e { return cli.report(e) }
+  options = cli.read<Options>("classjobs") catch e { return cli.report(in_whole_minutes(e)) }
   sources = Servers.from_settings() catch e { return stop(:bad_setting, "{e}") }
   snapshot = sources.read_cluster() catch e { return stop(:no_forecast, "{e}") }
   scope = options.scope()
@@ -94,7 +98,7 @@ fn main() -> u8 {
   backlog = Backlog(snapshot, options.priority, options.starts_in.seconds())
   rows = options.exercises.map(size => Row {
     label: size.label,
-    verdict: backlog.forecast(Job { ..size.job, scope }, options.students, options.lesson),
+    verdict: backlog.forecast(Job { ..size.job, scope }, u32(options.students), options.lesson),
   })
 
   text = report.describe_cluster(snapshot, backlog, scope)
@@ -119,8 +123,29 @@ spec fn are_forecasts(rows: [Row], backlog: Backlog, options: Options) -> Bool {
     }
 
     rows[index].label == size.label
-      and rows[index].verdict == backlog.forecast(job, options.students, options.lesson)
+      and rows[index].verdict == backlog.forecast(job, u32(options.students), options.lesson)
   }
 }
 
-fn stop(exit: Exit, reason: LogLine) -> u8 { io.report(exit.code, "classjobs: {reason}") }
+// For a time that it can't read, cli suggests some that aren't whole minutes.
+fn in_whole_minutes(refusal: cli.Error) -> cli.Error {
+  if refusal.reason is not :bad_duration { return refusal }
+
+  cli.invalid(
+    "classjobs",
+    "{refusal.name} has to be a length of time in whole minutes, such as 90m or 2h",
+  )
+}
+
+// The libraries put these in their messages, but only a programmer could act on them.
+const programmer_advice: List<Text> = [
+  " (to read that as empty, give the field an empty default, such as `= []`)",
+  ". For http inside a network that you trust, pass the address through web.any_plaintext_address first",
+  ", which is only followed if Request.max_redirects is set",
+]
+
+fn stop(exit: Exit, reason: LogLine) -> u8 {
+  var message: Text = "{reason}"
+  for advice in programmer_advice { message = message.replace(advice, "") }
+  io.report(exit.code, "classjobs: {unquoted_line(message)}")
+}
