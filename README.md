@@ -5,7 +5,8 @@ the machines from another, and plays the queue forward by priority, letting a sm
 any gap that delays nobody ahead. It only reads, and submits nothing.
 
 Every job is taken to run for its whole time limit, and nobody else to submit one, so the result is
-an estimate.
+an estimate. It isn't the worst case, since a job that ends early can make the class much later. See
+"What it can't know".
 
 The whole waiting list is played forward without the class first. A job that would start at once,
 or by the time the lesson does, keeps those machines and counts as ahead of the class, whatever its
@@ -100,6 +101,11 @@ with 50,000 about 25. The time grows with the square of the number of waiting jo
 without `--priority`. Jobs on hundreds of machines each can make it ten times as long.
 
 ## What it can't know
+- A job that ends early can make the class much later, by letting a long one start. Say that half of
+  a machine's 32 processors are busy for 2h, and a 10h job waits for all of them. `--lesson 90m
+  1:1G:10m` fits in the free half, and gets `20m, recommended`. But if the running job ends before
+  the students submit, the 10h job starts, and they finish at 10h10m. Nothing that the servers send
+  says when a job will really end.
 - Jobs that are submitted between now and the lesson aren't known, and aren't guessed at. They can
   make the answer too hopeful, and more so the later the lesson is.
 - A partition's own limits, such as its longest job, aren't known. Nor is who's allowed to use a

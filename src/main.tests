@@ -577,6 +577,20 @@ test "a job that has room doesn't start at once if it would delay another"
   })
 }
 
+// This is README.md's example.
+test "a job that ends early can make the class later"
+    with Peers = SmallCluster {
+      waiting: [Waits { processors: 32, limit: "36000" }],
+      running: [Runs { processors: 16, limit: "7200" }],
+    } {
+  with_servers(story: () => {
+    expect printed_for("1:1G:10m").rows == ["1:1G:10m 10m 10m 20m recommended"]
+
+    Peers.running = []
+    expect printed_for("1:1G:10m").rows == ["1:1G:10m 10h10m 10h10m 10h10m ends after the lesson"]
+  })
+}
+
 fn cluster_with_n2_down(maintenance_start: Duration) -> SmallCluster {
   SmallCluster {
     nodes: [Node { name: "n1" }, Node { name: "n2", is_down: true }],
