@@ -1,10 +1,7 @@
 # Notes
 
 ## Open questions
-- Does `--priority` put the class ahead of a job that would start before the lesson does? It's taken
-  not to, since that job is no longer waiting when the students submit (rule 7). A job that would
-  start just as the lesson does goes first too, as one that would start at once always has. That
-  includes a job that's waiting for the class's reservation, if it opens with the lesson.
+None.
 
 ## Rules that must always hold
 1. A job that's seen both waiting and running is counted once, and a job that starts during the
@@ -43,6 +40,8 @@
 - The middle student is the one who brings the class to half done: the 15th of 30.
 - Jobs of equal priority go by submission time and then by id, and the class goes behind them all.
   Priorities don't change as jobs wait, and quotas and dependencies aren't modeled.
+- `--priority` doesn't put the class ahead of a job that would start before the lesson, or just as
+  it does. That includes one that's waiting for the class's reservation, if it opens with the lesson.
 - Of the machines that a job may use and that can start it soonest, it gets those that the server
   lists first.
 - A job may end just as maintenance or a reservation starts, or just as its own reservation ends.
