@@ -41,7 +41,8 @@ None.
 - Jobs of equal priority go by submission time and then by id, and the class goes behind them all.
   Priorities don't change as jobs wait, and quotas and dependencies aren't modeled.
 - `--priority` doesn't put the class ahead of a job that would start before the lesson, or just as
-  it does. That includes one that's waiting for the class's reservation, if it opens with the lesson.
+  it does. That includes one that's waiting for the class's reservation, if it opens with the
+  lesson.
 - Of the machines that a job may use and that can start it soonest, it gets those that the server
   lists first.
 - A job may end just as maintenance or a reservation starts, or just as its own reservation ends.

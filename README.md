@@ -233,8 +233,8 @@ Only tested:
 - Parsing the command line, and the exit codes other than 0.
 
 Three tests cover the whole command, from the servers' JSON to the printed table, by comparing it
-with a slow model on generated clusters of three machines, with and without partitions, reservations,
-`--starts-in` and fractions of a second (src/model.tests).
+with a slow model on generated clusters of three machines, with and without partitions,
+reservations, `--starts-in` and fractions of a second (src/model.tests).
 
 The ranges of the numbers that come in are checked at run time, and so are the rising ids of the
 pages and arithmetic overflow.
