@@ -87,7 +87,7 @@ fn with_servers(more_settings: [Str] = [], story: fn()) {
 }
 
 // Job 2 has "b" until 30m, and job 3 has "a" from 20m to 50m.
-test "it prints the first, middle and last finish for each size" {
+test "the command prints the first, middle and last finish for each size" {
   with_servers(story: () => {
     expected = """
       2 machines up, 2 jobs waiting, 2 ahead of the class.
@@ -104,7 +104,7 @@ test "it prints the first, middle and last finish for each size" {
   })
 }
 
-test "it exits with 1 if the last finish is after the lesson" {
+test "the command exits with 1 if the last finish is after the lesson" {
   with_servers(story: () => {
     expect run_command("--lesson 50m 1:1G:10m").exit_code == 0
     expect run_command("--lesson 49m 1:1G:10m").exit_code == 1
@@ -246,7 +246,7 @@ test "no refusal of a reply has advice for a programmer" with Peers = SmallClust
   })
 }
 
-test "nor has that of a running job whose machines are null" {
+test "a running job whose machines are null is refused, with no advice for a programmer" {
   with_servers(story: () => {
     job = json.encode(running_job(1)).replace(`["a"]`, "null")
     set_peer_behavior("queue", Behavior {
@@ -260,7 +260,7 @@ test "nor has that of a running job whose machines are null" {
   })
 }
 
-test "nor has that of a token that would be sent in the clear" {
+test "a token that would be sent in the clear is refused, with no advice for a programmer" {
   urls: [Str] = ["QUEUE_URL=http://queue.example", "MACHINES_URL=http://machines.example"]
   name = each("QUEUE_TOKEN", "MACHINES_TOKEN")
   scenarios.run(main, autostart: false, settings: urls + ["{name}=placeholder"], () => {
@@ -270,14 +270,14 @@ test "nor has that of a token that would be sent in the clear" {
   })
 }
 
-test "a missing address is named" {
+test "a missing QUEUE_URL is named" {
   scenarios.run(main, autostart: false, () => {
     expect run_command("--lesson 1h 1:1G:10m")
       == CommandResult { exit_code: 2, stderr: "classjobs: QUEUE_URL isn't set\n" }
   })
 }
 
-test "the queue's address isn't enough" {
+test "a missing MACHINES_URL is named" {
   scenarios.run(main, autostart: false, settings: ["QUEUE_URL={peer_address("queue")}"], () => {
     expect run_command("--lesson 1h 1:1G:10m")
       == CommandResult { exit_code: 2, stderr: "classjobs: MACHINES_URL isn't set\n" }
@@ -908,7 +908,8 @@ test "a partition whose machines are down is still a choice"
   })
 }
 
-test "every name is offered, however many there are" with Peers = SmallCluster {} {
+test "a wrong partition is answered with every name, however many there are"
+    with Peers = SmallCluster {} {
   with_servers(story: () => {
     names = List.filled_by(2000, number => "partition-{number}")
     Peers.nodes = [Node { name: "n1", partitions: names }]
@@ -944,7 +945,8 @@ test "a 404 means that there are no reservations" with Peers = only_batch() {
   })
 }
 
-test "any other failure to read the reservations means no forecast" with Peers = only_batch() {
+test "there's no forecast if the reservations fail with anything but a 404"
+    with Peers = only_batch() {
   with_servers(story: () => {
     path = "/reservations"
     set_peer_behavior(
@@ -1005,7 +1007,7 @@ test "jobs with no place are counted apart from those that are too large"
   })
 }
 
-test "it says which exercises fit in the class's reservation"
+test "the table says which exercises fit in the class's reservation"
     with Peers = SmallCluster {
       nodes: [Node { name: "n1" }, Node { name: "n2" }],
       running: [Runs { processors: 32, limit: "36000" }],
@@ -1128,7 +1130,8 @@ test "a lesson may start as its reservation opens"
   })
 }
 
-test "the finishes and the lesson count from its start" with Peers = busy_for_two_hours() {
+test "the printed finishes and --lesson count from the lesson's start"
+    with Peers = busy_for_two_hours() {
   with_servers(story: () => {
     expected = """
       1 machine up, 0 jobs waiting, 0 ahead of the class.
@@ -1323,7 +1326,7 @@ test "the class may fill a reservation that maintenance follows"
   })
 }
 
-test "so may a waiting job, which leaves the class no room"
+test "a waiting job may fill a reservation that maintenance follows, and leave the class no room"
     with Peers = reserved_until_maintenance() {
   with_servers(story: () => {
     Peers.waiting = [Waits { processors: 32, limit: "5400", reservation: "class" }]
@@ -1539,7 +1542,7 @@ ModelCluster is Peers {
   }
 }
 
-test "it prints what a slow model works out" (world: World, class: Class)
+test "the command agrees with a slow model on undivided clusters" (world: World, class: Class)
     with Peers = ModelCluster { world: world.undivided() } {
   with_servers(story: () => expect_model_answer(world.undivided(), Class {
     ..class,
@@ -1548,13 +1551,18 @@ test "it prints what a slow model works out" (world: World, class: Class)
   }))
 }
 
-test "it does so with partitions and reservations too" (world: World, class: Class)
-    with Peers = ModelCluster { world } {
+test "the command agrees with a slow model on clusters with partitions and reservations" (
+  world: World,
+  class: Class,
+) with Peers = ModelCluster { world } {
   with_servers(story: () => expect_model_answers(world, Class { ..class, starts_in: none }))
 }
 
-test "it does so for a lesson that starts later" (world: World, class: Class, delay: Delay)
-    with Peers = ModelCluster { world } {
+test "the command agrees with a slow model on a lesson that starts later" (
+  world: World,
+  class: Class,
+  delay: Delay,
+) with Peers = ModelCluster { world } {
   with_servers(story: () => {
     later = Class { ..class, starts_in: delay }
     expect_model_answers(world, later)

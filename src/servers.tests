@@ -305,7 +305,7 @@ test "any one reply that's over two minutes off stops the reading" (
   expect_clock_is_judged(skew, zone, at)
 }
 
-test "two minutes is the limit either way, for every reply" {
+test "every reply's Date may be two minutes off either way, and no more" {
   expect_clock_is_judged(each(-121, -120, 120, 121), each(Zone.all), ReplyIndex(each(0..12)))
 }
 
@@ -334,7 +334,7 @@ test "a cache is blamed exactly when its Age explains a refusal" (
   expect_right_blame(age, drift, at)
 }
 
-test "two minutes is the limit for that too" {
+test "a cache is blamed only if its Age brings the Date within two minutes" {
   expect_right_blame(each(0, 1, 89, 90, 241, 100_000), each(-121, -120, 120, 121), 0)
 }
 

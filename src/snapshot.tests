@@ -132,7 +132,7 @@ test "a reservation's own jobs have the whole seconds that are left of it" {
   expect (Int(held.start), Int(held.end)) == expected
 }
 
-test "they lose the last second on just the machines where it would overrun into another" {
+test "a reservation loses its last second on just the machines where that would be in another" {
   (start, end, expected) =
     each((20.5s, 1h, 20), (20.9s, 1h, 20), (-1h, 20.6s, 20), (21s, 1h, 21), (-1h, 20.5s, 21))
   snapshot = reserving([
@@ -153,7 +153,7 @@ test "a past reservation is ignored, whatever is wrong with it" {
   expect reserving([past, class, past]) == reserving([class])
 }
 
-test "any other is refused for an unlisted machine, a name that's used twice, or no length" {
+test "a reservation is refused for an unlisted machine, a name that's used twice, or no length" {
   expect reserving([
     Reservation { ..class, machines: ["a", "c"] },
   ]) fails Mismatch.reservation_on_unknown_machine("class", "c")
