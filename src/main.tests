@@ -414,7 +414,7 @@ test "waiting jobs that can never run are reported" {
     machines = `{"machines": [{"name": "a", "processors": 8, "memory_mb": 65536}]}`
     set_peer_behavior("machines", Behavior { path: "/machines", body: machines })
     expect run_command("--lesson 1h 1:1G:10m").stdout.lines()[..2] == [
-      "1 machine up, 2 jobs waiting, 0 ahead of the class.",
+      first_line(up: 1, waiting: 2, ahead: 0),
       "Left out: 2 waiting jobs too large for the machines that are up.",
     ]
   })
@@ -423,19 +423,19 @@ test "waiting jobs that can never run are reported" {
 // ## Small clusters that each test describes
 
 // Each machine has 32 processors and 64G, and each job takes 1G. Times count from the reading, and
-// a limit is written as its JSON.
+// a limit of none is sent as null.
 data Node { name: Text, is_down: Bool = false, partitions: List<Text> = [] }
 
 data Waits {
   priority: Int = 1,
   machine_count: Int = 1,
   processors: Int,
-  limit: Text,
+  limit: Duration?,
   partition: Text = "",
   reservation: Text = "",
 }
 
-data Runs { ran: Duration = 0s, processors: Int, limit: Text }
+data Runs { ran: Duration = 0s, processors: Int, limit: Duration? }
 data Closes { start: Duration, end: Duration, machines: List<Text> = [] }
 data Reserves { name: Text = "class", start: Duration, end: Duration, machines: List<Text> = [] }
 
@@ -497,18 +497,20 @@ fn Node.json(self) -> Text {
   })
 }
 
+fn limit_json(limit: Duration?) -> Text { json.encode(limit?.seconds()) }
+
 fn Waits.json(self, id: Int, at: Moment) -> Text {
   """
     \{"id": {id}, "priority": {@priority}, "submitted": "{at}", "machine_count": {@machine_count},
     "partition": "{@partition}", "reservation": "{@reservation}",
-    "processors": {@processors}, "memory_mb": 1024, "time_limit_seconds": {@limit}\}
+    "processors": {@processors}, "memory_mb": 1024, "time_limit_seconds": {limit_json(@limit)}\}
     """
 }
 
 fn Runs.json(self, id: Int, at: Moment) -> Text {
   """
     \{"id": {id}, "started": "{at - @ran}", "machines": ["n1"],
-    "processors": {@processors}, "memory_mb": 1024, "time_limit_seconds": {@limit}\}
+    "processors": {@processors}, "memory_mb": 1024, "time_limit_seconds": {limit_json(@limit)}\}
     """
 }
 
@@ -520,6 +522,12 @@ fn Closes.json(self, at: Moment) -> Text {
 
 fn Reserves.json(self, at: Moment) -> Text {
   json.encode(Reservation { name: @name, start: at + @start, end: at + @end, machines: @machines })
+}
+
+fn first_line(up: Int, waiting: Int, ahead: Int) -> Text {
+  machines = if up == 1 { "machine" } else { "machines" }
+  jobs = if waiting == 1 { "job" } else { "jobs" }
+  "{up} {machines} up, {waiting} {jobs} waiting, {ahead} ahead of the class."
 }
 
 // `summary` is the lines about the cluster, and `rows` have single spaces between their cells.
@@ -535,10 +543,10 @@ fn printed_for(arguments: Str) -> Printed {
 }
 
 test "the class doesn't take a machine from a job that's just starting"
-    with Peers = SmallCluster { waiting: [Waits { processors: 32, limit: "36000" }] } {
+    with Peers = SmallCluster { waiting: [Waits { processors: 32, limit: 10h }] } {
   with_servers(story: () => {
     expect printed_for("--priority 5 1:1G:20m") == Printed {
-      summary: ["1 machine up, 1 job waiting, 1 ahead of the class."],
+      summary: [first_line(up: 1, waiting: 1, ahead: 1)],
       rows: ["1:1G:20m 10h20m 10h20m 10h20m ends after the lesson"],
       exit_code: 1,
     }
@@ -547,12 +555,12 @@ test "the class doesn't take a machine from a job that's just starting"
 
 test "the class passes a job of lower priority that can't start at once"
     with Peers = SmallCluster {
-      waiting: [Waits { processors: 32, limit: "36000" }],
-      running: [Runs { processors: 32, limit: "600" }],
+      waiting: [Waits { processors: 32, limit: 10h }],
+      running: [Runs { processors: 32, limit: 10m }],
     } {
   with_servers(story: () => {
     expect printed_for("--priority 5 1:1G:20m") == Printed {
-      summary: ["1 machine up, 1 job waiting, 0 ahead of the class."],
+      summary: [first_line(up: 1, waiting: 1, ahead: 0)],
       rows: ["1:1G:20m 30m 30m 30m recommended"],
       exit_code: 0,
     }
@@ -562,15 +570,15 @@ test "the class passes a job of lower priority that can't start at once"
 test "a job that has room doesn't start at once if it would delay another"
     with Peers = SmallCluster {
       waiting: [
-        Waits { priority: 3, processors: 32, limit: "3600" },
-        Waits { priority: 2, processors: 16, limit: "7200" },
-        Waits { priority: 1, processors: 8, limit: "1200" },
+        Waits { priority: 3, processors: 32, limit: 1h },
+        Waits { priority: 2, processors: 16, limit: 2h },
+        Waits { priority: 1, processors: 8, limit: 20m },
       ],
-      running: [Runs { processors: 16, limit: "1800" }],
+      running: [Runs { processors: 16, limit: 30m }],
     } {
   with_servers(story: () => {
     expect printed_for("--priority 5 1:1G:10m") == Printed {
-      summary: ["1 machine up, 3 jobs waiting, 1 ahead of the class."],
+      summary: [first_line(up: 1, waiting: 3, ahead: 1)],
       rows: ["1:1G:10m 10m 20m 30m recommended"],
       exit_code: 0,
     }
@@ -580,8 +588,8 @@ test "a job that has room doesn't start at once if it would delay another"
 // This is README.md's example.
 test "a job that ends early can make the class later"
     with Peers = SmallCluster {
-      waiting: [Waits { processors: 32, limit: "36000" }],
-      running: [Runs { processors: 16, limit: "7200" }],
+      waiting: [Waits { processors: 32, limit: 10h }],
+      running: [Runs { processors: 16, limit: 2h }],
     } {
   with_servers(story: () => {
     expect printed_for("1:1G:10m").rows == ["1:1G:10m 10m 10m 20m recommended"]
@@ -594,7 +602,7 @@ test "a job that ends early can make the class later"
 fn cluster_with_n2_down(maintenance_start: Duration) -> SmallCluster {
   SmallCluster {
     nodes: [Node { name: "n1" }, Node { name: "n2", is_down: true }],
-    waiting: [Waits { machine_count: 2, processors: 32, limit: "18000" }],
+    waiting: [Waits { machine_count: 2, processors: 32, limit: 5h }],
     maintenance: [Closes { start: maintenance_start, end: 30m, machines: ["n2"] }],
   }
 }
@@ -603,10 +611,7 @@ test "a machine that's down for maintenance comes back, and a wide job waits for
     with Peers = cluster_with_n2_down(maintenance_start: -1h) {
   with_servers(story: () => {
     expect printed_for("1:1G:45m") == Printed {
-      summary: [
-        "1 machine up, 1 job waiting, 1 ahead of the class.",
-        "Back after maintenance: 1 machine.",
-      ],
+      summary: [first_line(up: 1, waiting: 1, ahead: 1), "Back after maintenance: 1 machine."],
       rows: ["1:1G:45m 6h15m 6h15m 6h15m ends after the lesson"],
       exit_code: 1,
     }
@@ -618,7 +623,7 @@ test "a machine that's down before its maintenance begins stays down"
   with_servers(story: () => {
     expect printed_for("1:1G:45m") == Printed {
       summary: [
-        "1 machine up, 1 job waiting, 0 ahead of the class.",
+        first_line(up: 1, waiting: 1, ahead: 0),
         "Left out: 1 waiting job too large for the machines that are up.",
       ],
       rows: ["1:1G:45m 45m 45m 45m recommended"],
@@ -630,9 +635,9 @@ test "a machine that's down before its maintenance begins stays down"
 test "a running job with no limit holds its machine for 365 days from now"
     with Peers = SmallCluster {} {
   with_servers(story: () => {
-    Peers.running = [Runs { ran: 24h * each(400, 1), processors: 16, limit: each("null", "0") }]
+    Peers.running = [Runs { ran: 24h * each(400, 1), processors: 16, limit: each(none, 0s) }]
     expect printed_for("1:1G:10m 32:1G:10m") == Printed {
-      summary: ["1 machine up, 0 jobs waiting, 0 ahead of the class."],
+      summary: [first_line(up: 1, waiting: 0, ahead: 0)],
       rows: [
         "1:1G:10m 10m 10m 20m recommended",
         "32:1G:10m 8760h10m 8762h30m 8765h00m ends after the lesson",
@@ -645,9 +650,9 @@ test "a running job with no limit holds its machine for 365 days from now"
 test "a waiting job with no limit needs 365 days, so it starts after the maintenance"
     with Peers = SmallCluster { maintenance: [Closes { start: 2h, end: 3h }] } {
   with_servers(story: () => {
-    Peers.waiting = [Waits { processors: 32, limit: each("null", "0") }]
+    Peers.waiting = [Waits { processors: 32, limit: each(none, 0s) }]
     expect printed_for("1:1G:20m 1:1G:4h") == Printed {
-      summary: ["1 machine up, 1 job waiting, 1 ahead of the class."],
+      summary: [first_line(up: 1, waiting: 1, ahead: 1)],
       rows: [
         "1:1G:20m 20m 20m 20m recommended",
         "1:1G:4h 8767h00m 8767h00m 8767h00m ends after the lesson",
@@ -659,12 +664,12 @@ test "a waiting job with no limit needs 365 days, so it starts after the mainten
 
 test "an empty maintenance period from yesterday is ignored"
     with Peers = SmallCluster {
-      waiting: [Waits { processors: 32, limit: "0" }],
+      waiting: [Waits { processors: 32, limit: 0s }],
       maintenance: [Closes { start: -24h, end: -24h }, Closes { start: 2h, end: 3h }],
     } {
   with_servers(story: () => {
     expect printed_for("1:1G:20m") == Printed {
-      summary: ["1 machine up, 1 job waiting, 1 ahead of the class."],
+      summary: [first_line(up: 1, waiting: 1, ahead: 1)],
       rows: ["1:1G:20m 20m 20m 20m recommended"],
       exit_code: 0,
     }
@@ -693,7 +698,7 @@ test "a past period changes nothing, and any other has to end after it starts"
 }
 
 fn busy_for_two_hours() -> SmallCluster {
-  SmallCluster { running: [Runs { processors: 32, limit: "7200" }] }
+  SmallCluster { running: [Runs { processors: 32, limit: 2h }] }
 }
 
 test "there's no forecast if the clock differs from a server's" with Peers = busy_for_two_hours() {
@@ -718,7 +723,7 @@ test "there's a forecast if the clocks are a minute apart, or there's no Date he
     Peers.machines_skew = skew
     Peers.sends_date = sends_date
     expect printed_for("1:1G:20m") == Printed {
-      summary: ["1 machine up, 0 jobs waiting, 0 ahead of the class."],
+      summary: [first_line(up: 1, waiting: 0, ahead: 0)],
       rows: ["1:1G:20m {finish} {finish} {finish} ends after the lesson"],
       exit_code: 1,
     }
@@ -814,12 +819,12 @@ test "warnings, an empty list of errors and a 404's errors don't stop the foreca
 test "a job in an unknown partition holds nothing, and is reported"
     with Peers = SmallCluster {
       nodes: [Node { name: "n1", partitions: ["batch"] }],
-      waiting: [Waits { processors: 32, limit: "3600", partition: "old" }],
+      waiting: [Waits { processors: 32, limit: 1h, partition: "old" }],
     } {
   with_servers(story: () => {
     expect printed_for("1:1G:10m") == Printed {
       summary: [
-        "1 machine up, 1 job waiting, 0 ahead of the class.",
+        first_line(up: 1, waiting: 1, ahead: 0),
         "No place in a partition or reservation: 1 waiting job.",
       ],
       rows: ["1:1G:10m 10m 10m 10m recommended"],
@@ -841,13 +846,10 @@ fn expect_names_to_choose_from(arguments: Str, names: [Str]) {
 test "the class waits for its own partition, though another is idle"
     with Peers = SmallCluster {
       nodes: batch_and_gpu(),
-      running: [Runs { processors: 32, limit: "18000" }],
+      running: [Runs { processors: 32, limit: 5h }],
     } {
   with_servers(story: () => {
-    summary: List<Text> = [
-      "2 machines up, 0 jobs waiting, 0 ahead of the class.",
-      "The class may use 1 machine.",
-    ]
+    summary: List<Text> = [first_line(up: 2, waiting: 0, ahead: 0), "The class may use 1 machine."]
     expect printed_for("--partition batch 1:1G:10m") == Printed {
       summary,
       rows: ["1:1G:10m 5h10m 5h10m 5h10m ends after the lesson"],
@@ -869,9 +871,9 @@ test "there's one queue for all of the partitions"
         Node { name: "n3", partitions: ["gpu"] },
       ],
       waiting: [
-        Waits { priority: 3, processors: 32, limit: "36000", partition: "gpu" },
-        Waits { priority: 2, processors: 32, limit: "36000", partition: "gpu" },
-        Waits { priority: 1, processors: 32, limit: "3600", partition: "batch" },
+        Waits { priority: 3, processors: 32, limit: 10h, partition: "gpu" },
+        Waits { priority: 2, processors: 32, limit: 10h, partition: "gpu" },
+        Waits { priority: 1, processors: 32, limit: 1h, partition: "batch" },
       ],
     } {
   with_servers(story: () => {
@@ -881,10 +883,7 @@ test "there's one queue for all of the partitions"
       ("--partition short --priority 5", 2, "1 machine", "1h10m"),
     )
     expect printed_for("{options} 1:1G:10m") == Printed {
-      summary: [
-        "3 machines up, 3 jobs waiting, {ahead} ahead of the class.",
-        "The class may use {machines}.",
-      ],
+      summary: [first_line(up: 3, waiting: 3, ahead: ahead), "The class may use {machines}."],
       rows: ["1:1G:10m {finish} {finish} {finish} recommended"],
       exit_code: 0,
     }
@@ -898,10 +897,7 @@ test "a partition whose machines are down is still a choice"
   with_servers(story: () => {
     expect_names_to_choose_from("1:1G:10m", ["gpu"])
     expect printed_for("--partition gpu 1:1G:10m") == Printed {
-      summary: [
-        "1 machine up, 0 jobs waiting, 0 ahead of the class.",
-        "The class may use 0 machines.",
-      ],
+      summary: [first_line(up: 1, waiting: 0, ahead: 0), "The class may use 0 machines."],
       rows: ["1:1G:10m - - - too large for the machines that it may use"],
       exit_code: 1,
     }
@@ -923,7 +919,7 @@ test "a class with no reservation keeps out of someone else's"
     } {
   with_servers(story: () => {
     expect printed_for("2:2G:20m") == Printed {
-      summary: ["1 machine up, 0 jobs waiting, 0 ahead of the class."],
+      summary: [first_line(up: 1, waiting: 0, ahead: 0)],
       rows: ["2:2G:20m 20m 20m 3h20m ends after the lesson"],
       exit_code: 1,
     }
@@ -938,7 +934,7 @@ test "a 404 means that there are no reservations" with Peers = only_batch() {
   with_servers(story: () => {
     set_peer_behavior("machines", Behavior { path: "/reservations", response: :status(404) })
     expect printed_for("1:1G:10m") == Printed {
-      summary: ["1 machine up, 0 jobs waiting, 0 ahead of the class."],
+      summary: [first_line(up: 1, waiting: 0, ahead: 0)],
       rows: ["1:1G:10m 10m 10m 10m recommended"],
       exit_code: 0,
     }
@@ -987,16 +983,16 @@ test "jobs with no place are counted apart from those that are too large"
     with Peers = SmallCluster {
       nodes: batch_and_gpu(),
       waiting: [
-        Waits { machine_count: 2, processors: 32, limit: "3600", partition: "batch" },
-        Waits { processors: 32, limit: "3600", partition: "old" },
-        Waits { processors: 32, limit: "3600", reservation: "gone" },
-        Waits { processors: 64, limit: "3600", partition: "batch" },
+        Waits { machine_count: 2, processors: 32, limit: 1h, partition: "batch" },
+        Waits { processors: 32, limit: 1h, partition: "old" },
+        Waits { processors: 32, limit: 1h, reservation: "gone" },
+        Waits { processors: 64, limit: 1h, partition: "batch" },
       ],
     } {
   with_servers(story: () => {
     expect printed_for("--partition batch 1:1G:10m") == Printed {
       summary: [
-        "2 machines up, 4 jobs waiting, 0 ahead of the class.",
+        first_line(up: 2, waiting: 4, ahead: 0),
         "Left out: 1 waiting job too large for the machines that are up.",
         "No place in a partition or reservation: 3 waiting jobs.",
         "The class may use 1 machine.",
@@ -1010,17 +1006,14 @@ test "jobs with no place are counted apart from those that are too large"
 test "the table says which exercises fit in the class's reservation"
     with Peers = SmallCluster {
       nodes: [Node { name: "n1" }, Node { name: "n2" }],
-      running: [Runs { processors: 32, limit: "36000" }],
-      waiting: [Waits { processors: 32, limit: "7200" }],
+      running: [Runs { processors: 32, limit: 10h }],
+      waiting: [Waits { processors: 32, limit: 2h }],
       reservations: [Reserves { start: -10m, end: 65m, machines: ["n2"] }],
     } {
   with_servers(story: () => {
     expect printed_for("--reservation class 4:8G:10m 4:8G:20m 8:8G:20m 1:1G:120m 64:1G:5m")
       == Printed {
-        summary: [
-          "2 machines up, 1 job waiting, 1 ahead of the class.",
-          "The class may use 1 machine.",
-        ],
+        summary: [first_line(up: 2, waiting: 1, ahead: 1), "The class may use 1 machine."],
         rows: [
           "4:8G:10m 10m 20m 40m recommended",
           "4:8G:20m 20m 40m - doesn't fit in the reservation",
@@ -1035,8 +1028,8 @@ test "the table says which exercises fit in the class's reservation"
 
 test "the class shares its reservation with a waiting job, and keeps out of maintenance"
     with Peers = SmallCluster {
-      running: [Runs { processors: 16, limit: "3000" }],
-      waiting: [Waits { processors: 16, limit: "1800", reservation: "class" }],
+      running: [Runs { processors: 16, limit: 50m }],
+      waiting: [Waits { processors: 16, limit: 30m, reservation: "class" }],
       maintenance: [Closes { start: 55m, end: 1h }],
       reservations: [Reserves { start: 20m, end: 4h, machines: ["n1"] }],
     } {
@@ -1044,10 +1037,7 @@ test "the class shares its reservation with a waiting job, and keeps out of main
     (priority, ahead, finishes) =
       each(("", 1, "1h10m 1h10m 1h10m"), ("--priority 5 ", 0, "30m 30m 40m"))
     expect printed_for("--reservation class {priority}1:1G:10m") == Printed {
-      summary: [
-        "1 machine up, 1 job waiting, {ahead} ahead of the class.",
-        "The class may use 1 machine.",
-      ],
+      summary: [first_line(up: 1, waiting: 1, ahead: ahead), "The class may use 1 machine."],
       rows: ["1:1G:10m {finishes} recommended"],
       exit_code: 0,
     }
@@ -1066,10 +1056,7 @@ test "the class may use the machines that are up, and that both options allow"
     (partition, machines, last) =
       each(("--partition batch ", "1 machine", "20m"), ("", "2 machines", "10m"))
     expect printed_for("--reservation class {partition}2:2G:10m") == Printed {
-      summary: [
-        "2 machines up, 0 jobs waiting, 0 ahead of the class.",
-        "The class may use {machines}.",
-      ],
+      summary: [first_line(up: 2, waiting: 0, ahead: 0), "The class may use {machines}."],
       rows: ["2:2G:10m 10m 10m {last} recommended"],
       exit_code: 0,
     }
@@ -1153,7 +1140,7 @@ test "the printed finishes and --lesson count from the lesson's start"
 test "a later lesson may meet maintenance, and 0m is the same as no option"
     with Peers = SmallCluster { maintenance: [Closes { start: 75m, end: 3h }] } {
   with_servers(story: () => {
-    summary = "1 machine up, 0 jobs waiting, 0 ahead of the class."
+    summary = first_line(up: 1, waiting: 0, ahead: 0)
     expect printed_for("--starts-in 1h 2:2G:10m") == Printed {
       summary: [summary, unknown_jobs],
       rows: ["2:2G:10m 10m 10m 2h10m ends after the lesson"],
@@ -1169,13 +1156,13 @@ test "a later lesson may meet maintenance, and 0m is the same as no option"
 
 test "a job is counted as ahead though it will have ended by the lesson"
     with Peers = SmallCluster {
-      running: [Runs { processors: 32, limit: "1800" }],
-      waiting: [Waits { processors: 32, limit: "1200" }, Waits { processors: 32, limit: "3600" }],
+      running: [Runs { processors: 32, limit: 30m }],
+      waiting: [Waits { processors: 32, limit: 20m }, Waits { processors: 32, limit: 1h }],
     } {
   with_servers(story: () => {
     (delay, finish) = each(("1h", "1h00m"), ("2h", "10m"))
     expect printed_for("--starts-in {delay} 1:1G:10m") == Printed {
-      summary: ["1 machine up, 2 jobs waiting, 2 ahead of the class.", unknown_jobs],
+      summary: [first_line(up: 1, waiting: 2, ahead: 2), unknown_jobs],
       rows: ["1:1G:10m {finish} {finish} {finish} recommended"],
       exit_code: 0,
     }
@@ -1184,8 +1171,8 @@ test "a job is counted as ahead though it will have ended by the lesson"
 
 test "a higher priority passes only the jobs that are still waiting when the lesson starts"
     with Peers = SmallCluster {
-      running: [Runs { processors: 32, limit: "7200" }],
-      waiting: [Waits { processors: 32, limit: "36000" }],
+      running: [Runs { processors: 32, limit: 2h }],
+      waiting: [Waits { processors: 32, limit: 10h }],
     } {
   with_servers(story: () => {
     (options, ahead, finish, verdict, exit_code) = each(
@@ -1197,7 +1184,7 @@ test "a higher priority passes only the jobs that are still waiting when the les
       ("--starts-in 1d --priority 5", 1, "10m", "recommended", 0),
     )
     expect printed_for("{options} 1:1G:10m") == Printed {
-      summary: ["1 machine up, 1 job waiting, {ahead} ahead of the class.", unknown_jobs],
+      summary: [first_line(up: 1, waiting: 1, ahead: ahead), unknown_jobs],
       rows: ["1:1G:10m {finish} {finish} {finish} {verdict}"],
       exit_code,
     }
@@ -1211,10 +1198,7 @@ test "the class's reservation may end during the lesson, or before it"
   with_servers(story: () => {
     (delay, finishes) = each(("40m", "10m 20m -"), ("2h", "- - -"))
     expect printed_for("--reservation class --starts-in {delay} 4:8G:10m") == Printed {
-      summary: [
-        "1 machine up, 0 jobs waiting, 0 ahead of the class.",
-        "The class may use 1 machine.",
-      ],
+      summary: [first_line(up: 1, waiting: 0, ahead: 0), "The class may use 1 machine."],
       rows: ["4:8G:10m {finishes} doesn't fit in the reservation"],
       exit_code: 1,
     }
@@ -1229,7 +1213,7 @@ test "the lines above the table describe the cluster now, and not at the lesson"
   with_servers(story: () => {
     expect printed_for("--partition batch --starts-in 3h 1:1G:10m") == Printed {
       summary: [
-        "0 machines up, 0 jobs waiting, 0 ahead of the class.",
+        first_line(up: 0, waiting: 0, ahead: 0),
         "Back after maintenance: 1 machine.",
         "The class may use 1 machine.",
         unknown_jobs,
@@ -1252,26 +1236,23 @@ fn wait_for_next_second(lateness: Lateness) -> Moment {
 fn wait_for_any_part_of_a_second() -> Moment { wait_for_next_second(each(0, 500, 980)) }
 
 test "a waiting job takes a gap that it exactly fills, and none that's shorter"
-    with Peers = SmallCluster { running: [Runs { processors: 32, limit: "600" }] } {
+    with Peers = SmallCluster { running: [Runs { processors: 32, limit: 10m }] } {
   with_servers(story: () => {
     (limit, start, row, exit_code) = each(
-      ("7200", 130m, "1:1G:10m 12h10m 12h10m 12h10m ends after the lesson", 1),
-      ("7201", 130m, "1:1G:10m 20m 20m 20m recommended", 0),
-      ("7200", 130m - 500ms, "1:1G:10m 20m 20m 20m recommended", 0),
+      (2h, 130m, "1:1G:10m 12h10m 12h10m 12h10m ends after the lesson", 1),
+      (2h + 1s, 130m, "1:1G:10m 20m 20m 20m recommended", 0),
+      (2h, 130m - 500ms, "1:1G:10m 20m 20m 20m recommended", 0),
     )
     Peers.waiting = [Waits { processors: 32, limit }]
     Peers.maintenance = [Closes { start, end: 12h }]
     Peers.origin = wait_for_any_part_of_a_second()
-    expect printed_for("1:1G:10m") == Printed {
-      summary: ["1 machine up, 1 job waiting, 1 ahead of the class."],
-      rows: [row],
-      exit_code,
-    }
+    expect printed_for("1:1G:10m")
+      == Printed { summary: [first_line(up: 1, waiting: 1, ahead: 1)], rows: [row], exit_code }
   })
 }
 
 test "a waiting job takes a night between two reservations"
-    with Peers = SmallCluster { waiting: [Waits { processors: 32, limit: "57600" }] } {
+    with Peers = SmallCluster { waiting: [Waits { processors: 32, limit: 16h }] } {
   with_servers(story: () => {
     Peers.reservations = List.filled_by(7, day => Reserves {
       name: "day-{day}",
@@ -1282,7 +1263,7 @@ test "a waiting job takes a night between two reservations"
 
     Peers.origin = wait_for_any_part_of_a_second()
     expect printed_for("--starts-in 10h 1:1G:10m") == Printed {
-      summary: ["1 machine up, 1 job waiting, 1 ahead of the class.", unknown_jobs],
+      summary: [first_line(up: 1, waiting: 1, ahead: 1), unknown_jobs],
       rows: ["1:1G:10m 23h10m 23h10m 23h10m ends after the lesson"],
       exit_code: 1,
     }
@@ -1291,13 +1272,13 @@ test "a waiting job takes a night between two reservations"
 
 test "the class may finish just as maintenance starts"
     with Peers = SmallCluster {
-      running: [Runs { processors: 32, limit: "600" }],
+      running: [Runs { processors: 32, limit: 10m }],
       maintenance: [Closes { start: 70m, end: 12h }],
     } {
   with_servers(story: () => {
     Peers.origin = wait_for_any_part_of_a_second()
     expect printed_for("2:1G:30m") == Printed {
-      summary: ["1 machine up, 0 jobs waiting, 0 ahead of the class."],
+      summary: [first_line(up: 1, waiting: 0, ahead: 0)],
       rows: ["2:1G:30m 40m 40m 1h10m recommended"],
       exit_code: 0,
     }
@@ -1329,13 +1310,10 @@ test "the class may fill a reservation that maintenance follows"
 test "a waiting job may fill a reservation that maintenance follows, and leave the class no room"
     with Peers = reserved_until_maintenance() {
   with_servers(story: () => {
-    Peers.waiting = [Waits { processors: 32, limit: "5400", reservation: "class" }]
+    Peers.waiting = [Waits { processors: 32, limit: 90m, reservation: "class" }]
     Peers.origin = wait_for_any_part_of_a_second()
     expect printed_for("--reservation class 1:1G:10m") == Printed {
-      summary: [
-        "1 machine up, 1 job waiting, 1 ahead of the class.",
-        "The class may use 1 machine.",
-      ],
+      summary: [first_line(up: 1, waiting: 1, ahead: 1), "The class may use 1 machine."],
       rows: ["1:1G:10m - - - doesn't fit in the reservation"],
       exit_code: 1,
     }
@@ -1345,7 +1323,7 @@ test "a waiting job may fill a reservation that maintenance follows, and leave t
 // The job before it ends 0.4 s after the reservation opens, so it would end 0.4 s into physics.
 test "a job doesn't overrun its own reservation into the next one"
     with Peers = SmallCluster {
-      running: [Runs { ran: -900ms, processors: 32, limit: "3600" }],
+      running: [Runs { ran: -900ms, processors: 32, limit: 1h }],
       reservations: [
         Reserves { start: 1h + 500ms, end: 150m + 500ms },
         Reserves { name: "physics", start: 150m + 500ms, end: 9h },
@@ -1370,7 +1348,7 @@ data Gap { opener: Opener, closer: Closer, is_reserved: Bool }
 fn Gap.cluster(self, opens: Duration, closes: Duration, lead: Duration = 0s) -> SmallCluster {
   var cluster = SmallCluster {}
   match @opener {
-    :job => cluster.running.push(Runs { ran: 1h - opens, processors: 32, limit: "3600" })
+    :job => cluster.running.push(Runs { ran: 1h - opens, processors: 32, limit: 1h })
     :maintenance => cluster.maintenance.push(Closes { start: -1h, end: opens })
     :reservation => cluster.reservations.push(Reserves { name: "before", start: -1h, end: opens })
   }
@@ -1594,9 +1572,8 @@ fn expect_model_answer(world: World, class: Class) {
   expect run.exit_code == if answer.rows.any(row => row.ends_with("recommended")) { 0 } else { 1 }
 
   lines = run.stdout.lines().map(line => line.words().list().join(" "))
-  up = world.hosts.count(host => not host.is_down).with_noun("machine", "machines")
-  waiting = world.waiting.size.with_noun("job", "jobs")
-  var summary: List<Text> = ["{up} up, {waiting} waiting, {answer.placed} ahead of the class."]
+  up = world.hosts.count(host => not host.is_down)
+  var summary: List<Text> = [first_line(up, world.waiting.size, answer.placed)]
   if answer.coming_back > 0 {
     machines = answer.coming_back.with_noun("machine", "machines")
     summary.push("Back after maintenance: {machines}.")
