@@ -1,85 +1,21 @@
 // These tests run the real main against fakes of the two servers. Each begins on 2027-03-01 at
 // 09:00 UTC.
-import json { Json }
+import json
 import server/scenarios {
   Behavior, CommandResult, FakeResponse, PeerRequest, Peers, checkpoint, peer_address, run_command,
   set_peer, set_peer_behavior,
 }
 import tasks
-import time
-import ./builders { running_job, waiting_job }
+import ./builders { running_job }
+import ./command/fake_cluster {
+  Closes, Cluster, Node, Reserves, Runs, Waits, batch_and_gpu, busy_for_two_hours, only_batch,
+  three_jobs,
+}
 import ./model { Class, Delay, Lateness, Wish, World }
-import ./queue { RunningJob, WaitingJob }
-import ./snapshot { ListedMachine, Reservation }
 
 with scenarios
 
-// Two machines with 16 processors each, and three jobs that each take a whole machine for 30
-// minutes. Job 1 is running on "a", and the others are waiting. The queue sends one job to a page.
-shared type Cluster {
-  maintenance: Text = "[]",
-  pages_sent: Int = 0,
-  pages_before_job_2_starts: Int? = none,
-  has_job_2_started: Bool = false,
-}
-
-Cluster is Peers {
-  fn respond(edit self, request: PeerRequest) -> FakeResponse {
-    match (request.peer, request.route) {
-      ("queue", ["GET", "jobs"]) => FakeResponse { body: @job_page(request) }
-      ("machines", ["GET", "machines"]) => FakeResponse { body: machine_list }
-      ("machines", ["GET", "maintenance"]) => FakeResponse {
-        body: "\{\"maintenance\": {@maintenance}\}",
-      }
-      else => FakeResponse { status: 404 }
-    }
-  }
-}
-
-const machine_list = `
-  {"machines": [
-    {"name": "a", "processors": 16, "memory_mb": 65536},
-    {"name": "b", "processors": 16, "memory_mb": 65536}
-  ]}
-  `
-
-fn Cluster.job_page(edit self, request: PeerRequest) -> Text {
-  if @pages_before_job_2_starts == @pages_sent { @has_job_2_started = true }
-  @pages_sent += 1
-
-  after = request.query.get("after")?.to_int() else 0
-  is_running = request.query.get("state") == "running"
-  last_running = if @has_job_2_started { 2 } else { 1 }
-  id = [1, 2, 3].first_where(each => each > after and (each <= last_running) == is_running)
-    else return `{"jobs": []}`
-  job = if is_running { running_json(id, request.at) } else { waiting_json(id, request.at) }
-  "\{\"jobs\": [{job}]\}"
-}
-
-fn waiting_json(id: Int, at: Moment) -> Text {
-  json.encode(WaitingJob {
-    id,
-    priority: 100,
-    submitted: at - 1h,
-    machine_count: 1,
-    processors: 16,
-    memory_mb: 1024,
-    time_limit_seconds: 1800,
-  })
-}
-
-fn running_json(id: Int, at: Moment) -> Text {
-  json.encode(RunningJob {
-    id,
-    started: if id == 1 { at - 10m } else { at },
-    machines: [if id == 1 { "a" } else { "b" }],
-    processors: 16,
-    memory_mb: 1024,
-    time_limit_seconds: 1800,
-  })
-}
-
-with Peers = Cluster {}
+with Peers = three_jobs()
 
 fn with_servers(more_settings: [Str] = [], story: fn()) {
   urls: [Str] = ["QUEUE_URL={peer_address("queue")}", "MACHINES_URL={peer_address("machines")}"]
@@ -124,7 +60,7 @@ test "a smaller class or a higher priority finishes sooner" {
 test "nothing runs into maintenance" {
   with_servers(story: () => {
     // Job 3 no longer fits before it, so "a" is free from 20m to 45m, and "b" from 30m.
-    Peers.maintenance = `[{"start": "2027-03-01T09:45:00Z", "end": "2027-03-01T13:00:00Z"}]`
+    Peers.maintenance = [Closes { start: 45m, end: 4h }]
     expect run_command("--lesson 1h 1:1G:20m").stdout
       .ends_with("1:1G:20m    40m     40m  4h20m  ends after the lesson\n")
   })
@@ -133,8 +69,7 @@ test "nothing runs into maintenance" {
 // With only "a", the waiting jobs have it from 20m to 1h20m, and the class needs two turns.
 test "no student is placed on a machine that the server says is down" {
   with_servers(story: () => {
-    machines = machine_list.replace(`"name": "b"`, `"name": "b", "down": true`)
-    set_peer_behavior("machines", Behavior { path: "/machines", body: machines })
+    Peers.nodes[1].is_down = true
     run = run_command("--lesson 1h 1:1G:10m")
     expect run.exit_code == 1 and run.stdout.starts_with("1 machine up, ")
     expect run.stdout.ends_with("1:1G:10m  1h30m   1h30m  1h40m  ends after the lesson\n")
@@ -200,7 +135,7 @@ test "every value that a refusal suggests is accepted" {
   })
 }
 
-test "a list that's null is refused, with no advice for a programmer" with Peers = SmallCluster {} {
+test "a list that's null is refused, with no advice for a programmer" with Peers = Cluster {} {
   with_servers(story: () => {
     list = each("reservations", "machines")
     set_peer_behavior("machines", Behavior { path: "/{list}", body: "\{\"{list}\": null\}" })
@@ -219,7 +154,7 @@ fn expect_no_code(message: Str) {
   }
 }
 
-test "no refusal of a reply has advice for a programmer" with Peers = SmallCluster {} {
+test "no refusal of a reply has advice for a programmer" with Peers = Cluster {} {
   with_servers(story: () => {
     (peer, list) = each(
       ("queue", "jobs"),
@@ -286,21 +221,39 @@ test "a missing MACHINES_URL is named" {
 
 // ## A cluster that changes, and servers that fail
 
+// Job 2 of `three_jobs` starts on "b" once the queue has sent some pages.
+shared type StartingJob { pages_before_start: Int = 0, pages_sent: Int = 0 }
+
+StartingJob is Peers {
+  fn respond(edit self, request: PeerRequest) -> FakeResponse {
+    if request.peer == "queue" { @pages_sent += 1 }
+
+    var cluster = three_jobs()
+    if @pages_sent > @pages_before_start {
+      cluster.waiting.remove(0)
+      cluster.running.push(Runs { on: "b", processors: 16, limit: 30m })
+    }
+
+    cluster.reply_to(request)
+  }
+}
+
 // If job 2 were missed the last finish would be at 20m, and if it were counted twice, at 1h00m.
-test "a job that starts at any point of the reading is counted once" {
+test "a job that starts at any point of the reading is counted once" with Peers = StartingJob {} {
   with_servers(story: () => {
-    Peers.pages_before_job_2_starts = each(0..5)
+    Peers.pages_before_start = each(0..5)
     run = run_command("--lesson 1h 1:1G:10m")
-    expect Peers.has_job_2_started
+    expect Peers.pages_sent > Peers.pages_before_start
     expect run.stdout.ends_with("1:1G:10m    40m     40m   50m  recommended\n")
   })
 }
 
 // Job 2 has "b" until 30m, whichever list it's seen in. If the class took that machine, the first
 // finish would be at 10m.
-test "a job that starts at any point of the reading keeps its machine from a higher priority" {
+test "a job that starts at any point of the reading keeps its machine from a higher priority"
+    with Peers = StartingJob {} {
   with_servers(story: () => {
-    Peers.pages_before_job_2_starts = each(0..6)
+    Peers.pages_before_start = each(0..6)
     expect run_command("--lesson 1h --priority 101 1:1G:10m").stdout
       .ends_with("1:1G:10m    30m     30m   40m  recommended\n")
   })
@@ -365,8 +318,7 @@ test "a call has 30 seconds" {
 // reading takes.
 test "whatever fails, the forecast is whole or there is none" {
   with_servers(story: () => {
-    Peers.maintenance =
-      `[{"start": "2027-03-01T09:00:00Z", "end": "2027-03-09T00:00:00Z", "machines": ["a"]}]`
+    Peers.maintenance = [Closes { start: 0s, end: 24h * 8, machines: ["a"] }]
     run = simulate(() => run_command("--lesson 2h 1:1G:10m"))
     is_whole = run.stdout.ends_with("1:1G:10m  1h10m   1h10m  1h20m  recommended\n")
     match run.exit_code {
@@ -393,14 +345,10 @@ test "each token goes only to its own server" {
 
 test "the largest numbers and the farthest dates give a forecast" {
   with_servers(story: () => {
-    most = "4294967295"
-    machines = `{"machines": [{"name": "a", "processors": MOST, "memory_mb": MOST}]}`
-    set_peer_behavior("machines", Behavior {
-      path: "/machines",
-      body: machines.replace("MOST", most),
-    })
-
-    Peers.maintenance = `[{"start": "0001-01-01T00:00:00Z", "end": "9999-03-01T09:00:00Z"}]`
+    most = 4_294_967_295
+    Peers.nodes = [Node { name: "a", processors: most, memory_mb: most }]
+    body = `{"maintenance": [{"start": "0001-01-01T00:00:00Z", "end": "9999-03-01T09:00:00Z"}]}`
+    set_peer_behavior("machines", Behavior { path: "/maintenance", body })
     run = run_command("--lesson 1h {most}:{most}M:{most}s")
     expect run.exit_code == 1 and run.stdout.ends_with("ends after the lesson\n")
 
@@ -411,8 +359,7 @@ test "the largest numbers and the farthest dates give a forecast" {
 
 test "waiting jobs that can never run are reported" {
   with_servers(story: () => {
-    machines = `{"machines": [{"name": "a", "processors": 8, "memory_mb": 65536}]}`
-    set_peer_behavior("machines", Behavior { path: "/machines", body: machines })
+    Peers.nodes = [Node { name: "a", processors: 8 }]
     expect run_command("--lesson 1h 1:1G:10m").stdout.lines()[..2] == [
       first_line(up: 1, waiting: 2, ahead: 0),
       "Left out: 2 waiting jobs too large for the machines that are up.",
@@ -421,108 +368,6 @@ test "waiting jobs that can never run are reported" {
 }
 
 // ## Small clusters that each test describes
-
-// Each machine has 32 processors and 64G, and each job takes 1G. Times count from the reading, and
-// a limit of none is sent as null.
-data Node { name: Text, is_down: Bool = false, partitions: List<Text> = [] }
-
-data Waits {
-  priority: Int = 1,
-  machine_count: Int = 1,
-  processors: Int,
-  limit: Duration?,
-  partition: Text = "",
-  reservation: Text = "",
-}
-
-data Runs { ran: Duration = 0s, processors: Int, limit: Duration? }
-data Closes { start: Duration, end: Duration, machines: List<Text> = [] }
-data Reserves { name: Text = "class", start: Duration, end: Duration, machines: List<Text> = [] }
-
-// A server's skew is how far its clock is ahead of the command's. With an `origin`, times count
-// from that, and not from each call.
-shared type SmallCluster {
-  nodes: List<Node> = [Node { name: "n1" }],
-  waiting: List<Waits> = [],
-  running: List<Runs> = [],
-  maintenance: List<Closes> = [],
-  reservations: List<Reserves> = [],
-  queue_skew: Duration = 0s,
-  machines_skew: Duration = 0s,
-  sends_date: Bool = true,
-  zone: Text = "GMT",
-  age: Text? = none,
-  origin: Moment? = none,
-}
-
-SmallCluster is Peers {
-  fn respond(edit self, request: PeerRequest) -> FakeResponse {
-    at = request.at + if request.peer == "queue" { @queue_skew } else { @machines_skew }
-    var headers = List<(Text, Text)>()
-    if @sends_date {
-      headers.push(("Date", time.format_http(at).replace("GMT", @zone)))
-    }
-
-    if @age is some(age) { headers.push(("Age", age)) }
-    FakeResponse {
-      headers,
-      body: "\{\"{request.route[1]}\": [{@items(request, @origin else at).join(", ")}]\}",
-    }
-  }
-}
-
-// A list of jobs fits on its first page.
-fn SmallCluster.items(self, request: PeerRequest, at: Moment) -> List<Text> {
-  var items = List<Text>()
-  if request.query.has("after") { return items }
-
-  match request.query.get("state") else request.route[1] {
-    "waiting" => for index, job in @waiting { items.push(job.json(100 + index, at)) }
-    "running" => for index, job in @running { items.push(job.json(index, at)) }
-    "maintenance" => for period in @maintenance { items.push(period.json(at)) }
-    "reservations" => for period in @reservations { items.push(period.json(at)) }
-    else => for node in @nodes { items.push(node.json()) }
-  }
-
-  items
-}
-
-fn Node.json(self) -> Text {
-  json.encode(ListedMachine {
-    name: @name,
-    processors: 32,
-    memory_mb: 65536,
-    is_down: @is_down,
-    partitions: @partitions,
-  })
-}
-
-fn limit_json(limit: Duration?) -> Text { json.encode(limit?.seconds()) }
-
-fn Waits.json(self, id: Int, at: Moment) -> Text {
-  """
-    \{"id": {id}, "priority": {@priority}, "submitted": "{at}", "machine_count": {@machine_count},
-    "partition": "{@partition}", "reservation": "{@reservation}",
-    "processors": {@processors}, "memory_mb": 1024, "time_limit_seconds": {limit_json(@limit)}\}
-    """
-}
-
-fn Runs.json(self, id: Int, at: Moment) -> Text {
-  """
-    \{"id": {id}, "started": "{at - @ran}", "machines": ["n1"],
-    "processors": {@processors}, "memory_mb": 1024, "time_limit_seconds": {limit_json(@limit)}\}
-    """
-}
-
-fn Closes.json(self, at: Moment) -> Text {
-  """
-    \{"start": "{at + @start}", "end": "{at + @end}", "machines": {json.encode(@machines)}\}
-    """
-}
-
-fn Reserves.json(self, at: Moment) -> Text {
-  json.encode(Reservation { name: @name, start: at + @start, end: at + @end, machines: @machines })
-}
 
 fn first_line(up: Int, waiting: Int, ahead: Int) -> Text {
   machines = if up == 1 { "machine" } else { "machines" }
@@ -543,7 +388,7 @@ fn printed_for(arguments: Str) -> Printed {
 }
 
 test "the class doesn't take a machine from a job that's just starting"
-    with Peers = SmallCluster { waiting: [Waits { processors: 32, limit: 10h }] } {
+    with Peers = Cluster { waiting: [Waits { processors: 32, limit: 10h }] } {
   with_servers(story: () => {
     expect printed_for("--priority 5 1:1G:20m") == Printed {
       summary: [first_line(up: 1, waiting: 1, ahead: 1)],
@@ -554,7 +399,7 @@ test "the class doesn't take a machine from a job that's just starting"
 }
 
 test "the class passes a job of lower priority that can't start at once"
-    with Peers = SmallCluster {
+    with Peers = Cluster {
       waiting: [Waits { processors: 32, limit: 10h }],
       running: [Runs { processors: 32, limit: 10m }],
     } {
@@ -568,7 +413,7 @@ test "the class passes a job of lower priority that can't start at once"
 }
 
 test "a job that has room doesn't start at once if it would delay another"
-    with Peers = SmallCluster {
+    with Peers = Cluster {
       waiting: [
         Waits { priority: 3, processors: 32, limit: 1h },
         Waits { priority: 2, processors: 16, limit: 2h },
@@ -587,7 +432,7 @@ test "a job that has room doesn't start at once if it would delay another"
 
 // This is README.md's example.
 test "a job that ends early can make the class later"
-    with Peers = SmallCluster {
+    with Peers = Cluster {
       waiting: [Waits { processors: 32, limit: 10h }],
       running: [Runs { processors: 16, limit: 2h }],
     } {
@@ -599,8 +444,8 @@ test "a job that ends early can make the class later"
   })
 }
 
-fn cluster_with_n2_down(maintenance_start: Duration) -> SmallCluster {
-  SmallCluster {
+fn cluster_with_n2_down(maintenance_start: Duration) -> Cluster {
+  Cluster {
     nodes: [Node { name: "n1" }, Node { name: "n2", is_down: true }],
     waiting: [Waits { machine_count: 2, processors: 32, limit: 5h }],
     maintenance: [Closes { start: maintenance_start, end: 30m, machines: ["n2"] }],
@@ -632,8 +477,7 @@ test "a machine that's down before its maintenance begins stays down"
   })
 }
 
-test "a running job with no limit holds its machine for 365 days from now"
-    with Peers = SmallCluster {} {
+test "a running job with no limit holds its machine for 365 days from now" with Peers = Cluster {} {
   with_servers(story: () => {
     Peers.running = [Runs { ran: 24h * each(400, 1), processors: 16, limit: each(none, 0s) }]
     expect printed_for("1:1G:10m 32:1G:10m") == Printed {
@@ -648,7 +492,7 @@ test "a running job with no limit holds its machine for 365 days from now"
 }
 
 test "a waiting job with no limit needs 365 days, so it starts after the maintenance"
-    with Peers = SmallCluster { maintenance: [Closes { start: 2h, end: 3h }] } {
+    with Peers = Cluster { maintenance: [Closes { start: 2h, end: 3h }] } {
   with_servers(story: () => {
     Peers.waiting = [Waits { processors: 32, limit: each(none, 0s) }]
     expect printed_for("1:1G:20m 1:1G:4h") == Printed {
@@ -663,7 +507,7 @@ test "a waiting job with no limit needs 365 days, so it starts after the mainten
 }
 
 test "an empty maintenance period from yesterday is ignored"
-    with Peers = SmallCluster {
+    with Peers = Cluster {
       waiting: [Waits { processors: 32, limit: 0s }],
       maintenance: [Closes { start: -24h, end: -24h }, Closes { start: 2h, end: 3h }],
     } {
@@ -677,7 +521,7 @@ test "an empty maintenance period from yesterday is ignored"
 }
 
 test "a past period changes nothing, and any other has to end after it starts"
-    with Peers = SmallCluster {} {
+    with Peers = Cluster {} {
   with_servers(story: () => {
     without = run_command("--lesson 90m 1:1G:20m")
     start = 1h * each(-2, -1, 1, 2)
@@ -695,10 +539,6 @@ test "a past period changes nothing, and any other has to end after it starts"
       expect run.stderr.contains("must end after it starts")
     }
   })
-}
-
-fn busy_for_two_hours() -> SmallCluster {
-  SmallCluster { running: [Runs { processors: 32, limit: 2h }] }
 }
 
 test "there's no forecast if the clock differs from a server's" with Peers = busy_for_two_hours() {
@@ -730,7 +570,7 @@ test "there's a forecast if the clocks are a minute apart, or there's no Date he
   })
 }
 
-test "a Date in UTC is checked like one in GMT" with Peers = SmallCluster {} {
+test "a Date in UTC is checked like one in GMT" with Peers = Cluster {} {
   with_servers(story: () => {
     Peers.zone = each("GMT", "UTC", "+0000", "-0000")
     printed = printed_for("1:1G:10m")
@@ -745,7 +585,7 @@ test "a Date in UTC is checked like one in GMT" with Peers = SmallCluster {} {
 }
 
 test "a reply that a cache has held isn't blamed on the clock"
-    with Peers = SmallCluster { queue_skew: -5m, machines_skew: -5m, age: "300" } {
+    with Peers = Cluster { queue_skew: -5m, machines_skew: -5m, age: "300" } {
   with_servers(story: () => {
     run = run_command("--lesson 90m 1:1G:10m")
     expect run.stdout == "" and run.exit_code == 3
@@ -754,7 +594,7 @@ test "a reply that a cache has held isn't blamed on the clock"
   })
 }
 
-test "an Age that doesn't explain the Date changes nothing" with Peers = SmallCluster {} {
+test "an Age that doesn't explain the Date changes nothing" with Peers = Cluster {} {
   with_servers(story: () => {
     (skew, age, exit_code) = each((-2h, "300", 3), (-5m, "soon", 3), (-1m, "60", 0))
     Peers.queue_skew = skew
@@ -777,7 +617,7 @@ test "a slow reading isn't taken for a wrong clock" with Peers = busy_for_two_ho
   })
 }
 
-test "there's no forecast from a reply that reports an error" with Peers = SmallCluster {} {
+test "there's no forecast from a reply that reports an error" with Peers = Cluster {} {
   with_servers(story: () => {
     (peer, path, body, what) = each(
       ("queue", "/jobs", `{"jobs": [], "errors": ["timeout"]}`, "waiting jobs"),
@@ -791,7 +631,7 @@ test "there's no forecast from a reply that reports an error" with Peers = Small
 }
 
 test "warnings, an empty list of errors and a 404's errors don't stop the forecast"
-    with Peers = SmallCluster {} {
+    with Peers = Cluster {} {
   with_servers(story: () => {
     (peer, behavior) = each(
       (
@@ -817,7 +657,7 @@ test "warnings, an empty list of errors and a 404's errors don't stop the foreca
 // ## Partitions and reservations
 
 test "a job in an unknown partition holds nothing, and is reported"
-    with Peers = SmallCluster {
+    with Peers = Cluster {
       nodes: [Node { name: "n1", partitions: ["batch"] }],
       waiting: [Waits { processors: 32, limit: 1h, partition: "old" }],
     } {
@@ -833,10 +673,6 @@ test "a job in an unknown partition holds nothing, and is reported"
   })
 }
 
-fn batch_and_gpu() -> List<Node> {
-  [Node { name: "n1", partitions: ["batch"] }, Node { name: "n2", partitions: ["gpu"] }]
-}
-
 fn expect_names_to_choose_from(arguments: Str, names: [Str]) {
   run = run_command("--lesson 90m {arguments}")
   expect run.stdout == "" and run.exit_code == 2
@@ -844,10 +680,7 @@ fn expect_names_to_choose_from(arguments: Str, names: [Str]) {
 }
 
 test "the class waits for its own partition, though another is idle"
-    with Peers = SmallCluster {
-      nodes: batch_and_gpu(),
-      running: [Runs { processors: 32, limit: 5h }],
-    } {
+    with Peers = Cluster { nodes: batch_and_gpu(), running: [Runs { processors: 32, limit: 5h }] } {
   with_servers(story: () => {
     summary: List<Text> = [first_line(up: 2, waiting: 0, ahead: 0), "The class may use 1 machine."]
     expect printed_for("--partition batch 1:1G:10m") == Printed {
@@ -864,7 +697,7 @@ test "the class waits for its own partition, though another is idle"
 }
 
 test "there's one queue for all of the partitions"
-    with Peers = SmallCluster {
+    with Peers = Cluster {
       nodes: [
         Node { name: "n1", partitions: ["batch", "short"] },
         Node { name: "n2", partitions: ["batch"] },
@@ -891,7 +724,7 @@ test "there's one queue for all of the partitions"
 }
 
 test "a partition whose machines are down is still a choice"
-    with Peers = SmallCluster {
+    with Peers = Cluster {
       nodes: [Node { name: "n1" }, Node { name: "n2", is_down: true, partitions: ["gpu"] }],
     } {
   with_servers(story: () => {
@@ -905,7 +738,7 @@ test "a partition whose machines are down is still a choice"
 }
 
 test "a wrong partition is answered with every name, however many there are"
-    with Peers = SmallCluster {} {
+    with Peers = Cluster {} {
   with_servers(story: () => {
     names = List.filled_by(2000, number => "partition-{number}")
     Peers.nodes = [Node { name: "n1", partitions: names }]
@@ -914,7 +747,7 @@ test "a wrong partition is answered with every name, however many there are"
 }
 
 test "a class with no reservation keeps out of someone else's"
-    with Peers = SmallCluster {
+    with Peers = Cluster {
       reservations: [Reserves { name: "physics", start: 25m, end: 3h, machines: ["n1"] }],
     } {
   with_servers(story: () => {
@@ -924,10 +757,6 @@ test "a class with no reservation keeps out of someone else's"
       exit_code: 1,
     }
   })
-}
-
-fn only_batch() -> SmallCluster {
-  SmallCluster { nodes: [Node { name: "n1", partitions: ["batch"] }] }
 }
 
 test "a 404 means that there are no reservations" with Peers = only_batch() {
@@ -980,7 +809,7 @@ test "a mistake in a reservation means no forecast" with Peers = only_batch() {
 }
 
 test "jobs with no place are counted apart from those that are too large"
-    with Peers = SmallCluster {
+    with Peers = Cluster {
       nodes: batch_and_gpu(),
       waiting: [
         Waits { machine_count: 2, processors: 32, limit: 1h, partition: "batch" },
@@ -1004,7 +833,7 @@ test "jobs with no place are counted apart from those that are too large"
 }
 
 test "the table says which exercises fit in the class's reservation"
-    with Peers = SmallCluster {
+    with Peers = Cluster {
       nodes: [Node { name: "n1" }, Node { name: "n2" }],
       running: [Runs { processors: 32, limit: 10h }],
       waiting: [Waits { processors: 32, limit: 2h }],
@@ -1027,7 +856,7 @@ test "the table says which exercises fit in the class's reservation"
 }
 
 test "the class shares its reservation with a waiting job, and keeps out of maintenance"
-    with Peers = SmallCluster {
+    with Peers = Cluster {
       running: [Runs { processors: 16, limit: 50m }],
       waiting: [Waits { processors: 16, limit: 30m, reservation: "class" }],
       maintenance: [Closes { start: 55m, end: 1h }],
@@ -1045,7 +874,7 @@ test "the class shares its reservation with a waiting job, and keeps out of main
 }
 
 test "the class may use the machines that are up, and that both options allow"
-    with Peers = SmallCluster {
+    with Peers = Cluster {
       nodes: batch_and_gpu() + [Node { name: "n3", is_down: true, partitions: ["batch"] }],
       reservations: [
         Reserves { start: -1h, end: 3h },
@@ -1079,7 +908,7 @@ test "a past reservation is ignored, and can't be chosen" with Peers = only_batc
 
 // The command's clock is a fraction of a second past the server's, so a reservation that has begun
 // has a little less than an hour left.
-test "a class may fill its reservation exactly, but not overrun it" with Peers = SmallCluster {} {
+test "a class may fill its reservation exactly, but not overrun it" with Peers = Cluster {} {
   with_servers(story: () => {
     set_peer("machines", :slow(300ms))
     (start, end, row) = each(
@@ -1097,9 +926,7 @@ test "a class may fill its reservation exactly, but not overrun it" with Peers =
 const unknown_jobs = "Jobs submitted between now and the lesson aren't known."
 
 test "a lesson may start as its reservation opens"
-    with Peers = SmallCluster {
-      reservations: [Reserves { start: 18h, end: 21h, machines: ["n1"] }],
-    } {
+    with Peers = Cluster { reservations: [Reserves { start: 18h, end: 21h, machines: ["n1"] }] } {
   with_servers(story: () => {
     expected = """
       1 machine up, 0 jobs waiting, 0 ahead of the class.
@@ -1138,7 +965,7 @@ test "the printed finishes and --lesson count from the lesson's start"
 }
 
 test "a later lesson may meet maintenance, and 0m is the same as no option"
-    with Peers = SmallCluster { maintenance: [Closes { start: 75m, end: 3h }] } {
+    with Peers = Cluster { maintenance: [Closes { start: 75m, end: 3h }] } {
   with_servers(story: () => {
     summary = first_line(up: 1, waiting: 0, ahead: 0)
     expect printed_for("--starts-in 1h 2:2G:10m") == Printed {
@@ -1155,7 +982,7 @@ test "a later lesson may meet maintenance, and 0m is the same as no option"
 }
 
 test "a job is counted as ahead though it will have ended by the lesson"
-    with Peers = SmallCluster {
+    with Peers = Cluster {
       running: [Runs { processors: 32, limit: 30m }],
       waiting: [Waits { processors: 32, limit: 20m }, Waits { processors: 32, limit: 1h }],
     } {
@@ -1170,7 +997,7 @@ test "a job is counted as ahead though it will have ended by the lesson"
 }
 
 test "a higher priority passes only the jobs that are still waiting when the lesson starts"
-    with Peers = SmallCluster {
+    with Peers = Cluster {
       running: [Runs { processors: 32, limit: 2h }],
       waiting: [Waits { processors: 32, limit: 10h }],
     } {
@@ -1192,9 +1019,7 @@ test "a higher priority passes only the jobs that are still waiting when the les
 }
 
 test "the class's reservation may end during the lesson, or before it"
-    with Peers = SmallCluster {
-      reservations: [Reserves { start: -10m, end: 65m, machines: ["n1"] }],
-    } {
+    with Peers = Cluster { reservations: [Reserves { start: -10m, end: 65m, machines: ["n1"] }] } {
   with_servers(story: () => {
     (delay, finishes) = each(("40m", "10m 20m -"), ("2h", "- - -"))
     expect printed_for("--reservation class --starts-in {delay} 4:8G:10m") == Printed {
@@ -1206,7 +1031,7 @@ test "the class's reservation may end during the lesson, or before it"
 }
 
 test "the lines above the table describe the cluster now, and not at the lesson"
-    with Peers = SmallCluster {
+    with Peers = Cluster {
       nodes: [Node { name: "n1", is_down: true, partitions: ["batch"] }],
       maintenance: [Closes { start: -1h, end: 2h }],
     } {
@@ -1236,7 +1061,7 @@ fn wait_for_next_second(lateness: Lateness) -> Moment {
 fn wait_for_any_part_of_a_second() -> Moment { wait_for_next_second(each(0, 500, 980)) }
 
 test "a waiting job takes a gap that it exactly fills, and none that's shorter"
-    with Peers = SmallCluster { running: [Runs { processors: 32, limit: 10m }] } {
+    with Peers = Cluster { running: [Runs { processors: 32, limit: 10m }] } {
   with_servers(story: () => {
     (limit, start, row, exit_code) = each(
       (2h, 130m, "1:1G:10m 12h10m 12h10m 12h10m ends after the lesson", 1),
@@ -1252,7 +1077,7 @@ test "a waiting job takes a gap that it exactly fills, and none that's shorter"
 }
 
 test "a waiting job takes a night between two reservations"
-    with Peers = SmallCluster { waiting: [Waits { processors: 32, limit: 16h }] } {
+    with Peers = Cluster { waiting: [Waits { processors: 32, limit: 16h }] } {
   with_servers(story: () => {
     Peers.reservations = List.filled_by(7, day => Reserves {
       name: "day-{day}",
@@ -1271,7 +1096,7 @@ test "a waiting job takes a night between two reservations"
 }
 
 test "the class may finish just as maintenance starts"
-    with Peers = SmallCluster {
+    with Peers = Cluster {
       running: [Runs { processors: 32, limit: 10m }],
       maintenance: [Closes { start: 70m, end: 12h }],
     } {
@@ -1285,8 +1110,8 @@ test "the class may finish just as maintenance starts"
   })
 }
 
-fn reserved_until_maintenance() -> SmallCluster {
-  SmallCluster {
+fn reserved_until_maintenance() -> Cluster {
+  Cluster {
     reservations: [Reserves { start: 1h, end: 150m, machines: ["n1"] }],
     maintenance: [Closes { start: 150m, end: 9h }],
   }
@@ -1322,7 +1147,7 @@ test "a waiting job may fill a reservation that maintenance follows, and leave t
 
 // The job before it ends 0.4 s after the reservation opens, so it would end 0.4 s into physics.
 test "a job doesn't overrun its own reservation into the next one"
-    with Peers = SmallCluster {
+    with Peers = Cluster {
       running: [Runs { ran: -900ms, processors: 32, limit: 1h }],
       reservations: [
         Reserves { start: 1h + 500ms, end: 150m + 500ms },
@@ -1345,8 +1170,8 @@ data Gap { opener: Opener, closer: Closer, is_reserved: Bool }
 
 // The machine is taken until `opens` and again from `closes`. The class may have it reserved for
 // that time, and for `lead` before it.
-fn Gap.cluster(self, opens: Duration, closes: Duration, lead: Duration = 0s) -> SmallCluster {
-  var cluster = SmallCluster {}
+fn Gap.cluster(self, opens: Duration, closes: Duration, lead: Duration = 0s) -> Cluster {
+  var cluster = Cluster {}
   match @opener {
     :job => cluster.running.push(Runs { ran: 1h - opens, processors: 32, limit: 1h })
     :maintenance => cluster.maintenance.push(Closes { start: -1h, end: opens })
@@ -1383,7 +1208,7 @@ test "with whole seconds, a job gets a gap exactly when it fits" (
   })
 }
 
-test "with fractions, a job never gets a gap that it would overrun" with Peers = SmallCluster {} {
+test "with fractions, a job never gets a gap that it would overrun" with Peers = Cluster {} {
   with_servers(story: () => {
     gap = Gap { opener: each(Opener.all), closer: each(Closer.all), is_reserved: each(true, false) }
     opens = 10m + each(0s, 1us, 500ms, 1s - 1us)
@@ -1424,57 +1249,48 @@ fn Traffic.ids(self, first: Int, calls: Int) -> List<Int> {
 // Only "a" has memory for the class. The jobs that were running from the start leave one of its
 // processors free, and all the others go to "b". New waiting jobs are behind the class, since
 // they have a lower priority and are too wide to start.
-shared type BusyCluster { waiting: Traffic, running: Traffic, calls: Map<Text, Int> = Map() }
+shared type GrowingQueue { waiting: Traffic, running: Traffic, calls: Map<Text, Int> = Map() }
 
-BusyCluster is Peers {
+GrowingQueue is Peers {
   fn respond(edit self, request: PeerRequest) -> FakeResponse {
-    match (request.peer, request.route) {
-      ("queue", ["GET", "jobs"]) => @job_page(request)
-      ("machines", ["GET", "maintenance"]) => FakeResponse { body: `{"maintenance": []}` }
-      ("machines", ["GET", "machines"]) => {
-        machines = [
-          ListedMachine { name: "b", processors: 10_000, memory_mb: 0 },
-          ListedMachine { name: "a", processors: u32(@running.steps.size + 1), memory_mb: 65536 },
-        ]
-        FakeResponse { body: "\{\"machines\": {json.encode(machines)}\}" }
-      }
-      else => FakeResponse { status: 404 }
+    if request.query.get("state") is some(state) {
+      // No list here needs 200 calls, so a reading that would never end is refused there.
+      @calls.increment(state)
+      if @calls[state] > 200 { return FakeResponse { status: 403 } }
     }
+
+    traffic = if request.query.get("state") == "running" { @running } else { @waiting }
+    @cluster_now(traffic.page_size).reply_to(request)
   }
 }
 
-// No list here needs 200 calls, so a reading that would never end is refused there.
-fn BusyCluster.job_page(edit self, request: PeerRequest) -> FakeResponse {
-  state = request.query["state"]
-  @calls.increment(state)
-  if @calls[state] > 200 { return FakeResponse { status: 403 } }
-
-  is_running = state == "running"
-  traffic = if is_running { @running } else { @waiting }
-  after = request.query.get("after")?.to_int() else 0
-  var jobs = List<Text>()
-  for at, id in traffic.ids(if is_running { 0 } else { 1 << 48 }, @calls[state]) {
-    if id <= after or jobs.size == traffic.page_size { continue }
-
-    is_new = at >= traffic.steps.size
-    jobs.push(
-      if is_running {
-        json.encode(RunningJob {
-          ..running_job(id, [if is_new { "b" } else { "a" }]),
-          started: request.at,
-          processors: 1,
-          memory_mb: 0,
-          time_limit_seconds: 86_400,
-        })
-      } else if is_new {
-        json.encode(WaitingJob { ..waiting_job(id, priority: 0), machine_count: 3 })
-      } else {
-        json.encode(WaitingJob { ..waiting_job(id, priority: 2), memory_mb: 0 })
-      }
-    )
+fn GrowingQueue.cluster_now(self, page_size: Size) -> Cluster {
+  var cluster = Cluster {
+    nodes: [
+      Node { name: "b", processors: 10_000, memory_mb: 0 },
+      Node { name: "a", processors: @running.steps.size + 1 },
+    ],
+    page_size,
   }
 
-  FakeResponse { body: "\{\"jobs\": [{jobs.join(", ")}]\}" }
+  for at, id in @running.ids(0, @calls.get("running") else 0) {
+    on = if at < @running.steps.size { "a" } else { "b" }
+    cluster.running.push(Runs { id, on, processors: 1, memory_mb: 0, limit: 24h })
+  }
+
+  for at, id in @waiting.ids(1 << 48, @calls.get("waiting") else 0) {
+    (priority, machine_count) = if at < @waiting.steps.size { (2, 1) } else { (0, 3) }
+    cluster.waiting.push(Waits {
+      id,
+      priority,
+      machine_count,
+      processors: 2,
+      memory_mb: 0,
+      limit: 10m,
+    })
+  }
+
+  cluster
 }
 
 // If a running job were missed, the two students could run side by side.
@@ -1488,7 +1304,7 @@ fn expect_whole_forecast(waiting: Traffic) {
 const two_per_call = Traffic { steps: [1, 1, 1], per_call: 2 }
 
 test "there's a forecast though jobs are submitted during every call"
-    with Peers = BusyCluster {
+    with Peers = GrowingQueue {
       waiting: two_per_call,
       running: Traffic { steps: [1], per_call: 0 },
     } {
@@ -1496,7 +1312,7 @@ test "there's a forecast though jobs are submitted during every call"
 }
 
 test "every job that was there is read, however the lists grow" (waiting: Traffic, running: Traffic)
-    with Peers = BusyCluster { waiting, running } {
+    with Peers = GrowingQueue { waiting, running } {
   with_servers(story: () => expect_whole_forecast(waiting))
 }
 
