@@ -1,26 +1,23 @@
-// These tests run the real main against fakes of the two servers. Each begins on 2027-03-01 at
-// 09:00 UTC.
+// These tests run the real main against fakes of the two servers. The rest are in command/, by
+// topic.
 import json
 import server/scenarios {
   Behavior, CommandResult, FakeResponse, PeerRequest, Peers, checkpoint, peer_address, run_command,
   set_peer, set_peer_behavior,
 }
-import tasks
 import ./builders { running_job }
 import ./command/fake_cluster {
   Closes, Cluster, Node, Reserves, Runs, Waits, batch_and_gpu, busy_for_two_hours, only_batch,
   three_jobs,
+}
+import ./command/harness {
+  Printed, first_line, printed_for, refusal_for, unknown_jobs, wait_for_next_second, with_servers,
 }
 import ./model { Class, Delay, Lateness, Wish, World }
 
 with scenarios
 
 with Peers = three_jobs()
-
-fn with_servers(more_settings: [Str] = [], story: fn()) {
-  urls: [Str] = ["QUEUE_URL={peer_address("queue")}", "MACHINES_URL={peer_address("machines")}"]
-  scenarios.run(main, autostart: false, settings: urls + more_settings, story)
-}
 
 // Job 2 has "b" until 30m, and job 3 has "a" from 20m to 50m.
 test "the command prints the first, middle and last finish for each size" {
@@ -139,9 +136,9 @@ test "a list that's null is refused, with no advice for a programmer" with Peers
   with_servers(story: () => {
     list = each("reservations", "machines")
     set_peer_behavior("machines", Behavior { path: "/{list}", body: "\{\"{list}\": null\}" })
-    run = run_command("--lesson 90m 1:1G:10m")
-    expect run.exit_code == 3 and run.stdout == "" and run.stderr.contains("can't read the {list}")
-    for advice in ["default", "= []"] { expect not run.stderr.contains(advice) }
+    refusal = refusal_for("1:1G:10m")
+    expect refusal.contains("can't read the {list}")
+    for advice in ["default", "= []"] { expect not refusal.contains(advice) }
   })
 }
 
@@ -175,9 +172,9 @@ test "no refusal of a reply has advice for a programmer" with Peers = Cluster {}
         },
       ),
     )
-    run = run_command("--lesson 90m 1:1G:10m")
-    expect run.exit_code == 3 and run.stdout == "" and run.stderr.contains("can't read the ")
-    expect_no_code(run.stderr)
+    refusal = refusal_for("1:1G:10m")
+    expect refusal.contains("can't read the ")
+    expect_no_code(refusal)
   })
 }
 
@@ -369,24 +366,6 @@ test "waiting jobs that can never run are reported" {
 
 // ## Small clusters that each test describes
 
-fn first_line(up: Int, waiting: Int, ahead: Int) -> Text {
-  machines = if up == 1 { "machine" } else { "machines" }
-  jobs = if waiting == 1 { "job" } else { "jobs" }
-  "{up} {machines} up, {waiting} {jobs} waiting, {ahead} ahead of the class."
-}
-
-// `summary` is the lines about the cluster, and `rows` have single spaces between their cells.
-data Printed { summary: List<Text>, rows: List<Text>, exit_code: Int }
-
-fn printed_for(arguments: Str) -> Printed {
-  run = run_command("--lesson 90m {arguments}")
-  expect run.stderr == ""
-
-  lines = run.stdout.lines().map(line => line.words().list().join(" "))
-  blank = lines.find("") else panic("a blank line comes before the table")
-  Printed { summary: lines[..blank - 1], rows: lines[blank + 2..], exit_code: run.exit_code }
-}
-
 test "the class doesn't take a machine from a job that's just starting"
     with Peers = Cluster { waiting: [Waits { processors: 32, limit: 10h }] } {
   with_servers(story: () => {
@@ -549,9 +528,8 @@ test "there's no forecast if the clock differs from a server's" with Peers = bus
     )
     Peers.queue_skew = queue_skew
     Peers.machines_skew = machines_skew
-    run = run_command("--lesson 90m 1:1G:20m")
-    expect run.stdout == "" and run.exit_code == 3
-    expect run.stderr.ends_with(": {message}\n")
+    refusal = refusal_for("1:1G:20m")
+    expect refusal.ends_with(": {message}\n")
   })
 }
 
@@ -578,19 +556,17 @@ test "a Date in UTC is checked like one in GMT" with Peers = Cluster {} {
 
     Peers.queue_skew = -2h
     Peers.machines_skew = -2h
-    run = run_command("--lesson 90m 1:1G:10m")
-    expect run.stdout == "" and run.exit_code == 3
-    expect run.stderr.contains("clock differs") and run.stderr.contains("by about 120 minutes")
+    refusal = refusal_for("1:1G:10m")
+    expect refusal.contains("clock differs") and refusal.contains("by about 120 minutes")
   })
 }
 
 test "a reply that a cache has held isn't blamed on the clock"
     with Peers = Cluster { queue_skew: -5m, machines_skew: -5m, age: "300" } {
   with_servers(story: () => {
-    run = run_command("--lesson 90m 1:1G:10m")
-    expect run.stdout == "" and run.exit_code == 3
-    expect run.stderr.contains("cache") and run.stderr.contains("about 5 minutes")
-    expect not run.stderr.contains("clock")
+    refusal = refusal_for("1:1G:10m")
+    expect refusal.contains("cache") and refusal.contains("about 5 minutes")
+    expect not refusal.contains("clock")
   })
 }
 
@@ -624,9 +600,8 @@ test "there's no forecast from a reply that reports an error" with Peers = Clust
       ("machines", "/maintenance", `{"maintenance": [], "errors": [{"code": 7}]}`, "maintenance"),
     )
     set_peer_behavior(peer, Behavior { path, body })
-    run = run_command("--lesson 90m 1:1G:10m")
-    expect run.stdout == "" and run.exit_code == 3
-    expect run.stderr.contains(what) and run.stderr.contains("reported an error")
+    refusal = refusal_for("1:1G:10m")
+    expect refusal.contains(what) and refusal.contains("reported an error")
   })
 }
 
@@ -674,9 +649,8 @@ test "a job in an unknown partition holds nothing, and is reported"
 }
 
 fn expect_names_to_choose_from(arguments: Str, names: [Str]) {
-  run = run_command("--lesson 90m {arguments}")
-  expect run.stdout == "" and run.exit_code == 2
-  for name in names { expect run.stderr.contains("\"{name}\"") }
+  refusal = refusal_for(arguments, exit_code: 2)
+  for name in names { expect refusal.contains("\"{name}\"") }
 }
 
 test "the class waits for its own partition, though another is idle"
@@ -785,9 +759,8 @@ test "there's no forecast if the reservations fail with anything but a 404"
         Behavior { path, delay: 5m },
       ),
     )
-    run = run_command("--lesson 90m 1:1G:10m")
-    expect run.exit_code == 3 and run.stdout == ""
-    expect run.stderr.contains("classjobs: can't read the reservations: ")
+    refusal = refusal_for("1:1G:10m")
+    expect refusal.contains("classjobs: can't read the reservations: ")
   })
 }
 
@@ -923,8 +896,6 @@ test "a class may fill its reservation exactly, but not overrun it" with Peers =
 
 // ## A lesson that starts later
 
-const unknown_jobs = "Jobs submitted between now and the lesson aren't known."
-
 test "a lesson may start as its reservation opens"
     with Peers = Cluster { reservations: [Reserves { start: 18h, end: 21h, machines: ["n1"] }] } {
   with_servers(story: () => {
@@ -1050,13 +1021,6 @@ test "the lines above the table describe the cluster now, and not at the lesson"
 }
 
 // ## Jobs that fit exactly
-
-// Waits until it's this many milliseconds into the next second, and returns that second.
-fn wait_for_next_second(lateness: Lateness) -> Moment {
-  second = Clock.now().round_down(1s) + 1s
-  _ = tasks.sleep(second + 1ms * lateness - Clock.now())
-  second
-}
 
 fn wait_for_any_part_of_a_second() -> Moment { wait_for_next_second(each(0, 500, 980)) }
 
