@@ -2,13 +2,13 @@
 // topic.
 import server/scenarios {
   Behavior, CommandResult, FakeResponse, PeerRequest, Peers, run_command, set_peer_behavior,
+  start_command,
 }
-import ./command/fake_cluster { Node, three_jobs }
+import ./command/fake_cluster { Cluster, Node, three_jobs }
 import ./command/harness { first_line, unknown_jobs, wait_for_next_second, with_servers }
 import ./model { Class, Delay, Wish, World }
 
 with scenarios
-
 with Peers = three_jobs()
 
 // Job 2 has "b" until 30m, and job 3 has "a" from 20m to 50m.
@@ -36,7 +36,15 @@ test "the command exits with 1 if the last finish is after the lesson" {
   })
 }
 
-// ## A cluster that changes, and servers that fail
+// test/run.py tries a full disk too.
+test "the command exits with 3 if a recommendation can't be printed" with Peers = Cluster {} {
+  with_servers(story: () => {
+    command = start_command("--lesson 90m 1:1G:10m")
+    command.close_output()
+    expect command.wait_for_exit(1m) == 3
+    expect command.stderr().contains("the forecast wasn't printed")
+  })
+}
 
 test "the largest numbers and the farthest dates give a forecast" {
   with_servers(story: () => {

@@ -2,6 +2,7 @@
 """Runs the built program over real sockets, on the demo's cluster and on large ones."""
 import os
 import pathlib
+import subprocess
 import sys
 
 sys.dont_write_bytecode = True
@@ -60,3 +61,11 @@ assert lines[:2] == [
     "Jobs submitted between now and the lesson aren't known.",
 ], lines
 assert verdicts(lines) == ["ends after the lesson"] * 3 + expected[3:], lines
+
+# The exercise would be recommended, but the disk is full.
+if os.path.exists("/dev/full"):
+    command = [os.environ["PROGRAM"], "--lesson", "90m", "1:1G:5m"]
+    with open("/dev/full", "w") as full:
+        options = {"stdout": full, "stderr": subprocess.PIPE, "text": True, "timeout": 300}
+        run = run_against(make_cluster(40, 300), command, **options)
+    assert run.returncode == 3 and "the forecast wasn't printed" in run.stderr, run

@@ -1,7 +1,9 @@
-// Servers whose Date headers don't agree with this computer's clock.
+// The servers' clocks and time zones, and replies that a cache has held.
 import server/scenarios { Peers, run_command, set_peer }
-import ./fake_cluster { Cluster, busy_for_two_hours }
-import ./harness { Printed, first_line, printed_for, refusal_for, with_servers }
+import ./fake_cluster { Closes, Cluster, Offset, Runs, busy_for_two_hours }
+import ./harness {
+  Printed, first_line, printed_for, refusal_for, wait_for_next_second, with_servers,
+}
 
 with scenarios
 with Peers = Cluster {}
@@ -47,6 +49,14 @@ test "a Date in UTC is checked like one in GMT" {
   })
 }
 
+test "a Date in any zone but UTC can't be read, so the clock is trusted"
+    with Peers = Cluster { queue_skew: -2h, machines_skew: -2h, zone: "+0100" } {
+  with_servers(story: () => {
+    printed = printed_for("1:1G:10m")
+    expect printed.rows == ["1:1G:10m 10m 10m 10m recommended"] and printed.exit_code == 0
+  })
+}
+
 test "a reply that a cache has held isn't blamed on the clock"
     with Peers = Cluster { queue_skew: -5m, machines_skew: -5m, age: "300" } {
   with_servers(story: () => {
@@ -76,5 +86,19 @@ test "a slow reading isn't taken for a wrong clock" with Peers = busy_for_two_ho
   with_servers(story: () => {
     for peer in ["queue", "machines"] { set_peer(peer, :slow(29s)) }
     expect printed_for("1:1G:20m").exit_code == 1
+  })
+}
+
+test "the times in a list may have any offset from UTC"
+    with Peers = Cluster {
+      running: [Runs { ran: 30m, processors: 32, limit: 1h }],
+      maintenance: [Closes { start: 35m, end: 2h }],
+    } {
+  with_servers(story: () => {
+    Peers.offset = each(Offset.all)
+    Peers.origin = wait_for_next_second(0) + 1s
+    printed = printed_for("1:1G:10m")
+    expect printed.rows == ["1:1G:10m 2h10m 2h10m 2h10m ends after the lesson"]
+    expect printed.exit_code == 1
   })
 }

@@ -43,6 +43,13 @@ pub data Reserves {
   machines: List<Text> = [],
 }
 
+pub table Offset | written: Str | from_utc: Duration {
+  utc            | "Z"          | 0s
+  zero           | "+00:00"     | 0s
+  east           | "+05:30"     | 330m
+  west           | "-08:00"     | -8h
+}
+
 // Times count from `origin`, or else from each call. A server's skew is how far its clock is ahead
 // of the command's.
 pub shared data Cluster {
@@ -52,6 +59,7 @@ pub shared data Cluster {
   maintenance: List<Closes> = [],
   reservations: List<Reserves> = [],
   origin: Moment? = none,
+  offset: Offset = :utc,
   page_size: Size = 100,
   lists_reservations: Bool = true,
   queue_skew: Duration = 0s,
@@ -67,13 +75,13 @@ pub Cluster is Peers {
 
 pub fn Cluster.reply_to(self, request: PeerRequest) -> FakeResponse {
   clock = request.at + if request.peer == "queue" { @queue_skew } else { @machines_skew }
-  at = @origin else clock
+  times = Times { origin: @origin else clock, offset: @offset }
   items = match (request.peer, request.route) {
-    ("queue", ["GET", "jobs"]) => @job_page(request.query, at)
+    ("queue", ["GET", "jobs"]) => @job_page(request.query, times)
     ("machines", ["GET", "machines"]) => @nodes.map(node => node.json())
-    ("machines", ["GET", "maintenance"]) => @maintenance.map(period => period.json(at))
+    ("machines", ["GET", "maintenance"]) => @maintenance.map(period => period.json(times))
     ("machines", ["GET", "reservations"]) if @lists_reservations =>
-      @reservations.map(period => period.json(at))
+      @reservations.map(period => period.json(times))
     else => return FakeResponse { status: 404 }
   }
 
@@ -86,22 +94,28 @@ pub fn Cluster.reply_to(self, request: PeerRequest) -> FakeResponse {
   FakeResponse { headers, body: "\{\"{request.route[1]}\": [{items.join(", ")}]\}" }
 }
 
-fn Cluster.job_page(self, query: Map<Text, Text>, at: Moment) -> List<Text> {
+fn Cluster.job_page(self, query: Map<Text, Text>, times: Times) -> List<Text> {
   after = query.get("after")?.to_int() else 0
   var jobs = List<Text>()
   if query["state"] == "running" {
     for index, job in @running {
       id = job.id else (1 + index)
-      if id > after and jobs.size < @page_size { jobs.push(job.json(id, at)) }
+      if id > after and jobs.size < @page_size { jobs.push(job.json(id, times)) }
     }
   } else {
     for index, job in @waiting {
       id = job.id else (1 + @running.size + index)
-      if id > after and jobs.size < @page_size { jobs.push(job.json(id, at)) }
+      if id > after and jobs.size < @page_size { jobs.push(job.json(id, times)) }
     }
   }
 
   jobs
+}
+
+data Times { origin: Moment, offset: Offset }
+
+fn Times.at(self, since_origin: Duration) -> Text {
+  time.format(@origin + since_origin + @offset.from_utc).replace("Z", @offset.written)
 }
 
 fn Node.json(self) -> Text {
@@ -111,30 +125,33 @@ fn Node.json(self) -> Text {
     """
 }
 
-fn Waits.json(self, id: Int, at: Moment) -> Text {
+fn Waits.json(self, id: Int, times: Times) -> Text {
   """
-    \{"id": {id}, "priority": {@priority}, "submitted": "{at}", "machine_count": {@machine_count},
-    "partition": "{@partition}", "reservation": "{@reservation}", "processors": {@processors},
-    "memory_mb": {@memory_mb}, "time_limit_seconds": {json.encode(@limit?.seconds())}\}
+    \{"id": {id}, "priority": {@priority}, "submitted": "{times.at(0s)}",
+    "machine_count": {@machine_count}, "processors": {@processors}, "memory_mb": {@memory_mb},
+    "partition": "{@partition}", "reservation": "{@reservation}",
+    "time_limit_seconds": {json.encode(@limit?.seconds())}\}
     """
 }
 
-fn Runs.json(self, id: Int, at: Moment) -> Text {
+fn Runs.json(self, id: Int, times: Times) -> Text {
   """
-    \{"id": {id}, "started": "{at - @ran}", "machines": ["{@on}"], "processors": {@processors},
-    "memory_mb": {@memory_mb}, "time_limit_seconds": {json.encode(@limit?.seconds())}\}
+    \{"id": {id}, "started": "{times.at(-@ran)}", "machines": ["{@on}"],
+    "processors": {@processors}, "memory_mb": {@memory_mb},
+    "time_limit_seconds": {json.encode(@limit?.seconds())}\}
     """
 }
 
-fn Closes.json(self, at: Moment) -> Text {
+fn Closes.json(self, times: Times) -> Text {
   """
-    \{"start": "{at + @start}", "end": "{at + @end}", "machines": {json.encode(@machines)}\}
+    \{"start": "{times.at(@start)}", "end": "{times.at(@end)}",
+    "machines": {json.encode(@machines)}\}
     """
 }
 
-fn Reserves.json(self, at: Moment) -> Text {
+fn Reserves.json(self, times: Times) -> Text {
   """
-    \{"name": "{@name}", "start": "{at + @start}", "end": "{at + @end}",
+    \{"name": "{@name}", "start": "{times.at(@start)}", "end": "{times.at(@end)}",
     "machines": {json.encode(@machines)}\}
     """
 }

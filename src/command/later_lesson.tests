@@ -129,3 +129,12 @@ test "the lines above the table describe the cluster now, and not at the lesson"
     }
   })
 }
+
+test "--starts-in may be in seconds that come to whole minutes" {
+  with_servers(story: () => {
+    run = run_command("--lesson 90m --starts-in 120s 1:1G:10m")
+    expect run == run_command("--lesson 90m --starts-in 2m 1:1G:10m")
+    expect run.exit_code == 0 and run.stdout.contains("that starts in 2m:\n")
+    expect run.stdout.ends_with("1:1G:10m    10m     10m   10m  recommended\n")
+  })
+}

@@ -1,12 +1,44 @@
 // How the command reads servers that are slow or fail, and a queue that changes meanwhile.
-import server/scenarios { FakeResponse, PeerRequest, Peers, checkpoint, run_command, set_peer }
+import server/scenarios {
+  Behavior, FakeResponse, PeerRequest, Peers, checkpoint, peer_address, run_command, set_peer,
+  set_peer_behavior,
+}
 import ./fake_cluster { Closes, Cluster, Node, Runs, Waits, three_jobs }
-import ./harness { with_servers }
+import ./harness { printed_for, refusal_for, with_servers }
 
 with scenarios
 with Peers = three_jobs()
 
 // ## The calls
+
+// Both servers are two levels down in their sites.
+shared type NestedServers {}
+
+NestedServers is Peers {
+  fn respond(edit self, request: PeerRequest) -> FakeResponse {
+    Cluster {}.reply_to(PeerRequest { ..request, route: request.route[..1] + request.route[3..] })
+  }
+}
+
+test "a server's address may have a path, with or without a slash at its end"
+    with Peers = NestedServers {} {
+  urls: [Str] = [
+    "QUEUE_URL={peer_address("queue")}/api/v1",
+    "MACHINES_URL={peer_address("machines")}/api/v2/",
+  ]
+  with_servers(urls, () => {
+    since = checkpoint()
+    printed = printed_for("1:1G:10m")
+    expect printed.rows == ["1:1G:10m 10m 10m 10m recommended"] and printed.exit_code == 0
+    expect since.outgoing_calls("GET").map(call => Text(call.text.words().list()[1])) == [
+      "/api/v1/jobs?state=waiting",
+      "/api/v1/jobs?state=running",
+      "/api/v2/maintenance",
+      "/api/v2/reservations",
+      "/api/v2/machines",
+    ]
+  })
+}
 
 test "each token goes only to its own server" {
   with_servers(["QUEUE_TOKEN=queue-placeholder", "MACHINES_TOKEN=machines-placeholder"], () => {
@@ -31,6 +63,19 @@ test "a server that keeps failing is tried three times" {
     since = checkpoint()
     expect run_command("--lesson 1h 1:1G:10m").exit_code == 3
     expect since.outgoing_calls("GET /jobs").size == 3
+  })
+}
+
+test "a server that asks for a wait of ten minutes isn't tried again" {
+  with_servers(story: () => {
+    set_peer_behavior("queue", Behavior {
+      response: :status(503),
+      headers: [("Retry-After", "600")],
+    })
+
+    since = checkpoint()
+    expect refusal_for("1:1G:10m").contains("can't read the waiting jobs")
+    expect since.outgoing_calls("GET").size == 1
   })
 }
 

@@ -3,6 +3,7 @@ import json
 import server/scenarios {
   Behavior, CommandResult, Peers, checkpoint, peer_address, run_command, set_peer_behavior,
 }
+import time
 import ../builders { running_job }
 import ../main
 import ./fake_cluster { Cluster, Reserves, only_batch, three_jobs }
@@ -146,6 +147,22 @@ test "there's no forecast from a reply that reports an error" {
     set_peer_behavior(peer, Behavior { path, body })
     refusal = refusal_for("1:1G:10m")
     expect refusal.contains(what) and refusal.contains("reported an error")
+  })
+}
+
+test "a reply that reports an error isn't asked for again, and a wrong Date is blamed first" {
+  with_servers(story: () => {
+    skew = each(0s, -2h)
+    set_peer_behavior("queue", Behavior {
+      body: `{"jobs": [], "errors": ["timeout"]}`,
+      headers: [("Date", time.format_http(Clock.now() + skew))],
+    })
+
+    since = checkpoint()
+    refusal = refusal_for("1:1G:10m")
+    expect refusal.contains("reported an error") == (skew == 0s)
+    expect refusal.contains("by about 120 minutes") == (skew == -2h)
+    expect since.outgoing_calls("GET").size == 1
   })
 }
 

@@ -104,6 +104,14 @@ test "a past reservation is ignored, and can't be chosen" with Peers = only_batc
   })
 }
 
+test "an empty --reservation is looked up like any other name"
+    with Peers = Cluster { reservations: [Reserves { start: -10m, end: 2h }] } {
+  with_servers(story: () => {
+    expect refusal_for("--reservation= 1:1G:10m", exit_code: 2)
+      == "classjobs: the reservation \"\" isn't listed, or is past. Partitions: none. Reservations: \"class\".\n"
+  })
+}
+
 // The command's clock is a fraction of a second past the server's, so a reservation that has begun
 // has a little less than an hour left.
 test "a class may fill its reservation exactly, but not overrun it" {
