@@ -4,12 +4,47 @@ import ./builders { machine, running_job, waiting_job }
 fn page<T: Json + Copy + Owned>(jobs: [T]) -> Text { json.encode(JobPage<T> { jobs }) }
 
 const no_jobs = `{"jobs": []}`
-const no_maintenance = `{"maintenance": []}`
-const no_reservations = `{"reservations": []}`
 const one_machine = `{"machines": [{"name": "a", "processors": 4, "memory_mb": 100, "rack": 3}]}`
 
-fn replying(bodies: [Text]) -> web.FakeHttp {
-  web.FakeHttp { replies: bodies.map(body => web.reply(200, body)) }
+// What the servers send in one reading. A list of jobs has a body for each call, in order.
+data Reading {
+  waiting: List<Text> = [no_jobs],
+  running: List<Text> = [no_jobs],
+  maintenance: Text = `{"maintenance": []}`,
+  reservations: Text = `{"reservations": []}`,
+  machines: Text = one_machine,
+}
+
+// `list` and `server` are as a refusal would name them.
+data Reply {
+  list: Text,
+  server: Text,
+  body: Text,
+  status: u16 = 200,
+  date: Text? = none,
+  age: Text? = none,
+}
+
+fn Reading.replies(self) -> List<Reply> {
+  @waiting.map(body => Reply { list: "waiting jobs", server: "queue", body })
+    + @running.map(body => Reply { list: "running jobs", server: "queue", body })
+    + [
+      Reply { list: "maintenance periods", server: "machine", body: @maintenance },
+      Reply { list: "reservations", server: "machine", body: @reservations },
+      Reply { list: "machines", server: "machine", body: @machines },
+    ]
+}
+
+fn replying(replies: [Reply]) -> web.FakeHttp {
+  var http = web.FakeHttp {}
+  for reply in replies {
+    var headers = List<(Str, Str)>()
+    if reply.date is some(date) { headers.push(("Date", date)) }
+    if reply.age is some(age) { headers.push(("Age", age)) }
+    http.replies.push(web.reply(reply.status, reply.body, headers))
+  }
+
+  http
 }
 
 fn read_from(edit http: web.FakeHttp) -> Snapshot {
@@ -17,23 +52,27 @@ fn read_from(edit http: web.FakeHttp) -> Snapshot {
   with Http = edit http { servers.read_cluster() }
 }
 
-fn failure_of(bodies: [Text]) -> Text {
-  var http = replying(bodies)
-  _ = read_from(edit http) catch e { return "{e}" }
+fn snapshot_of(replies: [Reply]) -> Snapshot {
+  var http = replying(replies)
+  read_from(edit http)
+}
+
+fn failure_of(replies: [Reply]) -> Text {
+  _ = snapshot_of(replies) catch e { return "{e}" }
   "it was read"
 }
 
+fn Reading.snapshot(self) -> Snapshot { snapshot_of(@replies()) }
+
+fn Reading.failure(self) -> Text { failure_of(@replies()) }
+
 test "every page is read, with the waiting jobs first" {
-  var http = replying([
-    page([waiting_job(1), waiting_job(4)]),
-    page([waiting_job(9)]),
-    no_jobs,
-    page([running_job(4)]),
-    no_jobs,
-    no_maintenance,
-    no_reservations,
-    one_machine,
-  ])
+  reading = Reading {
+    waiting: [page([waiting_job(1), waiting_job(4)]), page([waiting_job(9)]), no_jobs],
+    running: [page([running_job(4)]), no_jobs],
+  }
+
+  var http = replying(reading.replies())
   cluster = read_from(edit http)
   expect cluster.waiting.size == 2 and cluster.machines[0].running.size == 1
   expect http.sent.map(request => "{request.url}") == [
@@ -51,8 +90,7 @@ test "every page is read, with the waiting jobs first" {
 test "a list is read as far as an id that had no job after it" {
   pages = [1, 2, 3, 4, 5].map(id => page([waiting_job(id)]))
   rest = [page([waiting_job(6)]), page([waiting_job(7)])]
-  var http =
-    replying(pages + [no_jobs] + rest + [no_jobs, no_maintenance, no_reservations, one_machine])
+  var http = replying(Reading { waiting: pages + [no_jobs] + rest }.replies())
   expect read_from(edit http).waiting.size == 7
   expect http.sent[4..9].map(request => "{request.url}") == [
     "https://queue.example/jobs?state=waiting&after=4",
@@ -65,26 +103,21 @@ test "a list is read as far as an id that had no job after it" {
 
 test "nothing is asked for beyond the largest id" {
   pages = [1, 2, 3, 4, Int.max_value()].map(id => page([waiting_job(id)]))
-  var http = replying(pages + [no_jobs, no_jobs, no_maintenance, no_reservations, one_machine])
-  expect read_from(edit http).waiting.size == 5
+  expect Reading { waiting: pages + [no_jobs] }.snapshot().waiting.size == 5
 }
 
 // A server may send all of its jobs at once, each with fields such as its script.
 test "a long reply is read, whichever list it holds" {
-  bodies: List<Text> = [
-    page([waiting_job(1)]),
-    no_jobs,
-    page([running_job(2)]),
-    no_jobs,
-    no_maintenance,
-    no_reservations,
-    one_machine,
-  ]
-  at = each(0, 2, 4, 5, 6)
-  var padded = copy bodies
-  padded[at] = "\{\"more\": \"{"x".repeat(20 << 20)}\", {bodies[at][1..]}"
-  var plain = replying(bodies), long = replying(padded)
-  expect read_from(edit long) == read_from(edit plain)
+  reading = Reading {
+    waiting: [page([waiting_job(1)]), no_jobs],
+    running: [page([running_job(2)]), no_jobs],
+  }
+
+  list = each("waiting jobs", "running jobs", "maintenance periods", "reservations", "machines")
+  var replies = reading.replies()
+  edit long = replies.first_where(reply => reply.list == list) else panic("every list has a reply")
+  long.body = "\{\"more\": \"{"x".repeat(20 << 20)}\", {long.body[1..]}"
+  expect snapshot_of(replies) == reading.snapshot()
 }
 
 test "a machine is up unless the server says that it's down" {
@@ -95,8 +128,7 @@ test "a machine is up unless the server says that it's down" {
       {"name": "c", "processors": 3, "memory_mb": 100}
     ]}
     `
-  var http = replying([no_jobs, no_jobs, no_maintenance, no_reservations, machines])
-  expect read_from(edit http).machines == [machine(1), machine(3)]
+  expect Reading { machines }.snapshot().machines == [machine(1), machine(3)]
 }
 
 test "a partition that's missing, null or empty is none" {
@@ -108,8 +140,7 @@ test "a partition that's missing, null or empty is none" {
   )
   waiting = page([waiting_job(1)]).replace(`"id"`, "{one}\"id\"")
   machines = one_machine.replace(`"name"`, "{several}\"name\"")
-  var http = replying([waiting, no_jobs, no_jobs, no_maintenance, no_reservations, machines])
-  cluster = read_from(edit http)
+  cluster = Reading { waiting: [waiting, no_jobs], machines }.snapshot()
   partitions: List<Text> = if name == "" { [] } else { [name] }
   expect cluster.machines[0].partitions == partitions
   expect cluster.waiting[0].job.scope.partition == partitions.first()
@@ -118,63 +149,53 @@ test "a partition that's missing, null or empty is none" {
 test "a job's reservation that's missing, null or empty is none" {
   field = each("", `"reservation": null,`, `"reservation": "",`, `"reservation": "class",`)
   waiting = page([waiting_job(1)]).replace(`"id"`, "{field}\"id\"")
-  var http = replying([waiting, no_jobs, no_jobs, no_maintenance, no_reservations, one_machine])
+  cluster = Reading { waiting: [waiting, no_jobs] }.snapshot()
   expected: Text? = if field.contains("class") { "class" } else { none }
-  expect read_from(edit http).waiting[0].job.scope.reservation == expected
+  expect cluster.waiting[0].job.scope.reservation == expected
 }
 
 test "a state that's neither true nor false isn't taken for up" {
   state = each(`"true"`, `"drained"`, "1")
   machines = one_machine.replace(`"rack": 3`, "\"down\": {state}")
-  expect failure_of([no_jobs, no_jobs, no_maintenance, no_reservations, machines])
-    .contains("machines[0].down")
+  expect Reading { machines }.failure().contains("machines[0].down")
 }
 
 test "a server that doesn't page by id is refused" {
-  expect failure_of([page([waiting_job(1)]), page([waiting_job(1)])])
+  expect Reading { waiting: [page([waiting_job(1)]), page([waiting_job(1)])] }.failure()
     == "can't read the waiting jobs: the ids aren't rising: job 1 came after job 1"
-  expect failure_of([no_jobs, page([running_job(2), running_job(1)])])
+  expect Reading { running: [page([running_job(2), running_job(1)])] }.failure()
     == "can't read the running jobs: the ids aren't rising: job 1 came after job 2"
 }
 
 test "a reply without its list isn't taken for an empty one" {
-  expect failure_of([`{}`]).starts_with("can't read the waiting jobs")
-  expect failure_of([no_jobs, `{}`]).starts_with("can't read the running jobs")
-  expect failure_of([no_jobs, no_jobs, `{}`]).starts_with("can't read the maintenance periods")
-  expect failure_of([no_jobs, no_jobs, no_maintenance, `{}`])
-    .starts_with("can't read the reservations")
-  expect failure_of([no_jobs, no_jobs, no_maintenance, no_reservations, `{}`])
-    .starts_with("can't read the machines")
+  expect Reading { waiting: [`{}`] }.failure().starts_with("can't read the waiting jobs")
+  expect Reading { running: [`{}`] }.failure().starts_with("can't read the running jobs")
+  expect Reading { maintenance: `{}` }.failure().starts_with("can't read the maintenance periods")
+  expect Reading { reservations: `{}` }.failure().starts_with("can't read the reservations")
+  expect Reading { machines: `{}` }.failure().starts_with("can't read the machines")
 }
 
 test "a page that fails partway through a list isn't taken for its end" {
-  what = each("waiting", "running")
-  var http = if what == "waiting" {
-    replying([page([waiting_job(1)])])
-  } else {
-    replying([no_jobs, page([running_job(1)])])
-  }
-
-  http.replies.push(web.reply(each(403, 404), no_jobs))
-  _ = read_from(edit http) catch e {
-    expect "{e}".starts_with("can't read the {what} jobs")
-    return
-  }
-
-  panic("it was read")
+  (reading, list) = each(
+    (Reading { waiting: [page([waiting_job(1)]), no_jobs] }, "waiting jobs"),
+    (Reading { running: [page([running_job(1)]), no_jobs] }, "running jobs"),
+  )
+  var replies = reading.replies()
+  edit failed = replies.last_where(reply => reply.list == list) else panic("every list has a reply")
+  failed.status = each(403, 404)
+  expect failure_of(replies).starts_with("can't read the {list}")
 }
 
 test "a machine that's listed twice or not at all is named" {
   twice = one_machine.replace("}]", `}, {"name": "a", "processors": 8, "memory_mb": 100}]`)
-  expect failure_of([no_jobs, no_jobs, no_maintenance, no_reservations, twice])
-    == "machine a is listed twice"
+  expect Reading { machines: twice }.failure() == "machine a is listed twice"
 
   elsewhere = `
     {"maintenance": [
       {"start": "2027-03-02T00:00:00Z", "end": "2027-03-03T00:00:00Z", "machines": ["b"]}
     ]}
     `
-  expect failure_of([no_jobs, no_jobs, elsewhere, no_reservations, one_machine])
+  expect Reading { maintenance: elsewhere }.failure()
     == "machine b has maintenance, but isn't listed"
 }
 
@@ -182,60 +203,47 @@ test "a time limit that's missing or negative isn't taken for no limit" {
   wrong = each("", `,"time_limit_seconds":-1`, `,"time_limit_seconds":"none"`)
   waiting = page([waiting_job(1)]).replace(`,"time_limit_seconds":600`, wrong)
   running = page([running_job(1)]).replace(`,"time_limit_seconds":600`, wrong)
-  for failure in [failure_of([waiting]), failure_of([no_jobs, running])] {
+  for failure in [
+    Reading { waiting: [waiting] }.failure(),
+    Reading { running: [running] }.failure(),
+  ] {
     expect failure.contains("jobs[0]") and failure.contains("time_limit_seconds")
   }
 }
 
 test "a value that's out of range is refused by name" {
   negative = page([waiting_job(1)]).replace(`"time_limit_seconds":600`, `"time_limit_seconds":-1`)
-  expect failure_of([negative]).contains("jobs[0].time_limit_seconds")
+  expect Reading { waiting: [negative] }.failure().contains("jobs[0].time_limit_seconds")
 
   nowhere = page([running_job(1)]).replace(`["a"]`, "[]")
-  expect failure_of([no_jobs, nowhere]).contains("jobs[0].machines")
+  expect Reading { running: [nowhere] }.failure().contains("jobs[0].machines")
 
   backward = `{"maintenance": [{"start": "2027-03-02T00:00:00Z", "end": "2027-03-01T00:00:00Z"}]}`
-  expect failure_of([no_jobs, no_jobs, backward, no_reservations, one_machine])
-    .contains("must end after it starts")
+  expect Reading { maintenance: backward }.failure().contains("must end after it starts")
 }
 
 // ## Any one reply of a reading
 
 // Five pages, a look ahead and the end of the waiting jobs, and then the other four lists.
-fn whole_reading() -> List<Text> {
-  [1, 2, 3, 4, 5].map(id => page([waiting_job(id)])) + [
-    no_jobs,
-    no_jobs,
-    page([running_job(6)]),
-    no_jobs,
-    no_maintenance,
-    no_reservations,
-    one_machine,
-  ]
+fn whole_reading() -> List<Reply> {
+  pages = [1, 2, 3, 4, 5].map(id => page([waiting_job(id)]))
+  reading = Reading {
+    waiting: pages + [no_jobs, no_jobs],
+    running: [page([running_job(6)]), no_jobs],
+  }
+
+  reading.replies()
 }
 
 type ReplyIndex = Int where 0 <= it < 12
-
-fn failure_with_body(body: Text, at: ReplyIndex) -> Text {
-  var bodies = whole_reading()
-  bodies[at] = body
-  failure_of(bodies)
-}
-
-table list_and_server(at: ReplyIndex) -> (Str, Str) {
-  0..=6 => ("waiting jobs", "queue")
-  7..=8 => ("running jobs", "queue")
-  9     => ("maintenance periods", "machine")
-  10    => ("reservations", "machine")
-  else  => ("machines", "machine")
-}
 
 fn with_errors(body: Str, errors: Str) -> Text { "{body.trim_suffix("}")}, \"errors\": {errors}\}" }
 
 // A server that has failed may send its list, leave it out, or send nonsense in its place.
 test "any one reply that reports an error stops the reading, and is named" {
   at = ReplyIndex(each(0..12))
-  whole = whole_reading()[at]
+  var replies = whole_reading()
+  whole = replies[at].body
   body = each(whole, `{"meta": 1}`, "{whole.cut(':').0}: null\}")
   errors = each(
     `["timeout"]`,
@@ -249,15 +257,17 @@ test "any one reply that reports an error stops the reading, and is named" {
     "false",
     "0",
   )
-  (list, server) = list_and_server(at)
-  expect failure_with_body(with_errors(body, errors), at)
-    == "can't read the {list}: the {server} server reported an error"
+  replies[at].body = with_errors(body, errors)
+  expect failure_of(replies)
+    == "can't read the {replies[at].list}: the {replies[at].server} server reported an error"
 }
 
 test "no reply is refused for errors that are null or empty, or that aren't its own" {
   at = ReplyIndex(each(0..12))
   errors = each("null", "[]", "[ \n ]", `[], "error": "x", "meta": {"errors": ["x"]}`)
-  expect failure_with_body(with_errors(whole_reading()[at], errors), at) == "it was read"
+  var replies = whole_reading()
+  replies[at].body = with_errors(replies[at].body, errors)
+  expect failure_of(replies) == "it was read"
 }
 
 // ## The clock
@@ -265,15 +275,9 @@ test "no reply is refused for errors that are null or empty, or that aren't its 
 // Every other reply has the right date.
 fn failure_with_date(date: Text, at: ReplyIndex, age: Text? = none) -> Text {
   right_date = time.format_http(Clock.now())
-  var http = web.FakeHttp {}
-  for index, body in whole_reading() {
-    var headers: List<(Str, Str)> = [("Date", if index == at { date } else { right_date })]
-    if index == at and age is some(seconds) { headers.push(("Age", seconds)) }
-    http.replies.push(web.reply(200, body, headers))
-  }
-
-  _ = read_from(edit http) catch e { return "{e}" }
-  "it was read"
+  var replies = whole_reading().map(reply => Reply { ..reply, date: right_date })
+  replies[at] = Reply { ..replies[at], date, age }
+  failure_of(replies)
 }
 
 // The ways to write the time zone. Letter case doesn't matter in a Date.
@@ -291,7 +295,7 @@ fn expect_clock_is_judged(skew_seconds: Int, zone: Zone, at: ReplyIndex) {
   if skew_seconds.abs() <= 120 {
     expect failure == "it was read"
   } else {
-    server = if at < 9 { "queue" } else { "machine" }
+    server = whole_reading()[at].server
     minutes = (F64(skew_seconds.abs()) / 60.0).round()
     expect failure.ends_with("clock differs from the {server} server's by about {minutes} minutes")
   }
@@ -317,7 +321,7 @@ fn expect_right_blame(age: Int, drift: Int, at: ReplyIndex) {
   if without == "it was read" or drift.abs() > 120 {
     expect failure == without
   } else {
-    (list, server) = list_and_server(at)
+    Reply { list, server, .. } = whole_reading()[at]
     minutes = if age < 90 { "1 minute" } else { "{(F64(age) / 60.0).round()} minutes" }
     expect failure
       == "can't read the {list}: the {server} server's reply came from a cache, and is about {minutes} old"
@@ -350,7 +354,7 @@ test "a Date that can't be read is ignored" {
 }
 
 test "the Date of a reply that failed is ignored" {
-  var http = replying(whole_reading())
-  http.replies.insert(0, web.reply(503, "", [("Date", "Wed, 01 Jan 2020 00:00:00 GMT")]))
-  expect read_from(edit http).waiting.size == 5
+  replies = whole_reading()
+  failed = Reply { ..replies[0], status: 503, body: "", date: "Wed, 01 Jan 2020 00:00:00 GMT" }
+  expect snapshot_of([failed] + replies).waiting.size == 5
 }
