@@ -14,18 +14,20 @@ fn check_clock(server_name: Str, headers: web.Headers, now: Moment) {
 
   // A Date has no fraction of a second, so the clock's is dropped too.
   ahead = date - now.round_down(1s)
-  if ahead.abs() <= max_clock_difference { return }
+  if ahead.abs() > max_clock_difference {
+    fail error.other(explain_wrong_date(server_name, ahead, age_of(headers)))
+  }
+}
 
-  // A stale reply is refused all the same, so its Age only changes the message.
-  if age_of(headers) is some(age) and (ahead + age).abs() <= max_clock_difference {
-    held: LogLine = if age < 90s { "1 minute" } else { "{nearest_minutes(age)} minutes" }
-    fail error.other("the {server_name} server's reply came from a cache, and is about {held} old")
+// Blames a cache if the reply's Age accounts for its Date, and otherwise the clock.
+fn explain_wrong_date(server_name: Str, ahead: Duration, age: Duration?) -> LogLine {
+  if age is some(held) and (ahead + held).abs() <= max_clock_difference {
+    how_long: LogLine = if held < 90s { "1 minute" } else { "{nearest_minutes(held)} minutes" }
+    return "the {server_name} server's reply came from a cache, and is about {how_long} old"
   }
 
   minutes = nearest_minutes(ahead.abs())
-  fail error.other(
-    "this computer's clock differs from the {server_name} server's by about {minutes} minutes"
-  )
+  "this computer's clock differs from the {server_name} server's by about {minutes} minutes"
 }
 
 fn nearest_minutes(length: Duration) -> Int { (length + 30s) / 1m }
