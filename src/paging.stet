@@ -29,47 +29,53 @@ fn Servers.read_jobs<T: Json + Owned + Copy + Equal>(
       }
   }
 
-  var jobs = List<T>(), last_id: Int? = none, end_id: Int? = none, pages = 0
+  var jobs = List<T>(), end_id: Int? = none, pages = 0
   loop {
     invariant if end_id is some(end) { Servers.has_jobs_after<T>(_, _, end) returned false }
 
-    page = @read_page<T>(state, last_id)
-    if page.is_empty() { return jobs }
-
-    page_start = last_id
-    for job in take page {
-      id = id_of(job)
-
-      // A server that doesn't page by id would hide jobs, or send the same page forever.
-      if last_id is some(previous) and id <= previous {
-        fail error.other("the ids aren't rising: job {id} came after job {previous}")
-      }
-
-      last_id = id
-      jobs.push(job)
-    }
-
-    if end_id is some(end) and id_of(jobs[jobs.size - 1]) >= end { return jobs }
+    after = jobs.last().map(job => id_of(job))
+    page = @read_page<T>(state, after, id_of)
+    reached = id_of(page.last() else return jobs)
+    jobs.append(page)
+    if end_id is some(end) and reached >= end { return jobs }
 
     pages += 1
-    if pages % pages_per_look == 0 and two_pages_ahead(page_start, last_id) is some(ahead) {
+    if pages % pages_per_look == 0 and two_pages_ahead(after, reached) is some(ahead) {
       if not @has_jobs_after<T>(state, ahead) { end_id = ahead }
     }
   }
 }
 
 // Guesses an id that's beyond the jobs that come during one more call, from how far a page went.
-fn two_pages_ahead(page_start: Int?, page_end: Int?) -> Int? {
-  end = i128(try page_end)
+fn two_pages_ahead(page_start: Int?, page_end: Int) -> Int? {
+  end = i128(page_end)
   Int.of(end + 2 * (end - try page_start))
 }
 
-fn Servers.read_page<T: Json + Owned + Copy + Equal>(self, state: Str, after: Int?) -> List<T> {
+// Fails unless the ids rise, since a server that doesn't page by id would hide jobs, or send the
+// same page forever.
+fn Servers.read_page<T: Json + Owned + Copy + Equal>(
+  self,
+  state: Str,
+  after: Int?,
+  id_of: fn(T) -> Int,
+) -> List<T> {
   claim if succeeds {
     fetch never failed and any fetch<JobPage<T>> returned reply { reply.jobs == result }
   }
 
-  fetch<JobPage<T>>(@queue, page_path(state, after)).jobs
+  page = @fetch_jobs<T>(state, after)
+  var previous_id = after
+  for job in page {
+    id = id_of(job)
+    if previous_id is some(previous) and id <= previous {
+      fail error.other("the ids aren't rising: job {id} came after job {previous}")
+    }
+
+    previous_id = id
+  }
+
+  page
 }
 
 fn Servers.has_jobs_after<T: Json + Owned + Copy + Equal>(self, state: Str, id: Int) -> Bool {
@@ -77,16 +83,18 @@ fn Servers.has_jobs_after<T: Json + Owned + Copy + Equal>(self, state: Str, id: 
     fetch never failed and any fetch<JobPage<T>> returned reply { result == (reply.jobs.size > 0) }
   }
 
-  fetch<JobPage<T>>(@queue, page_path(state, id)).jobs.size > 0
-}
-
-fn page_path(state: Str, after: Int?) -> Url {
-  match after {
-    some(id) => "/jobs?state={state}&after={id}"
-    none => "/jobs?state={state}"
-  }
+  not @fetch_jobs<T>(state, id).is_empty()
 }
 
 data JobPage<T> { jobs: List<T> }
 
 JobPage<T: Json> is Json
+
+fn Servers.fetch_jobs<T: Json + Owned + Copy + Equal>(self, state: Str, after: Int?) -> List<T> {
+  path: Url = match after {
+    some(id) => "/jobs?state={state}&after={id}"
+    none => "/jobs?state={state}"
+  }
+
+  fetch<JobPage<T>>(@queue, path).jobs
+}
