@@ -133,29 +133,29 @@ spec fn holds_no_more(fewer: [Booking], all: [Booking]) -> Bool {
   }
 }
 
-// These count from the lesson's start.
-pub data Finishes { first: Time, middle: Time, last: Time }
+// These count from the lesson's start. Students with no place count as finishing last, and a finish
+// that falls on one of them is none.
+pub data Finishes { first: Time?, middle: Time?, last: Time? }
 
-// With `out_of_room`, some students have no place. They count as finishing last, and a finish that
-// falls on one of them is none.
-pub type Verdict =
-  | recommended(Finishes)
-  | too_slow(Finishes)
-  | out_of_room(first: Time?, middle: Time?)
-  | too_large
+// With `out_of_room`, some students have no place.
+pub type Verdict = recommended(Finishes) | too_slow(Finishes) | out_of_room(Finishes) | too_large
 
 // Each exercise is tried on its own copy of the schedule, since the class will run only one.
 pub fn Backlog.forecast(self, exercise: Job, students: Positive, lesson: Duration) -> Verdict {
-  claim if result is :recommended(finishes) { finishes.last * 1_000_000 <= lesson.micros() }
-  claim if result is :too_slow(finishes) { finishes.last * 1_000_000 > lesson.micros() }
+  claim if result is :recommended(finishes) {
+    finishes.last is some(end) and end * 1_000_000 <= lesson.micros()
+  }
+
+  claim if result is :too_slow(finishes) {
+    finishes.last is some(end) and end * 1_000_000 > lesson.micros()
+  }
+
   claim (result is :too_large) == has_too_few(exercise, @schedule.machines())
 
   // No student gets a head start on the lesson, so no finish is sooner than the exercise is long.
-  claim if result is :recommended(finishes) | :too_slow(finishes) {
-    finishes.first >= exercise.length
+  claim if result is :recommended(finishes) | :too_slow(finishes) | :out_of_room(finishes) {
+    if finishes.first is some(first) { first >= exercise.length }
   }
-
-  claim if result is :out_of_room(some(first), _) { first >= exercise.length }
 
   // The finishes are those of a job for each student, submitted as the lesson starts and placed by
   // the rules behind the backlog. The exercise is recommended exactly when every one of those jobs
@@ -172,13 +172,14 @@ pub fn Backlog.forecast(self, exercise: Job, students: Positive, lesson: Duratio
   }
 
   // It's out of room only in a reservation, where the rules leave some student with no place.
-  claim if result is :out_of_room(first, middle) {
+  claim if result is :out_of_room(finishes) {
     exercise.scope.reservation is not none and any class: List<Booking> {
       is_class_of(class, student_job, students)
         and follow_rules(@schedule.machines(), @schedule.bookings + class, @schedule.bookings.size)
         and ends_of(class).size < students
-        and is_finish_of(first, 1, ends_of(class))
-        and is_finish_of(middle, (Int(students) + 1) / 2, ends_of(class))
+        and is_finish_of(finishes.first, 1, ends_of(class))
+        and is_finish_of(finishes.middle, (Int(students) + 1) / 2, ends_of(class))
+        and finishes.last is none
     }
   }
 
@@ -189,11 +190,7 @@ pub fn Backlog.forecast(self, exercise: Job, students: Positive, lesson: Duratio
 
   // The class in the claims is the bookings that were just added.
   prove times == ends_of(schedule.bookings[@schedule.bookings.size..])
-  if times.size < students {
-    return :out_of_room(nth_finish(times, 1), nth_finish(times, (Int(students) + 1) / 2))
-  }
-
-  judge(times, lesson)
+  judge(summarize(times, students), lesson)
 }
 
 spec fn is_class_of(class: [Booking], exercise: Job, students: Int) -> Bool {
@@ -213,12 +210,14 @@ spec fn all_fit(times: [Int], lesson: Duration) -> Bool {
 
 // Half of the class is done by the middle finish, and less than half before it.
 spec fn is_summary_of(finishes: Finishes, times: [Int]) -> Bool {
-  times.has(finishes.first)
-    and times.has(finishes.middle)
-    and times.has(finishes.last)
-    and (every time in times { finishes.first <= time <= finishes.last })
-    and 2 * times.count(time => time < finishes.middle) < times.size
-    and 2 * times.count(time => time <= finishes.middle) >= times.size
+  (some(first), some(middle), some(final)) =
+    (finishes.first, finishes.middle, finishes.last) else return false
+  times.has(first)
+    and times.has(middle)
+    and times.has(final)
+    and (every time in times { first <= time <= final })
+    and 2 * times.count(time => time < middle) < times.size
+    and 2 * times.count(time => time <= middle) >= times.size
 }
 
 // The finish is that of the `n`th student to be done, counting from 1, or none if fewer ever are.
@@ -264,35 +263,27 @@ spec fn adds_class(
     and ends_of(after[before.size..]) == times
 }
 
-fn nth_finish(times: [Time], n: Int) -> Time? {
-  require n >= 1
-  claim is_finish_of(result, n, times)
-
-  times.sorted().get(n - 1)
-}
-
-fn judge(times: [Time], lesson: Duration) -> Verdict {
-  require times.size > 0
-  claim (result is :recommended(_)) == all_fit(times, lesson)
-  claim result is :recommended(shown) | :too_slow(shown) and shown == summarize(times)
-
-  finishes = summarize(times)
-  if finishes.last <= lesson.micros().floor_div(1_000_000) {
-    :recommended(finishes)
-  } else {
-    :too_slow(finishes)
-  }
-}
-
-// The middle student is the one who brings the class to half done, such as the 15th of 30.
-fn summarize(times: [Time]) -> Finishes {
-  require times.size > 0
-  claim is_summary_of(result, times)
+// `times` are the finishes of the students who have a place. The middle student is the one who
+// brings the class to half done, such as the 15th of 30.
+fn summarize(times: [Time], students: Positive) -> Finishes {
+  claim is_finish_of(result.first, 1, times)
+  claim is_finish_of(result.middle, (Int(students) + 1) / 2, times)
+  claim (result.last is none) == (times.size < students)
+  claim if times.size == students { is_summary_of(result, times) }
 
   in_order = times.sorted()
   Finishes {
-    first: in_order[0],
-    middle: in_order[(times.size - 1) / 2],
-    last: in_order[times.size - 1],
+    first: in_order.get(0),
+    middle: in_order.get((students - 1) / 2),
+    last: in_order.get(students - 1),
+  }
+}
+
+fn judge(finishes: Finishes, lesson: Duration) -> Verdict {
+  end = finishes.last else return :out_of_room(finishes)
+  if end <= lesson.micros().floor_div(1_000_000) {
+    :recommended(finishes)
+  } else {
+    :too_slow(finishes)
   }
 }

@@ -27,7 +27,7 @@ test "one student held back by maintenance spoils the exercise" {
     == :too_slow(Finishes { first: 10, middle: 10, last: 5010 })
 }
 
-fn first_finish(class_priority: Int?, exercise: Job) -> Time {
+fn first_finish(class_priority: Int?, exercise: Job) -> Time? {
   waiting = [
     QueuedJob { priority: 9, job: job(4, 100) },
     QueuedJob { priority: 5, job: job(4, 1000) },
@@ -96,9 +96,12 @@ test "students with no place finish last, and nothing is recommended" {
   exercise = job(1, 10, reservation: "own")
   expect backlog.forecast(exercise, 2, 1h)
     == :recommended(Finishes { first: 15, middle: 15, last: 25 })
-  expect backlog.forecast(exercise, each(3, 4), each(1s, 1h)) == :out_of_room(15, 25)
-  expect backlog.forecast(exercise, 5, 1h) == :out_of_room(15, none)
-  expect backlog.forecast(job(1, 21, reservation: "own"), 1, 1h) == :out_of_room(none, none)
+  expect backlog.forecast(exercise, each(3, 4), each(1s, 1h))
+    == :out_of_room(Finishes { first: 15, middle: 25, last: none })
+  expect backlog.forecast(exercise, 5, 1h)
+    == :out_of_room(Finishes { first: 15, middle: none, last: none })
+  expect backlog.forecast(job(1, 21, reservation: "own"), 1, 1h)
+    == :out_of_room(Finishes { first: none, middle: none, last: none })
   expect backlog.forecast(job(2, 21, reservation: "own"), 1, 1h) == :too_large
 }
 

@@ -62,19 +62,14 @@ fn cells(verdict: Verdict, scope: Scope) -> List<Text> {
   match verdict {
     :recommended(finishes) => time_cells(finishes) + ["recommended"]
     :too_slow(finishes) => time_cells(finishes) + ["ends after the lesson"]
-    :out_of_room(first, middle) => [
-      time_or_dash(first),
-      time_or_dash(middle),
-      "-",
-      "doesn't fit in the reservation",
-    ]
+    :out_of_room(finishes) => time_cells(finishes) + ["doesn't fit in the reservation"]
     :too_large if scope.is_empty() => ["-", "-", "-", "too large for any machine that's up"]
     :too_large => ["-", "-", "-", "too large for the machines that it may use"]
   }
 }
 
 fn time_cells(finishes: Finishes) -> List<Text> {
-  [finishes.first, finishes.middle, finishes.last].map(time => hours_and_minutes(time))
+  [finishes.first, finishes.middle, finishes.last].map(finish => time_or_dash(finish))
 }
 
 fn time_or_dash(finish: Time?) -> Text { finish.map(time => hours_and_minutes(time)) else "-" }
