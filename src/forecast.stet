@@ -1,18 +1,19 @@
 // When the students would finish an exercise, if they all submitted it as the lesson starts.
 import ./cluster { Job, Machine, Positive, Time }
 import ./rules {
-  Booking, booked_memory, booked_processors, follow_rules, has_too_few, is_too_large,
+  Booking, booked_memory, booked_processors, follow_rules, is_too_large_for_scope,
+  is_too_large_for_cluster,
 }
 import ./schedule { Schedule }
 import ./snapshot { QueuedJob, Snapshot }
 
 // The waiting jobs that go before the class. Those behind it can't delay it, so they hold nothing.
-// A job with no place is `too_large` for the whole cluster, or else `unplaced`.
+// A job with no place is `too_large_for_cluster`, or else `unplaced`.
 pub type Backlog {
   pub readonly lesson_start: Time,
   pub readonly schedule: Schedule,
   pub readonly placed: Int,
-  pub readonly too_large: Int,
+  pub readonly too_large_for_cluster: Int,
   pub readonly unplaced: Int,
 }
 
@@ -31,10 +32,12 @@ pub fn Backlog.new(snapshot: Snapshot, class_priority: Int?, lesson_start: Time 
         == turns_ahead(turns, snapshot.waiting, class_priority, lesson_start)
   }
 
-  claim result.too_large
-    == result.schedule.bookings.count(ahead => is_too_large(ahead.job, snapshot.machines))
+  claim result.too_large_for_cluster == result.schedule.bookings.count(
+    ahead => is_too_large_for_cluster(ahead.job, snapshot.machines)
+  )
   claim result.placed == result.schedule.bookings.count(ahead => ahead.placement is not none)
-  claim result.unplaced == result.schedule.bookings.size - result.placed - result.too_large
+  claim result.unplaced
+    == result.schedule.bookings.size - result.placed - result.too_large_for_cluster
 
   // The jobs behind the class are played too, since they decide which later ones start by the
   // lesson, and on which machines.
@@ -43,7 +46,7 @@ pub fn Backlog.new(snapshot: Snapshot, class_priority: Int?, lesson_start: Time 
     lesson_start,
     schedule: Schedule(snapshot.machines),
     placed: 0,
-    too_large: 0,
+    too_large_for_cluster: 0,
     unplaced: 0,
   }
 
@@ -56,11 +59,12 @@ pub fn Backlog.new(snapshot: Snapshot, class_priority: Int?, lesson_start: Time 
     invariant backlog.schedule.bookings
       == turns_ahead(without_class.bookings, snapshot.waiting, class_priority, lesson_start)
     invariant holds_no_more(backlog.schedule.bookings, without_class.bookings)
-    invariant backlog.too_large
-      == backlog.schedule.bookings.count(ahead => is_too_large(ahead.job, snapshot.machines))
+    invariant backlog.too_large_for_cluster == backlog.schedule.bookings.count(
+      ahead => is_too_large_for_cluster(ahead.job, snapshot.machines)
+    )
     invariant backlog.placed
       == backlog.schedule.bookings.count(ahead => ahead.placement is not none)
-    invariant backlog.placed + backlog.too_large + backlog.unplaced
+    invariant backlog.placed + backlog.too_large_for_cluster + backlog.unplaced
       == backlog.schedule.bookings.size
 
     placement = without_class.place(queued.job)
@@ -72,7 +76,7 @@ pub fn Backlog.new(snapshot: Snapshot, class_priority: Int?, lesson_start: Time 
     if placement is not none {
       backlog.placed += 1
     } else if exceeds_cluster(queued.job, snapshot.machines) {
-      backlog.too_large += 1
+      backlog.too_large_for_cluster += 1
     } else {
       backlog.unplaced += 1
     }
@@ -82,7 +86,7 @@ pub fn Backlog.new(snapshot: Snapshot, class_priority: Int?, lesson_start: Time 
 }
 
 fn exceeds_cluster(job: Job, machines: [Machine]) -> Bool {
-  claim result == is_too_large(job, machines)
+  claim result == is_too_large_for_cluster(job, machines)
 
   machines.count(machine => machine.capacity.can_hold(job.resources)) < job.machine_count
 }
@@ -137,8 +141,13 @@ spec fn holds_no_more(fewer: [Booking], all: [Booking]) -> Bool {
 // that falls on one of them is none.
 pub data Finishes { first: Time?, middle: Time?, last: Time? }
 
-// With `out_of_room`, some students have no place.
-pub type Verdict = recommended(Finishes) | too_slow(Finishes) | out_of_room(Finishes) | too_large
+// With `out_of_room`, some students have no place. With `too_large_for_scope`, the machines that
+// the class may use couldn't hold the exercise even if they were idle.
+pub type Verdict =
+  | recommended(Finishes)
+  | too_slow(Finishes)
+  | out_of_room(Finishes)
+  | too_large_for_scope
 
 // Each exercise is tried on its own copy of the schedule, since the class will run only one.
 pub fn Backlog.forecast(self, exercise: Job, students: Positive, lesson: Duration) -> Verdict {
@@ -150,7 +159,7 @@ pub fn Backlog.forecast(self, exercise: Job, students: Positive, lesson: Duratio
     finishes.last is some(end) and end * 1_000_000 > lesson.micros()
   }
 
-  claim (result is :too_large) == has_too_few(exercise, @schedule.machines())
+  claim (result is :too_large_for_scope) == is_too_large_for_scope(exercise, @schedule.machines())
 
   // No student gets a head start on the lesson, so no finish is sooner than the exercise is long.
   claim if result is :recommended(finishes) | :too_slow(finishes) | :out_of_room(finishes) {
@@ -183,7 +192,7 @@ pub fn Backlog.forecast(self, exercise: Job, students: Positive, lesson: Duratio
     }
   }
 
-  if not @schedule.could_hold(exercise) { return :too_large }
+  if @schedule.lacks_machines_for(exercise) { return :too_large_for_scope }
 
   var schedule = copy @schedule
   times = submit_class(edit schedule, Job { ..exercise, submitted: @lesson_start }, students)
@@ -232,7 +241,8 @@ fn submit_class(edit schedule: Schedule, exercise: Job, students: Positive) -> L
   claim schedule.machines() == (old schedule).machines()
   claim follow_rules(schedule.machines(), schedule.bookings, (old schedule.bookings).size)
   claim adds_class(old schedule.bookings, schedule.bookings, exercise, students, result)
-  claim if exercise.scope.reservation is none and not has_too_few(exercise, schedule.machines()) {
+  claim if exercise.scope.reservation is none
+      and not is_too_large_for_scope(exercise, schedule.machines()) {
     result.size == students
   }
 

@@ -18,7 +18,7 @@ test "the middle student brings the class to half done" {
 }
 
 test "an exercise that no machine can hold isn't recommended" {
-  expect idle(4).forecast(each(job(5, 1), job(1, 1, memory: 101)), 30, 1h) == :too_large
+  expect idle(4).forecast(each(job(5, 1), job(1, 1, memory: 101)), 30, 1h) == :too_large_for_scope
 }
 
 test "one student held back by maintenance spoils the exercise" {
@@ -53,13 +53,13 @@ test "a small exercise slips past the whole queue" {
 test "jobs that can never run are counted apart" {
   waiting = [QueuedJob { priority: 1, job: job(5, 1) }, QueuedJob { priority: 1, job: job(4, 1) }]
   expect Backlog(Snapshot { machines: [machine(4)], waiting }, none)
-    is Backlog { placed: 1, too_large: 1, .. }
+    is Backlog { placed: 1, too_large_for_cluster: 1, .. }
 }
 
 test "the jobs behind one that can never run still go before the class" {
   waiting = [job(4, 100), job(5, 1), job(4, 1000)].map(next => QueuedJob { priority: 1, job: next })
   backlog = Backlog(Snapshot { machines: [machine(4)], waiting }, each(none, 1))
-  expect backlog is Backlog { placed: 2, too_large: 1, .. }
+  expect backlog is Backlog { placed: 2, too_large_for_cluster: 1, .. }
   expect backlog.forecast(job(4, 10), 1, 1h)
     == :recommended(Finishes { first: 1110, middle: 1110, last: 1110 })
 }
@@ -78,15 +78,15 @@ test "a job that starts at once keeps the machine that it got in the whole list"
 test "a job behind the class that can never run isn't counted" {
   waiting = [QueuedJob { priority: 1, job: job(5, 1) }]
   expect Backlog(Snapshot { machines: [machine(4)], waiting }, 2)
-    is Backlog { placed: 0, too_large: 0, .. }
+    is Backlog { placed: 0, too_large_for_cluster: 0, .. }
 }
 
 test "a job with no place is counted apart, unless it's too large for the cluster" {
   machines = [machine(4, partitions: ["batch"]), machine(8, partitions: ["gpu"])]
   jobs = [job(8, 9, partition: "batch"), job(4, 9, partition: "old"), job(9, 9, partition: "old")]
   snapshot = Snapshot { machines, waiting: jobs.map(next => QueuedJob { priority: 1, job: next }) }
-  expect Backlog(snapshot, none) is Backlog { placed: 0, too_large: 1, unplaced: 2, .. }
-  expect Backlog(snapshot, 2) is Backlog { placed: 0, too_large: 0, unplaced: 0, .. }
+  expect Backlog(snapshot, none) is Backlog { placed: 0, too_large_for_cluster: 1, unplaced: 2, .. }
+  expect Backlog(snapshot, 2) is Backlog { placed: 0, too_large_for_cluster: 0, unplaced: 0, .. }
 }
 
 // The reservation has room for two students, one after the other.
@@ -102,7 +102,7 @@ test "students with no place finish last, and nothing is recommended" {
     == :out_of_room(Finishes { first: 15, middle: none, last: none })
   expect backlog.forecast(job(1, 21, reservation: "own"), 1, 1h)
     == :out_of_room(Finishes { first: none, middle: none, last: none })
-  expect backlog.forecast(job(2, 21, reservation: "own"), 1, 1h) == :too_large
+  expect backlog.forecast(job(2, 21, reservation: "own"), 1, 1h) == :too_large_for_scope
 }
 
 test "a student may finish just as someone else's reservation starts" {

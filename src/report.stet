@@ -15,8 +15,8 @@ pub fn describe_cluster(snapshot: Snapshot, backlog: Backlog, class: Scope) -> T
     text.add("Back after maintenance: {snapshot.coming_back.with_noun("machine", "machines")}.\n")
   }
 
-  if backlog.too_large > 0 {
-    jobs = backlog.too_large.with_noun("waiting job", "waiting jobs")
+  if backlog.too_large_for_cluster > 0 {
+    jobs = backlog.too_large_for_cluster.with_noun("waiting job", "waiting jobs")
     text.add("Left out: {jobs} too large for the machines that are up.\n")
   }
 
@@ -63,8 +63,13 @@ fn cells(verdict: Verdict, scope: Scope) -> List<Text> {
     :recommended(finishes) => time_cells(finishes) + ["recommended"]
     :too_slow(finishes) => time_cells(finishes) + ["ends after the lesson"]
     :out_of_room(finishes) => time_cells(finishes) + ["doesn't fit in the reservation"]
-    :too_large if scope.is_empty() => ["-", "-", "-", "too large for any machine that's up"]
-    :too_large => ["-", "-", "-", "too large for the machines that it may use"]
+    :too_large_for_scope if scope.is_empty() => [
+      "-",
+      "-",
+      "-",
+      "too large for any machine that's up",
+    ]
+    :too_large_for_scope => ["-", "-", "-", "too large for the machines that it may use"]
   }
 }
 

@@ -40,7 +40,7 @@ pub spec fn is_right_after(machines: [Machine], earlier: [Booking], booking: Boo
   job = booking.job
   placement = booking.placement else return has_no_place(machines, earlier, job)
   is_complete(placement, job, machines.size)
-    and not has_too_few(job, machines)
+    and not is_too_large_for_scope(job, machines)
     and (every time in 0..placement.start {
       free_count(machines, earlier, job, time) < job.machine_count
     })
@@ -54,17 +54,17 @@ pub spec fn is_right_after(machines: [Machine], earlier: [Booking], booking: Boo
 
 // Only a job in a reservation can run out of time. Any other waits for as long as it has to.
 pub spec fn has_no_place(machines: [Machine], earlier: [Booking], job: Job) -> Bool {
-  (job.scope.reservation is not none or has_too_few(job, machines))
+  (job.scope.reservation is not none or is_too_large_for_scope(job, machines))
     and every time: Time { free_count(machines, earlier, job, time) < job.machine_count }
 }
 
 // Even if they were all idle, too few of the machines could hold the job.
-pub spec fn is_too_large(job: Job, machines: [Machine]) -> Bool {
+pub spec fn is_too_large_for_cluster(job: Job, machines: [Machine]) -> Bool {
   machines.count(machine => could_hold(machine, job)) < job.machine_count
 }
 
 // The same, of the machines that the job may use.
-pub spec fn has_too_few(job: Job, machines: [Machine]) -> Bool {
+pub spec fn is_too_large_for_scope(job: Job, machines: [Machine]) -> Bool {
   machines.count(machine => may_use(job.scope, machine) and could_hold(machine, job))
     < job.machine_count
 }

@@ -4,7 +4,8 @@
 import ./cluster { Job, Machine, Positive, Time, Use, memory_at, processors_at }
 import ./rules {
   Booking, Placement, are_distinct_below, booked_memory, booked_processors, could_hold, free_count,
-  has_too_few, is_complete, is_free, is_free_place, is_right_after, may_use, take_free_places,
+  is_too_large_for_scope, is_complete, is_free, is_free_place, is_right_after, may_use,
+  take_free_places,
 }
 import ./timeline { Timeline }
 
@@ -51,11 +52,11 @@ pub fn Schedule.new(machines: [Machine]) -> Schedule {
   Schedule { timelines: machines.map(machine => Timeline(machine)), bookings: proof_only([]) }
 }
 
-// Whether enough of the machines that the job may use could hold it, if they were idle.
-pub fn Schedule.could_hold(self, job: Job) -> Bool {
-  claim result == not has_too_few(job, @machines())
+// Whether too few of the machines that the job may use could hold it, if they were idle.
+pub fn Schedule.lacks_machines_for(self, job: Job) -> Bool {
+  claim result == is_too_large_for_scope(job, @machines())
 
-  @timelines.count(timeline => timeline.machine.is_suitable_for(job)) >= job.machine_count
+  @timelines.count(timeline => timeline.machine.is_suitable_for(job)) < job.machine_count
 }
 
 // Places a job behind all that are placed already. Returns none if there's no place for it.
@@ -69,7 +70,10 @@ pub fn Schedule.place(edit self, job: Job) -> Placement? {
     if is_before(time, result?.start) { not can_start(old @timelines, job, time) }
   }
 
-  claim if job.scope.reservation is none { (result is none) == has_too_few(job, @machines()) }
+  claim if job.scope.reservation is none {
+    (result is none) == is_too_large_for_scope(job, @machines())
+  }
+
   claim if result is none { @timelines == old @timelines }
   claim if result is some(placement) { takes_first_free(old @timelines, job, placement) }
   claim if result is some(placement) { is_complete(placement, job, @timelines.size) }
@@ -203,7 +207,7 @@ fn first_placement(timelines: [Timeline], job: Job) -> Placement? {
     if is_before(time, result?.start) { not can_start(timelines, job, time) }
   }
 
-  spec lacks_machines = has_too_few(job, machines_of(timelines))
+  spec lacks_machines = is_too_large_for_scope(job, machines_of(timelines))
   claim if result is none {
     lacks_machines or job.scope.reservation is not none
   } else {
