@@ -11,7 +11,7 @@ pub data Booking { job: Job, placement: Placement? }
 // Each job from position `first` on was placed by the rules, around those before it in the list.
 pub spec fn follow_rules(machines: [Machine], bookings: [Booking], first: Int) -> Bool {
   every at, booking in bookings {
-    if at >= first { is_right_after(machines, bookings[..at], booking) }
+    if at >= first { is_booked_by_rules(machines, bookings[..at], booking) }
   }
 }
 
@@ -36,7 +36,7 @@ pub spec fn is_free_place(
 }
 
 // The job starts as soon as enough machines are free, and is refused only if they never are.
-pub spec fn is_right_after(machines: [Machine], earlier: [Booking], booking: Booking) -> Bool {
+pub spec fn is_booked_by_rules(machines: [Machine], earlier: [Booking], booking: Booking) -> Bool {
   job = booking.job
   placement = booking.placement else return has_no_place(machines, earlier, job)
   is_complete(placement, job, machines.size)
@@ -220,8 +220,8 @@ pub proof fn rules_leave_no_choice(
   b: Booking,
 ) {
   require a.job == b.job
-    and is_right_after(machines, earlier, a)
-    and is_right_after(machines, earlier, b)
+    and is_booked_by_rules(machines, earlier, a)
+    and is_booked_by_rules(machines, earlier, b)
   claim a.placement?.start == b.placement?.start
   claim every index: Int { a.is_on(index) == b.is_on(index) }
 
@@ -239,7 +239,7 @@ pub proof fn rules_leave_no_choice(
 }
 
 proof fn enough_are_free(machines: [Machine], earlier: [Booking], job: Job, placement: Placement) {
-  require is_right_after(machines, earlier, Booking { job, placement })
+  require is_booked_by_rules(machines, earlier, Booking { job, placement })
   claim free_count(machines, earlier, job, placement.start) >= job.machine_count
 
   free = range_list(0, machines.size)

@@ -4,7 +4,7 @@
 import ./cluster { Job, Machine, Positive, Time, Use, memory_at, processors_at }
 import ./rules {
   Booking, Placement, are_distinct_below, booked_memory, booked_processors, could_hold, free_count,
-  is_too_large_for_scope, is_complete, is_free, is_free_place, is_right_after, may_use,
+  is_too_large_for_scope, is_complete, is_free, is_free_place, is_booked_by_rules, may_use,
   take_free_places,
 }
 import ./timeline { Timeline }
@@ -63,26 +63,17 @@ pub fn Schedule.lacks_machines_for(self, job: Job) -> Bool {
 pub fn Schedule.place(edit self, job: Job) -> Placement? {
   claim @machines() == (old self).machines()
   claim @bookings == old @bookings + [Booking { job, placement: result }]
-  claim is_right_after(@machines(), old @bookings, Booking { job, placement: result })
-
-  // The job starts as soon as enough machines have room, and is refused only if they never do.
-  claim every time: Time {
-    if is_before(time, result?.start) { not can_start(old @timelines, job, time) }
-  }
-
-  claim if job.scope.reservation is none {
-    (result is none) == is_too_large_for_scope(job, @machines())
-  }
-
-  claim if result is none { @timelines == old @timelines }
-  claim if result is some(placement) { takes_first_free(old @timelines, job, placement) }
-  claim if result is some(placement) { is_complete(placement, job, @timelines.size) }
+  claim is_booked_by_rules(@machines(), old @bookings, Booking { job, placement: result })
 
   // The job is added to the machines that the result names, and nothing else changes.
+  claim if result is none { @timelines == old @timelines }
   claim if result is some(placement) { are_updated(old @timelines, @timelines, job, placement) }
 
   found = first_placement(@timelines, job)
-  prove is_right_after(machines_of(@timelines), @bookings, Booking { job, placement: found }) by {
+  prove is_booked_by_rules(machines_of(@timelines), @bookings, Booking {
+    job,
+    placement: found,
+  }) by {
     room_is_free(@timelines, @bookings, job)
   }
 
