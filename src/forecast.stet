@@ -1,5 +1,5 @@
 // When the students would finish an exercise, if they all submitted it as the lesson starts.
-import ./cluster { Job, Machine, Positive, Time }
+import ./cluster { Job, Machine, Time }
 import ./rules {
   Booking, booked_memory, booked_processors, follow_rules, is_too_large_for_scope,
   is_too_large_for_cluster,
@@ -137,6 +137,9 @@ spec fn holds_no_more(fewer: [Booking], all: [Booking]) -> Bool {
   }
 }
 
+// This isn't a u32, since a negative --students would then be told that the range starts at 0.
+pub type Students = Int where 1 <= it <= 4_294_967_295
+
 // These count from the lesson's start. Students with no place count as finishing last, and a finish
 // that falls on one of them is none.
 pub data Finishes { first: Time?, middle: Time?, last: Time? }
@@ -150,7 +153,7 @@ pub type Verdict =
   | too_large_for_scope
 
 // Each exercise is tried on its own copy of the schedule, since the class will run only one.
-pub fn Backlog.forecast(self, exercise: Job, students: Positive, lesson: Duration) -> Verdict {
+pub fn Backlog.forecast(self, exercise: Job, students: Students, lesson: Duration) -> Verdict {
   claim if result is :recommended(finishes) {
     finishes.last is some(end) and end * 1_000_000 <= lesson.micros()
   }
@@ -187,7 +190,7 @@ pub fn Backlog.forecast(self, exercise: Job, students: Positive, lesson: Duratio
         and follow_rules(@schedule.machines(), @schedule.bookings + class, @schedule.bookings.size)
         and ends_of(class).size < students
         and is_finish_of(finishes.first, 1, ends_of(class))
-        and is_finish_of(finishes.middle, (Int(students) + 1) / 2, ends_of(class))
+        and is_finish_of(finishes.middle, (students + 1) / 2, ends_of(class))
         and finishes.last is none
     }
   }
@@ -237,7 +240,7 @@ spec fn is_finish_of(finish: Time?, n: Int, times: [Int]) -> Bool {
 
 // Gives each student's job its turn, and returns how long after submitting it those that got a
 // place would finish.
-fn submit_class(edit schedule: Schedule, exercise: Job, students: Positive) -> List<Time> {
+fn submit_class(edit schedule: Schedule, exercise: Job, students: Students) -> List<Time> {
   claim schedule.machines() == (old schedule).machines()
   claim follow_rules(schedule.machines(), schedule.bookings, (old schedule.bookings).size)
   claim adds_class(old schedule.bookings, schedule.bookings, exercise, students, result)
@@ -275,9 +278,9 @@ spec fn adds_class(
 
 // `times` are the finishes of the students who have a place. The middle student is the one who
 // brings the class to half done, such as the 15th of 30.
-fn summarize(times: [Time], students: Positive) -> Finishes {
+fn summarize(times: [Time], students: Students) -> Finishes {
   claim is_finish_of(result.first, 1, times)
-  claim is_finish_of(result.middle, (Int(students) + 1) / 2, times)
+  claim is_finish_of(result.middle, (students + 1) / 2, times)
   claim (result.last is none) == (times.size < students)
   claim if times.size == students { is_summary_of(result, times) }
 

@@ -12,7 +12,7 @@ test "a class runs in waves, and its last finish decides" {
 
 test "the middle student brings the class to half done" {
   for (students, middle) in [(1, 1), (2, 1), (3, 2), (30, 15), (31, 16)] {
-    expect idle(1).forecast(job(1, 1), Positive(students), 1h)
+    expect idle(1).forecast(job(1, 1), Students(students), 1h)
       == :recommended(Finishes { first: 1, middle, last: students })
   }
 }

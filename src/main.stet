@@ -3,43 +3,10 @@ import io
 import system { unquoted_line }
 import ./choices { Choices }
 import ./cluster { Job, Scope }
-import ./exercise { Exercise }
 import ./forecast { Backlog }
+import ./options { Options }
 import ./report { Row }
 import ./servers { Servers }
-
-// Estimates whether a class's jobs would finish during the lesson, if submitted as it starts.
-// QUEUE_URL and MACHINES_URL say where the cluster's two servers are.
-data Options {
-  exercises: Exercises,     // a size to try, as PROCESSORS:MEMORY:TIME, such as 4:8G:20m
-  lesson: LessonLength,     // how long the lesson is, or how much of it is left, such as 90m
-  starts_in: Delay = 0s,    // how long from now the lesson starts, such as 18h
-  students: Students = 30,  // how many students submit a job each
-  priority: Int?,           // the priority of their jobs; without it, they go behind every job
-  partition: Text?,         // the partition that their jobs go to
-  reservation: Text?,       // the reservation that their jobs run in
-}
-
-Options is cli.Cli {
-  exercises as "EXERCISE"
-  starts_in as "--starts-in TIME"
-  partition as "--partition NAME"
-  reservation as "--reservation NAME"
-}
-
-fn Options.scope(self) -> Scope { Scope { partition: @partition, reservation: @reservation } }
-
-type Exercises = List<Exercise> where it.size > 0
-
-// With a u32, a negative number would be told that the range starts at 0.
-type Students = Int where 1 <= it <= 4_294_967_295
-
-// Finishes are printed in minutes, so this keeps the verdict in step with the times beside it.
-type LessonLength = Duration
-  where it > 0s and it.round_down(1m) == it, "must be one or more whole minutes"
-
-type Delay = Duration
-  where it >= 0s and it.round_down(1m) == it, "must be zero or more whole minutes"
 
 table Exit         | code: u8 {
   recommended      | 0
@@ -89,7 +56,7 @@ fn main() -> u8 {
         })
   }
 
-  options = cli.read<Options>("classjobs") catch e { return cli.report(in_whole_minutes(e)) }
+  options = Options.from_command_line() catch e { return cli.report(e) }
   sources = Servers.from_settings() catch e { return stop(:bad_setting, "{e}") }
   snapshot = sources.read_cluster() catch e { return stop(:no_forecast, "{e}") }
   scope = options.scope()
@@ -98,7 +65,7 @@ fn main() -> u8 {
   backlog = Backlog(snapshot, options.priority, options.starts_in.seconds())
   rows = options.exercises.map(size => Row {
     label: size.label,
-    verdict: backlog.forecast(Job { ..size.job, scope }, u32(options.students), options.lesson),
+    verdict: backlog.forecast(Job { ..size.job, scope }, options.students, options.lesson),
   })
 
   text = report.describe_cluster(snapshot, backlog, scope)
@@ -123,18 +90,8 @@ spec fn are_forecasts(rows: [Row], backlog: Backlog, options: Options) -> Bool {
     }
 
     rows[index].label == size.label
-      and rows[index].verdict == backlog.forecast(job, u32(options.students), options.lesson)
+      and rows[index].verdict == backlog.forecast(job, options.students, options.lesson)
   }
-}
-
-// For a time that it can't read, cli suggests some that aren't whole minutes.
-fn in_whole_minutes(refusal: cli.Error) -> cli.Error {
-  if refusal.reason is not :bad_duration { return refusal }
-
-  cli.invalid(
-    "classjobs",
-    "{refusal.name} has to be a length of time in whole minutes, such as 90m or 2h",
-  )
 }
 
 // The libraries put these in their messages, but only a programmer could act on them.
