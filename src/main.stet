@@ -1,6 +1,5 @@
 import cli
 import io
-import system { unquoted_line }
 import ./choices { Choices }
 import ./cluster { Job, Scope }
 import ./forecast { Backlog }
@@ -94,15 +93,4 @@ spec fn are_forecasts(rows: [Row], backlog: Backlog, options: Options) -> Bool {
   }
 }
 
-// The libraries put these in their messages, but only a programmer could act on them.
-const programmer_advice: List<Text> = [
-  " (to read that as empty, give the field an empty default, such as `= []`)",
-  ". For http inside a network that you trust, pass the address through web.any_plaintext_address first",
-  ", which is only followed if Request.max_redirects is set",
-]
-
-fn stop(exit: Exit, reason: LogLine) -> u8 {
-  var message: Text = "{reason}"
-  for advice in programmer_advice { message = message.replace(advice, "") }
-  io.report(exit.code, "classjobs: {unquoted_line(message)}")
-}
+fn stop(exit: Exit, reason: LogLine) -> u8 { io.report(exit.code, "classjobs: {reason}") }

@@ -6,6 +6,7 @@ import json { Json }
 import settings
 import time
 import web
+import ./advice { without_programmer_advice }
 import ./queue { Queue, RunningJob, WaitingJob }
 import ./snapshot { ListedMachine, Maintenance, Reservation, Snapshot }
 
@@ -17,11 +18,15 @@ pub fn Servers.from_settings() -> Servers {
 
   var servers = Servers(queue_url, machines_url)
   if settings.has("QUEUE_TOKEN") {
-    servers.queue.client.auth = web.bearer_from_env("QUEUE_TOKEN", queue_url)
+    servers.queue.client.auth = web.bearer_from_env("QUEUE_TOKEN", queue_url) catch e {
+      fail error.other(without_programmer_advice("{e}"))
+    }
   }
 
   if settings.has("MACHINES_TOKEN") {
-    servers.machines.client.auth = web.bearer_from_env("MACHINES_TOKEN", machines_url)
+    servers.machines.client.auth = web.bearer_from_env("MACHINES_TOKEN", machines_url) catch e {
+      fail error.other(without_programmer_advice("{e}"))
+    }
   }
 
   servers
@@ -91,29 +96,31 @@ pub fn Servers.read_cluster(self) -> Snapshot {
   }
 
   waiting = @read_jobs<WaitingJob>("waiting", job => job.id) catch e {
-    fail error.other("can't read the waiting jobs: {e}")
+    fail unreadable("waiting jobs", "{e}")
   }
 
   running = @read_jobs<RunningJob>("running", job => job.id) catch e {
-    fail error.other("can't read the running jobs: {e}")
+    fail unreadable("running jobs", "{e}")
   }
 
   // The machines come after the jobs, so that a new machine is listed if a job was seen on it.
   maintenance = fetch<MaintenanceList>(@machines, "/maintenance").maintenance catch e {
-    fail error.other("can't read the maintenance periods: {e}")
+    fail unreadable("maintenance periods", "{e}")
   }
 
-  reservations = @read_reservations() catch e {
-    fail error.other("can't read the reservations: {e}")
-  }
+  reservations = @read_reservations() catch e { fail unreadable("reservations", "{e}") }
 
   listed = fetch<MachineList>(@machines, "/machines").machines catch e {
-    fail error.other("can't read the machines: {e}")
+    fail unreadable("machines", "{e}")
   }
 
   // A job that fits a gap of whole seconds now still fits it from the next whole second.
   next_second = Moment.from_seconds(Clock.now().micros().ceil_div(1_000_000))
   Snapshot(queue.reconcile(waiting, running), listed, maintenance, reservations, next_second)
+}
+
+fn unreadable(list: LogLine, reason: LogLine) -> error.Error {
+  error.other("can't read the {list}: {without_programmer_advice(reason)}")
 }
 
 // A server that has no such list answers 404.
