@@ -1,5 +1,5 @@
 // The jobs as the queue server reports them. Processors and memory are for each of a job's
-// machines. A time limit of null or 0 means that there's no limit.
+// machines.
 import json { Json }
 import ./cluster { Positive }
 
@@ -10,7 +10,7 @@ pub data WaitingJob {
   machine_count: Positive,
   processors: Positive,
   memory_mb: u32,
-  time_limit_seconds: u32??,
+  time_limit_seconds: ReportedLimit,
   partition: Text? = none,
   reservation: Text? = none,
 } where time_limit_seconds is not none, "time_limit_seconds is needed"
@@ -21,8 +21,18 @@ pub data RunningJob {
   machines: MachineNames,
   processors: Positive,
   memory_mb: u32,
-  time_limit_seconds: u32??,
+  time_limit_seconds: ReportedLimit,
 } where time_limit_seconds is not none, "time_limit_seconds is needed"
+
+// The two levels tell a field that's missing, which is none and is refused, from a null, which is
+// some(none). With a plain u32?, a server that left the field out would seem to have no limits.
+pub type ReportedLimit = u32??
+
+// Returns none for a null or 0, which mean that the job has no limit.
+pub fn time_limit(reported: ReportedLimit) -> Positive? {
+  some(some(seconds)) = reported else return none
+  Positive.of(seconds)
+}
 
 pub type MachineNames = List<Text> where it.size > 0, "can't be empty"
 

@@ -6,7 +6,7 @@ import ./choices { Choices }
 import ./cluster {
   Job, Machine, Period, Positive, Reserved, Resources, Scope, Time, Use, memory_at, processors_at,
 }
-import ./queue { Queue, RunningJob, WaitingJob }
+import ./queue { Queue, ReportedLimit, RunningJob, WaitingJob, time_limit }
 
 pub data ListedMachine {
   name: Text,
@@ -233,7 +233,7 @@ spec fn is_running_at(job: RunningJob, now: Moment, time: Int) -> Bool {
 }
 
 // A null counts as 0.
-spec fn reported_seconds(limit: u32??) -> Int {
+spec fn reported_seconds(limit: ReportedLimit) -> Int {
   if limit is some(some(seconds)) { Int(seconds) } else { 0 }
 }
 
@@ -410,12 +410,6 @@ fn names_in_maintenance(
   }
 
   names
-}
-
-// Returns none if the job has no limit.
-fn time_limit(reported: u32??) -> Positive? {
-  some(some(seconds)) = reported else return none
-  Positive.of(seconds)
 }
 
 fn unless_empty(reported: Text?) -> Text? {
