@@ -1,22 +1,11 @@
 // Gives each machine the reservations that it's in.
 part of snapshot
 
-// A reservation that names no machines is for the whole cluster.
-pub data Reservation { name: Text, start: Moment, end: Moment, machines: List<Text> = [] }
-
-pub Reservation is Json
-
-// To any job that isn't in it, a reservation is the same as maintenance.
-fn Reservation.as_maintenance(self) -> Maintenance {
-  Maintenance { start: @start, end: @end, machines: @machines }
-}
-
 // The reservations that aren't past are refused for the same mistakes as maintenance, and for a
 // name that's used twice.
 spec fn are_accepted(reservations: [Reservation], listed: [ListedMachine]) -> Bool {
   every at, entry in reservations {
-    entry.start < entry.end
-      and are_listed(entry.machines, listed)
+    is_accepted(entry.window, listed)
       and every earlier in reservations[..at] { earlier.name != entry.name }
   }
 }
@@ -27,9 +16,12 @@ fn check_reservations(current: [Reservation], listed: [ListedMachine]) {
   known = Set.of(listed.map(machine => machine.name))
   var names = Set<Text>()
   for entry in current {
-    if entry.end <= entry.start { fail Mismatch.reservation_without_length(entry.name) }
+    if entry.window.end <= entry.window.start {
+      fail Mismatch.reservation_without_length(entry.name)
+    }
+
     if not names.add(entry.name) { fail Mismatch.repeated_reservation(entry.name) }
-    if entry.machines.first_where(name => not known.has(name)) is some(name) {
+    if entry.window.machines.first_where(name => not known.has(name)) is some(name) {
       fail Mismatch.reservation_on_unknown_machine(entry.name, name)
     }
   }
@@ -47,7 +39,7 @@ spec fn follows_reservations(
 }
 
 spec fn those_for(name: Text, reservations: [Reservation]) -> [Reservation] {
-  reservations.filter(entry => entry.machines.is_empty() or entry.machines.has(name))
+  reservations.filter(entry => entry.window.machines.is_empty() or entry.window.machines.has(name))
 }
 
 spec fn are_reserved_as(
@@ -69,19 +61,17 @@ spec fn is_reserved_as(
   others: [Reservation],
   now: Moment,
 ) -> Bool {
-  opening = max(entry.start, now).micros()
-  full_end = held.start + (entry.end.micros() - opening).floor_div(1_000_000)
+  opening = max(entry.window.start, now).micros()
+  full_end = held.start + (entry.window.end.micros() - opening).floor_div(1_000_000)
   is_followed = others.any(other => {
-    max(entry.end, other.start).micros()
-      < min(now.micros() + full_end * 1_000_000, other.end.micros())
+    max(entry.window.end, other.window.start).micros()
+      < min(now.micros() + full_end * 1_000_000, other.window.end.micros())
   })
 
   held.name == entry.name
     and 0 <= now.micros() + held.start * 1_000_000 - opening < 1_000_000
     and held.end == (if is_followed { full_end - 1 } else { full_end })
-    and every time: Time {
-      held.closed.covers(time) == entry.as_maintenance().touches(now, time)
-    }
+    and every time: Time { held.closed.covers(time) == entry.window.touches(now, time) }
 }
 
 // Each second that a reservation's own jobs get begins within it, and is closed to other jobs. If
@@ -96,8 +86,9 @@ pub proof fn own_seconds_are_reserved(
   require is_reserved_as(held, entry, others, now) and held.start <= time < held.end
 
   spec second = now.micros() + time * 1_000_000
-  claim entry.start.micros() <= second < entry.end.micros() and held.closed.covers(time)
-  claim if entry.start <= now { second + 1_000_000 <= entry.end.micros() }
+  claim entry.window.start.micros() <= second < entry.window.end.micros()
+    and held.closed.covers(time)
+  claim if entry.window.start <= now { second + 1_000_000 <= entry.window.end.micros() }
 }
 
 // If its times are whole seconds, its own jobs get all that's left of it, and no more.
@@ -107,10 +98,12 @@ pub proof fn whole_reservation_is_exact(
   others: [Reservation],
   now: Moment,
 ) {
-  require is_whole_second(now) and is_whole_second(entry.start) and is_whole_second(entry.end)
+  require is_whole_second(now)
+    and is_whole_second(entry.window.start)
+    and is_whole_second(entry.window.end)
   require is_reserved_as(held, entry, others, now)
-  claim now.micros() + held.start * 1_000_000 == max(entry.start, now).micros()
-  claim now.micros() + held.end * 1_000_000 == entry.end.micros()
+  claim now.micros() + held.start * 1_000_000 == max(entry.window.start, now).micros()
+  claim now.micros() + held.end * 1_000_000 == entry.window.end.micros()
 }
 
 // Whatever the rounding, a reservation's own jobs get no instant after its end that another of the
@@ -120,8 +113,8 @@ spec fn overruns_none(held: [Reserved], name: Text, current: [Reservation], now:
   held.size == own.size and every at, each in held {
     every other in own {
       each.end <= each.start
-        or min(now.micros() + each.end * 1_000_000, other.end.micros())
-          <= max(own[at].end, other.start).micros()
+        or min(now.micros() + each.end * 1_000_000, other.window.end.micros())
+          <= max(own[at].window.end, other.window.start).micros()
     }
   }
 }
@@ -132,7 +125,10 @@ fn reservations_by_machine(
   current: [Reservation],
   now: Moment,
 ) -> List<List<Reserved>> {
-  proved require every entry in current { entry.start < entry.end and now < entry.end }
+  proved require every entry in current {
+    entry.window.start < entry.window.end and now < entry.window.end
+  }
+
   claim result.size == machines.size and every index, held in result {
     follows_reservations(held, machines[index].name, current, now)
   }
@@ -145,11 +141,13 @@ fn reservations_by_machine(
     }
 
     held = reserved(entry, now)
-    names = Set.of(entry.machines)
+    names = Set.of(entry.window.machines)
 
     // Rounding may have it close a fraction of a second late, which mustn't be in another's time.
     closing = now + 1s * held.end
-    overrun = current.filter(other => max(entry.end, other.start) < min(closing, other.end))
+    overrun = current.filter(
+      other => max(entry.window.end, other.window.start) < min(closing, other.window.end)
+    )
     for index, machine in machines {
       invariant lists.size == machines.size and every each, list in lists {
         name = machines[each].name
@@ -159,8 +157,9 @@ fn reservations_by_machine(
 
       if not names.is_empty() and not names.has(machine.name) { continue }
 
-      is_followed =
-        overrun.any(other => other.machines.is_empty() or other.machines.has(machine.name))
+      is_followed = overrun.any(
+        other => other.window.machines.is_empty() or other.window.machines.has(machine.name)
+      )
       lists[index].push(if is_followed { Reserved { ..held, end: held.end - 1 } } else { held })
     }
   }
@@ -169,18 +168,18 @@ fn reservations_by_machine(
 }
 
 fn reserved(entry: Reservation, now: Moment) -> Reserved {
-  proved require entry.start < entry.end and now < entry.end
+  proved require entry.window.start < entry.window.end and now < entry.window.end
   claim is_reserved_as(result, entry, [], now)
 
-  closed = remaining_period(entry.as_maintenance(), now) else panic("the reservation isn't past")
+  closed = remaining_period(entry.window, now)
 
   // To round both ends inward would lose a second, and refuse a job that exactly fills the period.
-  opening = max(entry.start, now)
+  opening = max(entry.window.start, now)
   start = (opening - now).micros().ceil_div(1_000_000)
   Reserved {
     name: entry.name,
     closed,
     start,
-    end: start + (entry.end - opening).micros() / 1_000_000,
+    end: start + (entry.window.end - opening).micros() / 1_000_000,
   }
 }

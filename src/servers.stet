@@ -8,7 +8,8 @@ import time
 import web
 import ./advice { without_programmer_advice }
 import ./queue { Queue, RunningJob, WaitingJob }
-import ./snapshot { ListedMachine, Maintenance, Reservation, Snapshot }
+import ./snapshot { ListedMachine, Snapshot }
+import ./windows { Reservation, Window }
 
 pub type Servers { queue: Server, machines: Server }
 
@@ -40,7 +41,7 @@ fn Servers.new(queue_url: Url, machines_url: Url) -> Servers {
 }
 
 data MachineList { machines: List<ListedMachine> }
-data MaintenanceList { maintenance: List<Maintenance> }
+data MaintenanceList { maintenance: List<Window> }
 data ReservationList { reservations: List<Reservation> }
 
 MachineList is Json

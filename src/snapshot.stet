@@ -7,6 +7,7 @@ import ./cluster {
   Job, Machine, Period, Positive, Reserved, Resources, Scope, Time, Use, memory_at, processors_at,
 }
 import ./queue { Queue, ReportedLimit, RunningJob, WaitingJob, time_limit }
+import ./windows { Reservation, Window }
 
 pub data ListedMachine {
   name: Text,
@@ -16,11 +17,7 @@ pub data ListedMachine {
   partitions: List<Text> = [],
 }
 
-// Maintenance that names no machines is for the whole cluster.
-pub data Maintenance { start: Moment, end: Moment, machines: List<Text> = [] }
-
 pub ListedMachine is Json { is_down as "down" }
-pub Maintenance is Json
 
 pub data QueuedJob { priority: Int, job: Job }
 
@@ -68,7 +65,7 @@ const unlimited_seconds = 365 * 24 * 60 * 60
 pub fn Snapshot.new(
   queue: Queue,
   listed: [ListedMachine],
-  maintenance: [Maintenance],
+  maintenance: [Window],
   reservations: [Reservation],
   now: Moment,
 ) -> Snapshot {
@@ -77,11 +74,11 @@ pub fn Snapshot.new(
 
   // The lists are refused exactly when they disagree about which machines there are, some period
   // that isn't past doesn't end after it starts, or two such reservations have one name.
-  spec unfinished = reservations.filter(entry => not (entry.start <= now and entry.end <= now))
+  spec unfinished = reservations.filter(entry => not is_ignored(entry.window, now))
   claim succeeds
     == (has_no_repeats(listed)
       and every job in queue.running { are_listed(job.machines, listed) }
-      and every entry in maintenance { entry.is_accepted(listed, now) }
+      and every entry in maintenance { is_ignored(entry, now) or is_accepted(entry, listed) }
       and are_accepted(unfinished, listed))
 
   // The machines are those that are up or will come back, and each has all of its own jobs,
@@ -143,7 +140,9 @@ pub fn Snapshot.new(
 
   for at, entry in maintenance {
     invariant are_those_listed(machines, listed)
-    invariant every earlier in maintenance[..at] { earlier.is_accepted(listed, now) }
+    invariant every earlier in maintenance[..at] {
+      is_ignored(earlier, now) or is_accepted(earlier, listed)
+    }
 
     invariant every name, machine in machines {
       carries_jobs(machine.running, name, queue.running, now)
@@ -153,7 +152,8 @@ pub fn Snapshot.new(
     add_maintenance(edit machines, entry, now)
   }
 
-  current = reservations.filter(entry => now < entry.start or now < entry.end)
+  current = reservations.filter(entry => not entry.window.is_past(now))
+  prove current == unfinished
   check_reservations(current, listed)
 
   maintained = names_in_maintenance(listed, maintenance, now)
@@ -188,7 +188,7 @@ pub proof fn whole_limit_is_exact(job: RunningJob, now: Moment, time: Time) {
 
 // And maintenance, or someone else's reservation, closes only the seconds that are wholly within
 // it.
-pub proof fn whole_period_is_exact(entry: Maintenance, now: Moment, time: Time) {
+pub proof fn whole_period_is_exact(entry: Window, now: Moment, time: Time) {
   require is_whole_second(now) and is_whole_second(entry.start) and is_whole_second(entry.end)
 
   spec second = now.micros() + time * 1_000_000
@@ -241,7 +241,7 @@ spec fn reported_seconds(limit: ReportedLimit) -> Int {
 spec fn follows_maintenance(
   closed: [Period],
   name: Text,
-  maintenance: [Maintenance],
+  maintenance: [Window],
   now: Moment,
 ) -> Bool {
   every time: Time {
@@ -250,22 +250,17 @@ spec fn follows_maintenance(
   }
 }
 
-spec fn Maintenance.is_past(self, now: Moment) -> Bool { @start <= now and @end <= now }
-
-spec fn Maintenance.is_accepted(self, listed: [ListedMachine], now: Moment) -> Bool {
-  @is_past(now) or (@start < @end and are_listed(@machines, listed))
+spec fn is_ignored(window: Window, now: Moment) -> Bool {
+  window.start <= now and window.end <= now
 }
 
-spec fn Maintenance.is_for(self, name: Text) -> Bool { @machines.is_empty() or @machines.has(name) }
+spec fn is_accepted(window: Window, listed: [ListedMachine]) -> Bool {
+  window.start < window.end and are_listed(window.machines, listed)
+}
 
 // Some maintenance for the machine has begun, and hasn't ended.
-spec fn is_maintained(name: Text, maintenance: [Maintenance], now: Moment) -> Bool {
+spec fn is_maintained(name: Text, maintenance: [Window], now: Moment) -> Bool {
   maintenance.any(entry => entry.is_for(name) and entry.start <= now and now < entry.end)
-}
-
-spec fn Maintenance.touches(self, now: Moment, time: Int) -> Bool {
-  second = now.micros() + time * 1_000_000
-  @start.micros() < second + 1_000_000 and second < @end.micros()
 }
 
 spec fn is_same_request(entry: QueuedJob, reported: WaitingJob) -> Bool {
@@ -350,9 +345,9 @@ spec fn has_job_added(
     }
 }
 
-fn add_maintenance(edit machines: Map<Text, Machine>, entry: Maintenance, now: Moment) {
+fn add_maintenance(edit machines: Map<Text, Machine>, entry: Window, now: Moment) {
   claim succeeds
-    == (entry.is_past(now)
+    == (is_ignored(entry, now)
       or (entry.start < entry.end and every name in entry.machines { (old machines).has(name) }))
   claim every name: Text { machines.has(name) == (old machines).has(name) }
   claim if succeeds {
@@ -361,11 +356,12 @@ fn add_maintenance(edit machines: Map<Text, Machine>, entry: Maintenance, now: M
     }
   }
 
-  if now < entry.start and entry.end <= entry.start {
+  if entry.is_past(now) { return }
+  if entry.end <= entry.start {
     fail Mismatch.maintenance_without_length(entry.start, entry.end)
   }
 
-  period = remaining_period(entry, now) else return
+  period = remaining_period(entry, now)
   names = if entry.machines.is_empty() { machines.keys() } else { entry.machines }
   for at, name in names {
     invariant every each: Text { machines.has(each) == (old machines).has(each) }
@@ -382,7 +378,7 @@ fn add_maintenance(edit machines: Map<Text, Machine>, entry: Maintenance, now: M
 spec fn has_maintenance_added(
   before: Machine,
   after: Machine,
-  entry: Maintenance,
+  entry: Window,
   is_named: Bool,
   now: Moment,
 ) -> Bool {
@@ -393,18 +389,14 @@ spec fn has_maintenance_added(
   }
 }
 
-fn names_in_maintenance(
-  listed: [ListedMachine],
-  maintenance: [Maintenance],
-  now: Moment,
-) -> Set<Text> {
+fn names_in_maintenance(listed: [ListedMachine], maintenance: [Window], now: Moment) -> Set<Text> {
   claim every machine in listed {
     result.has(machine.name) == is_maintained(machine.name, maintenance, now)
   }
 
   var names = Set<Text>()
   for entry in maintenance {
-    if now < entry.start or entry.end <= now { continue }
+    if now < entry.start or entry.is_past(now) { continue }
     if entry.machines.is_empty() { return Set.of(listed.map(machine => machine.name)) }
     names.extend(entry.machines)
   }
@@ -446,19 +438,13 @@ fn remaining_use(job: RunningJob, now: Moment) -> Use {
 }
 
 // Returns the part of the maintenance that's still to come, rounded outward to whole seconds.
-fn remaining_period(maintenance: Maintenance, now: Moment) -> Period? {
-  proved require maintenance.end <= now or maintenance.start < maintenance.end
-  claim (result is none) == (maintenance.end <= now)
-  claim if result is some(period) {
-    now.micros() + period.start * 1_000_000 <= max(maintenance.start, now).micros()
-      and now.micros() + period.end * 1_000_000 >= maintenance.end.micros()
-  }
+fn remaining_period(maintenance: Window, now: Moment) -> Period {
+  proved require now < maintenance.end and maintenance.start < maintenance.end
+  claim now.micros() + result.start * 1_000_000 <= max(maintenance.start, now).micros()
+    and now.micros() + result.end * 1_000_000 >= maintenance.end.micros()
 
-  claim every time: Time {
-    (result is some(period) and period.covers(time)) == maintenance.touches(now, time)
-  }
+  claim every time: Time { result.covers(time) == maintenance.touches(now, time) }
 
-  if maintenance.end <= now { return none }
   Period {
     start: (max(maintenance.start, now) - now).micros() / 1_000_000,
     end: (maintenance.end - now).micros().ceil_div(1_000_000),

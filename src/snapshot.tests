@@ -6,7 +6,7 @@ const two_machines: List<ListedMachine> = [
   ListedMachine { name: "b", processors: 8, memory_mb: 200 },
 ]
 
-fn machines_with(running: [RunningJob] = [], maintenance: [Maintenance] = []) -> List<Machine> {
+fn machines_with(running: [RunningJob] = [], maintenance: [Window] = []) -> List<Machine> {
   Snapshot(reconcile([], running), two_machines, maintenance, [], now).machines
 }
 
@@ -41,9 +41,9 @@ test "a job that seems to start in the future holds its machine already" {
 
 test "maintenance covers the machines that it names, or else all of them" {
   maintenance = [
-    Maintenance { start: now + 10.5s, end: now + 20.5s, machines: ["b"] },
-    Maintenance { start: now - 1h, end: now + 5s },
-    Maintenance { start: now - 1h, end: now, machines: ["a", "retired"] },
+    Window { start: now + 10.5s, end: now + 20.5s, machines: ["b"] },
+    Window { start: now - 1h, end: now + 5s },
+    Window { start: now - 1h, end: now, machines: ["a", "retired"] },
   ]
   expect machines_with(maintenance: maintenance)
     == [machine(4, 100, maintenance: [(0, 5)]), machine(8, 200, maintenance: [(10, 21), (0, 5)])]
@@ -55,14 +55,14 @@ test "a machine that's down is left out, even if a job is on it" {
     == [machine(8, 200)]
 }
 
-fn with_a_down(maintenance: Maintenance) -> Snapshot {
+fn with_a_down(maintenance: Window) -> Snapshot {
   listed = [ListedMachine { ..two_machines[0], is_down: true }, two_machines[1]]
   Snapshot(reconcile([], [running_job(1)]), listed, [maintenance], [], now)
 }
 
 test "a machine that's down during its maintenance comes back in its place, with its jobs" {
   machines: List<Text> = if each(true, false) { ["a"] } else { [] }
-  snapshot = with_a_down(Maintenance { start: now - each(0s, 1h), end: now + 9s, machines })
+  snapshot = with_a_down(Window { start: now - each(0s, 1h), end: now + 9s, machines })
   expect snapshot.coming_back == 1 and snapshot.machines.size == 2
   expect snapshot.machines[0] == machine(4, 100, [busy(2, until: 600, memory: 50)], [(0, 9)])
 }
@@ -70,9 +70,9 @@ test "a machine that's down during its maintenance comes back in its place, with
 test "maintenance that's to come, over or for another machine brings none back" {
   snapshot = with_a_down(
     each(
-      Maintenance { start: now + 1us, end: now + 1h },
-      Maintenance { start: now - 1h, end: now },
-      Maintenance { start: now - 1h, end: now + 1h, machines: ["b"] },
+      Window { start: now + 1us, end: now + 1h },
+      Window { start: now - 1h, end: now },
+      Window { start: now - 1h, end: now + 1h, machines: ["b"] },
     )
   )
   expect snapshot.coming_back == 0
@@ -90,7 +90,7 @@ test "waiting jobs come in the scheduler's order" {
 test "servers that disagree about the machines are refused" {
   expect machines_with([running_job(7, ["c"])]) fails Mismatch.job_on_unknown_machine(7, "c")
   expect machines_with(maintenance: [
-    Maintenance { start: now, end: now + 1s, machines: ["c"] },
+    Window { start: now, end: now + 1s, machines: ["c"] },
   ]) fails Mismatch.maintenance_on_unknown_machine("c")
   expect Snapshot(
     reconcile([], []),
@@ -107,13 +107,14 @@ fn reserving(reservations: [Reservation]) -> Snapshot {
   Snapshot(reconcile([], []), two_machines, [], reservations, now)
 }
 
-const class = Reservation { name: "class", start: now + 1h, end: now + 2h }
+fn reservation(name: Text, start: Duration, end: Duration, machines: [Text] = []) -> Reservation {
+  Reservation { name, window: Window { start: now + start, end: now + end, machines } }
+}
+
+const class = reservation("class", 1h, 2h)
 
 test "a reservation closes the machines that it names, or else all of them" {
-  snapshot = reserving([
-    Reservation { name: "x", start: now + 10.5s, end: now + 20.5s, machines: ["b", "b"] },
-    Reservation { name: "y", start: now - 1h, end: now + 5s },
-  ])
+  snapshot = reserving([reservation("x", 10.5s, 20.5s, ["b", "b"]), reservation("y", -1h, 5s)])
   expect snapshot.machines.map(each => each.reservations.map(held => held.closed))
     == [[Period { start: 0, end: 5 }], [Period { start: 10, end: 21 }, Period { start: 0, end: 5 }]]
 }
@@ -126,53 +127,37 @@ test "a reservation's own jobs have the whole seconds that are left of it" {
     (-0.5s, 9.5s, (0, 9)),
     (-1h, 0.5s, (0, 0)),
   )
-  held = reserving([
-    Reservation { ..class, start: now + start, end: now + end },
-  ]).machines[0].reservations[0]
+  held = reserving([reservation("class", start, end)]).machines[0].reservations[0]
   expect (Int(held.start), Int(held.end)) == expected
 }
 
 test "a reservation loses its last second on just the machines where that would be in another" {
   (start, end, expected) =
     each((20.5s, 1h, 20), (20.9s, 1h, 20), (-1h, 20.6s, 20), (21s, 1h, 21), (-1h, 20.5s, 21))
-  snapshot = reserving([
-    Reservation { ..class, start: now + 10.5s, end: now + 20.5s },
-    Reservation { name: "next", start: now + start, end: now + end, machines: ["b"] },
-  ])
+  snapshot = reserving([reservation("class", 10.5s, 20.5s), reservation("next", start, end, ["b"])])
   expect snapshot.machines.map(each => Int(each.reservations[0].end)) == [21, expected]
 }
 
 test "a past reservation is ignored, whatever is wrong with it" {
-  past = Reservation {
-    ..class,
-    start: now - each(0s, 1h),
-    end: now - each(0s, 2h),
-    machines: ["c"],
-  }
-
+  past = reservation("class", -each(0s, 1h), -each(0s, 2h), ["c"])
   expect reserving([past, class, past]) == reserving([class])
 }
 
 test "a reservation is refused for an unlisted machine, a name that's used twice, or no length" {
   expect reserving([
-    Reservation { ..class, machines: ["a", "c"] },
+    reservation("class", 1h, 2h, ["a", "c"]),
   ]) fails Mismatch.reservation_on_unknown_machine("class", "c")
+  expect reserving([class, reservation("class", -1h, 1s)]) fails Mismatch.repeated_reservation(
+    "class"
+  )
   expect reserving([
-    class,
-    Reservation { ..class, start: now - 1h, end: now + 1s },
-  ]) fails Mismatch.repeated_reservation("class")
-  expect reserving([
-    Reservation { ..class, end: now + each(1h, 1s, -1h) },
+    reservation("class", 1h, each(1h, 1s, -1h)),
   ]) fails Mismatch.reservation_without_length("class")
 }
 
 test "a reservation doesn't bring back a machine that's down" {
   listed = [ListedMachine { ..two_machines[0], is_down: true }]
-  begun = Reservation {
-    ..class,
-    start: now - 1h,
-    machines: if each(true, false) { ["a"] } else { [] },
-  }
-
+  machines: List<Text> = if each(true, false) { ["a"] } else { [] }
+  begun = reservation("class", -1h, 2h, machines)
   expect Snapshot(reconcile([], []), listed, [], [begun], now).machines.is_empty()
 }
