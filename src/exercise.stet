@@ -2,6 +2,7 @@
 import settings
 import time
 import ./cluster { Job, Positive, Resources }
+import ./rounding { seconds_rounded_up }
 
 pub data Exercise { label: Text, job: Job }
 
@@ -33,5 +34,5 @@ fn parse_megabytes(text: Str) -> u32? {
 
 fn parse_seconds(text: Str) -> Positive? {
   length = try time.parse_duration(text)
-  Positive.of(length.micros().ceil_div(1_000_000))
+  Positive.of(seconds_rounded_up(length))
 }

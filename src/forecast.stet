@@ -1,5 +1,6 @@
 // When the students would finish an exercise, if they all submitted it as the lesson starts.
 import ./cluster { Job, Machine, Time }
+import ./rounding { seconds_rounded_down }
 import ./rules {
   Booking, booked_memory, booked_processors, follow_rules, is_too_large_for_scope,
   is_too_large_for_cluster,
@@ -294,9 +295,5 @@ fn summarize(times: [Time], students: Students) -> Finishes {
 
 fn judge(finishes: Finishes, lesson: Duration) -> Verdict {
   end = finishes.last else return :out_of_room(finishes)
-  if end <= lesson.micros().floor_div(1_000_000) {
-    :recommended(finishes)
-  } else {
-    :too_slow(finishes)
-  }
+  if end <= seconds_rounded_down(lesson) { :recommended(finishes) } else { :too_slow(finishes) }
 }

@@ -8,6 +8,7 @@ import time
 import web
 import ./advice { without_programmer_advice }
 import ./queue { Queue, RunningJob, WaitingJob }
+import ./rounding { first_whole_second }
 import ./snapshot { ListedMachine, Snapshot }
 import ./windows { Reservation, Window }
 
@@ -115,9 +116,8 @@ pub fn Servers.read_cluster(self) -> Snapshot {
     fail unreadable("machines", "{e}")
   }
 
-  // A job that fits a gap of whole seconds now still fits it from the next whole second.
-  next_second = Moment.from_seconds(Clock.now().micros().ceil_div(1_000_000))
-  Snapshot(queue.reconcile(waiting, running), listed, maintenance, reservations, next_second)
+  now = first_whole_second(Clock.now())
+  Snapshot(queue.reconcile(waiting, running), listed, maintenance, reservations, now)
 }
 
 fn unreadable(list: LogLine, reason: LogLine) -> error.Error {

@@ -7,6 +7,10 @@ import ./cluster {
   Job, Machine, Period, Positive, Reserved, Resources, Scope, Time, Use, memory_at, processors_at,
 }
 import ./queue { Queue, ReportedLimit, RunningJob, WaitingJob, time_limit }
+import ./rounding {
+  closed_period, is_reserved_as, is_whole_second, micros_at, overrun_by, reserved,
+  seconds_rounded_up, touches,
+}
 import ./windows { Reservation, Window }
 
 pub data ListedMachine {
@@ -172,28 +176,16 @@ pub fn Snapshot.new(
   }
 }
 
-spec fn is_whole_second(moment: Moment) -> Bool { moment.micros() % 1_000_000 == 0 }
-
 // Where a server's times are whole seconds, rounding takes nothing from any gap. A running job
 // holds no second that ends after its limit.
 pub proof fn whole_limit_is_exact(job: RunningJob, now: Moment, time: Time) {
   require is_whole_second(now) and is_whole_second(job.started)
 
   spec seconds = reported_seconds(job.time_limit_seconds)
-  spec limit = job.started.micros() + seconds * 1_000_000
+  spec limit = micros_at(job.started, seconds)
   claim if seconds > 0 and limit > now.micros() {
-    is_running_at(job, now, time) == (now.micros() + (time + 1) * 1_000_000 <= limit)
+    is_running_at(job, now, time) == (micros_at(now, time + 1) <= limit)
   }
-}
-
-// And maintenance, or someone else's reservation, closes only the seconds that are wholly within
-// it.
-pub proof fn whole_period_is_exact(entry: Window, now: Moment, time: Time) {
-  require is_whole_second(now) and is_whole_second(entry.start) and is_whole_second(entry.end)
-
-  spec second = now.micros() + time * 1_000_000
-  claim entry.touches(now, time)
-    == (entry.start.micros() <= second and second + 1_000_000 <= entry.end.micros())
 }
 
 spec fn has_no_repeats(listed: [ListedMachine]) -> Bool {
@@ -228,8 +220,8 @@ spec fn is_running_at(job: RunningJob, now: Moment, time: Int) -> Bool {
   seconds = reported_seconds(job.time_limit_seconds)
   if seconds == 0 { return time < 365 * 86_400 }
 
-  limit = job.started.micros() + seconds * 1_000_000
-  if limit <= now.micros() { time < 60 } else { now.micros() + time * 1_000_000 < limit }
+  limit = micros_at(job.started, seconds)
+  if limit <= now.micros() { time < 60 } else { micros_at(now, time) < limit }
 }
 
 // A null counts as 0.
@@ -246,7 +238,7 @@ spec fn follows_maintenance(
 ) -> Bool {
   every time: Time {
     closed.any(period => period.covers(time))
-      == maintenance.any(entry => entry.is_for(name) and entry.touches(now, time))
+      == maintenance.any(entry => entry.is_for(name) and touches(entry, now, time))
   }
 }
 
@@ -361,7 +353,7 @@ fn add_maintenance(edit machines: Map<Text, Machine>, entry: Window, now: Moment
     fail Mismatch.maintenance_without_length(entry.start, entry.end)
   }
 
-  period = remaining_period(entry, now)
+  period = closed_period(entry, now)
   names = if entry.machines.is_empty() { machines.keys() } else { entry.machines }
   for at, name in names {
     invariant every each: Text { machines.has(each) == (old machines).has(each) }
@@ -385,7 +377,7 @@ spec fn has_maintenance_added(
   after.capacity == before.capacity and after.running == before.running and every time: Time {
     after.maintenance.any(period => period.covers(time))
       == (before.maintenance.any(period => period.covers(time))
-        or (is_named and entry.touches(now, time)))
+        or (is_named and touches(entry, now, time)))
   }
 }
 
@@ -427,26 +419,12 @@ fn remaining_use(job: RunningJob, now: Moment) -> Use {
   claim every time: Time { result.period.covers(time) == is_running_at(job, now, time) }
 
   left = match time_limit(job.time_limit_seconds) {
-    some(limit) => (job.started - now).micros().ceil_div(1_000_000) + limit
+    some(limit) => seconds_rounded_up(job.started - now) + limit
     none => unlimited_seconds
   }
 
   Use {
     period: Period { start: 0, end: if left > 0 { left } else { overdue_seconds } },
     resources: Resources { processors: job.processors, memory: job.memory_mb },
-  }
-}
-
-// Returns the part of the maintenance that's still to come, rounded outward to whole seconds.
-fn remaining_period(maintenance: Window, now: Moment) -> Period {
-  proved require now < maintenance.end and maintenance.start < maintenance.end
-  claim now.micros() + result.start * 1_000_000 <= max(maintenance.start, now).micros()
-    and now.micros() + result.end * 1_000_000 >= maintenance.end.micros()
-
-  claim every time: Time { result.covers(time) == maintenance.touches(now, time) }
-
-  Period {
-    start: (max(maintenance.start, now) - now).micros() / 1_000_000,
-    end: (maintenance.end - now).micros().ceil_div(1_000_000),
   }
 }

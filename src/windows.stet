@@ -30,8 +30,3 @@ pub Reservation is StandIn {
 pub fn Window.is_past(self, now: Moment) -> Bool { @start <= now and @end <= now }
 
 pub spec fn Window.is_for(self, name: Text) -> Bool { @machines.is_empty() or @machines.has(name) }
-
-pub spec fn Window.touches(self, now: Moment, time: Int) -> Bool {
-  second = now.micros() + time * 1_000_000
-  @start.micros() < second + 1_000_000 and second < @end.micros()
-}
