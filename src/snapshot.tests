@@ -91,7 +91,7 @@ test "servers that disagree about the machines are refused" {
   expect machines_with([running_job(7, ["c"])]) fails Mismatch.job_on_unknown_machine(7, "c")
   expect machines_with(maintenance: [
     Window { start: now, end: now + 1s, machines: ["c"] },
-  ]) fails Mismatch.maintenance_on_unknown_machine("c")
+  ]) fails Mismatch.wrong_maintenance(:unknown_machine("c"))
   expect Snapshot(
     reconcile([], []),
     two_machines + two_machines,
@@ -144,15 +144,17 @@ test "a past reservation is ignored, whatever is wrong with it" {
 }
 
 test "a reservation is refused for an unlisted machine, a name that's used twice, or no length" {
-  expect reserving([
-    reservation("class", 1h, 2h, ["a", "c"]),
-  ]) fails Mismatch.reservation_on_unknown_machine("class", "c")
+  expect reserving([reservation("class", 1h, 2h, ["a", "c"])]) fails Mismatch.wrong_reservation(
+    "class",
+    :unknown_machine("c"),
+  )
   expect reserving([class, reservation("class", -1h, 1s)]) fails Mismatch.repeated_reservation(
     "class"
   )
-  expect reserving([
-    reservation("class", 1h, each(1h, 1s, -1h)),
-  ]) fails Mismatch.reservation_without_length("class")
+  expect reserving([reservation("class", 1h, each(1h, 1s, -1h))]) fails Mismatch.wrong_reservation(
+    "class",
+    :no_length(_, _),
+  )
 }
 
 test "a reservation doesn't bring back a machine that's down" {

@@ -29,4 +29,7 @@ pub Reservation is StandIn {
 // A window that ends before it starts isn't past until its start is.
 pub fn Window.is_past(self, now: Moment) -> Bool { @start <= now and @end <= now }
 
+pub fn Window.has_machine(self, name: Text) -> Bool { @machines.is_empty() or @machines.has(name) }
+
+// The claims use this and not `has_machine`, so that one slip can't change both.
 pub spec fn Window.is_for(self, name: Text) -> Bool { @machines.is_empty() or @machines.has(name) }
