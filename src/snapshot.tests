@@ -157,6 +157,14 @@ test "a reservation is refused for an unlisted machine, a name that's used twice
   )
 }
 
+test "of a reservation's mistakes, no length is reported first, and an unlisted machine last" {
+  empty = reservation("class", 1h, 1h, ["c"])
+  expect reserving([class, empty]) fails Mismatch.wrong_reservation("class", :no_length(_, _))
+
+  elsewhere = reservation("class", 1h, 2h, ["c"])
+  expect reserving([class, elsewhere]) fails Mismatch.repeated_reservation("class")
+}
+
 test "a reservation doesn't bring back a machine that's down" {
   listed = [ListedMachine { ..two_machines[0], is_down: true }]
   machines: List<Text> = if each(true, false) { ["a"] } else { [] }
