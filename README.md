@@ -4,25 +4,8 @@ submitted them to a busy cluster as it starts, now or later. It reads the queue 
 the machines from another, and plays the queue forward by priority, letting a small job slip into
 any gap that delays nobody ahead. It only reads, and submits nothing.
 
-Every job is taken to run for its whole time limit, and nobody else to submit one, so the result is
-an estimate. It isn't the worst case, since a job that ends early can make the class much later. See
-"What it can't know".
-
-The whole waiting list is played forward without the class first. A job that would start at once,
-or by the time the lesson does, keeps those machines and counts as ahead of the class, whatever its
-priority, since it would be running before a student could submit. Other jobs of a lower priority
-than the class hold nothing.
-
-A machine that's down while maintenance for it is under way comes back when that's over, and then
-serves like any other. The first line doesn't count it as up, and is followed by `Back after
-maintenance: 1 machine.` Any other machine that's down stays down.
-
-A job that names a partition runs only on the machines that list it, and one that doesn't may use
-any. A job that names a reservation runs only on its machines and wholly within its period, even
-where another overlaps it, and still keeps to its partition and out of maintenance. Any other job
-keeps out of every reservation. A waiting job that these rules give no place holds nothing. If it's
-ahead of the class, it's counted in `No place in a partition or reservation: 1 waiting job.`, or in
-`Left out` if it's too large for the whole cluster.
+It's for an instructor who has to choose how large an exercise to set. For each size, it prints when
+the first, middle and last student would finish, and recommends the size if they all finish in time.
 
 ## Try it
 Build it, and run it against a made-up cluster:
@@ -41,7 +24,19 @@ It prints:
     16:32G:30m  1h47m   3h06m  3h31m  ends after the lesson
     128:8G:5m       -       -      -  too large for any machine that's up
 
-Each exercise is `PROCESSORS:MEMORY:TIME`, for one student's job on one machine.
+Each exercise is `PROCESSORS:MEMORY:TIME`, for one student's job on one machine. Here, if each of 30
+students asks for 4 processors and 8G for 10 minutes, the last of them is done after 62 minutes.
+That's an estimate and not the worst case, so read "Limits" before you rely on it.
+
+## Run it on your cluster
+Put the addresses of your own two servers in place of these. "What the servers send" describes the
+replies that it needs from them.
+
+    export QUEUE_URL=https://queue.example/api/v1
+    export MACHINES_URL=https://machines.example
+    tmp/classjobs --lesson 90m --students 24 1:1G:5m 4:8G:10m
+
+If a server needs a bearer token, set `QUEUE_TOKEN` or `MACHINES_TOKEN` too.
 
 | Option or variable | Meaning |
 |-|-|
@@ -54,6 +49,11 @@ Each exercise is `PROCESSORS:MEMORY:TIME`, for one student's job on one machine.
 | `QUEUE_URL`, `MACHINES_URL` | The two servers |
 | `QUEUE_TOKEN`, `MACHINES_TOKEN` | Optional bearer tokens, which need https unless the server is local |
 
+It exits with 0 if some exercise is recommended, 1 if none is, 2 for a wrong option or setting, and
+3 if the cluster couldn't be read, this computer's clock differs from a server's, a reply was stale,
+or the forecast couldn't be printed.
+
+### Partitions and reservations
 If the machines aren't all in the same partitions, `--partition` or `--reservation` is needed.
 Without one, or for a name that the cluster doesn't have, it gives no forecast but the names to
 choose from. With either, it says how many machines the class may use:
@@ -73,6 +73,7 @@ It prints:
 
 Students whose jobs get no place count as finishing last, and a finish that falls on one is `-`.
 
+### A lesson that starts later
 With `--starts-in`, the students all submit as the lesson starts, and their finishes and `--lesson`
 count from then:
 
@@ -92,15 +93,27 @@ The lines about the cluster still describe it as it's read now, so a job that's 
 is counted even if it will have ended by the lesson. `--partition` and `--reservation` are checked
 against what's read now too. With `--reservation`, the line about unknown jobs is left out.
 
-It exits with 0 if some exercise is recommended, 1 if none is, 2 for a wrong option or setting, and
-3 if the cluster couldn't be read, this computer's clock differs from a server's, a reply was stale,
-or the forecast couldn't be printed.
+## How it forecasts
+Every job is taken to run for its whole time limit, and nobody else is taken to submit one.
 
-Against the demo's server, 1,000 machines with 10,000 waiting jobs take about 2 seconds, and 2,000
-with 50,000 about 25. The time grows with the square of the number of waiting jobs, with or
-without `--priority`. Jobs on hundreds of machines each can make it ten times as long.
+The whole waiting list is played forward without the class first. A job that would start at once,
+or by the time the lesson does, keeps those machines and counts as ahead of the class, whatever its
+priority, since it would be running before a student could submit. Other jobs of a lower priority
+than the class hold nothing.
 
-## What it can't know
+A machine that's down while maintenance for it is under way comes back when that's over, and then
+serves like any other. The first line doesn't count it as up, and is followed by `Back after
+maintenance: 1 machine.` Any other machine that's down stays down.
+
+A job that names a partition runs only on the machines that list it, and one that doesn't may use
+any. A job that names a reservation runs only on its machines and wholly within its period, even
+where another overlaps it, and still keeps to its partition and out of maintenance. Any other job
+keeps out of every reservation. A waiting job that these rules give no place holds nothing. If it's
+ahead of the class, it's counted in `No place in a partition or reservation: 1 waiting job.`, or in
+`Left out` if it's too large for the whole cluster.
+
+## Limits
+### What it can't know
 - A job that ends early can make the class much later, by letting a long one start. Say that half of
   a machine's 32 processors are busy for 2h, and a 10h job waits for all of them. `--lesson 90m
   1:1G:10m` fits in the free half, and gets `20m, recommended`. But if the running job ends before
@@ -118,6 +131,20 @@ without `--priority`. Jobs on hundreds of machines each can make it ten times as
   forecast is then too gloomy.
 - If the replies have no Date header that can be read, this computer's clock is trusted. A clock
   that's fast then makes jobs seem closer to their end, and an exercise may be wrongly recommended.
+
+Each of these can make the answer too hopeful as well:
+- A job that's long past its limit is taken to end in a minute.
+- Any 404 for the reservations means that there are none, even if it came from a proxy.
+- A broken machine is taken to come back if it's in maintenance. One whose maintenance runs over is
+  taken never to come back, which can leave out a wide job that would delay the class.
+- Any maintenance in the coming year holds back a waiting job with no limit, so the class may be
+  given machines that the real scheduler would give that job.
+
+### How long it takes
+With 1,000 machines and 10,000 waiting jobs, a forecast took 0.9 seconds when the jobs were narrow.
+It took 7 seconds when a tenth of them needed 100 to 499 machines each, and 115 seconds when they
+all did. The time also grows with the square of the number of waiting jobs, with or without
+`--priority`: the demo's cluster with 2,000 machines and 50,000 jobs takes about 15 seconds.
 
 ## What the servers send
 Times are RFC 3339, and other fields are ignored. A reply may be gzipped, and may hold up to 1 GB.
@@ -220,17 +247,17 @@ take its room and be wrongly recommended.
 
 src/rules.stet states the scheduling rules that these claims use.
 
-Only tested:
-- That it gives a forecast at all when nothing is wrong, and doesn't hang or panic.
-- Which requests are sent, their retries and tokens, and what the fields of a reply mean, including
-  `down`.
-- That a job that starts during the reading isn't missed, which also depends on the server's paging.
-- That the reading ends while jobs keep coming, if a page can hold twice as many as come in a call.
-- That times, and `--starts-in`, count from the first whole second at or after the reading's end.
-- That the output without `--starts-in` is the same as with `0m`.
-- All of the printed text: the table, the lines above it, and the names to choose from. That
+The following are only tested:
+- It gives a forecast when nothing is wrong, and doesn't hang or panic.
+- The right requests are sent, with their retries and tokens, and each field of a reply, including
+  `down`, means what's said above.
+- A job that starts during the reading isn't missed, which also depends on the server's paging.
+- The reading ends while jobs keep coming, if a page can hold twice as many as come in a call.
+- Times, and `--starts-in`, count from the first whole second at or after the reading's end.
+- The output without `--starts-in` is the same as with `0m`.
+- The printed text is right: the table, the lines above it, and the names to choose from. That
   includes the count of machines that the class may use.
-- Parsing the command line, and the exit codes other than 0.
+- The command line is read correctly, and the exit codes other than 0 are right.
 
 Three tests cover the whole command, from the servers' JSON to the printed table, by comparing it
 with a slow model on generated clusters of three machines, with and without partitions,
