@@ -180,7 +180,9 @@ fn reservations_by_machine(
       }
 
       is_followed = overrun.any(other => other.window.has_machine(known.names[index]))
-      lists[index].push(reserved(entry, is_followed, now))
+      held = reserved(entry, is_followed, now)
+      prove is_reserved_as(held, entry, those_for(known.names[index], current), now)
+      lists[index].push(held)
     }
   }
 
