@@ -63,13 +63,15 @@ fn cells(verdict: Verdict, scope: Scope) -> List<Text> {
     :recommended(finishes) => time_cells(finishes) + ["recommended"]
     :too_slow(finishes) => time_cells(finishes) + ["ends after the lesson"]
     :out_of_room(finishes) => time_cells(finishes) + ["doesn't fit in the reservation"]
-    :too_large_for_scope if scope.is_empty() => [
-      "-",
-      "-",
-      "-",
-      "too large for any machine that's up",
-    ]
-    :too_large_for_scope => ["-", "-", "-", "too large for the machines that it may use"]
+    :too_large_for_scope => {
+      machines = if scope.is_empty() {
+        "any machine that's up"
+      } else {
+        "the machines that it may use"
+      }
+
+      ["-", "-", "-", "too large for {machines}"]
+    }
   }
 }
 
