@@ -1,7 +1,9 @@
 # Notes
 
 ## Open questions
-None.
+- Should the refusal of a time that a server sends as a number lose its advice for a programmer? It
+  ends "(a number needs a time.UnixSeconds or time.UnixMilliseconds field)", against the rule on
+  refusals below. One more line in src/advice.stet would cut that.
 
 ## Rules that must always hold
 1. Each job is counted once, even if it's seen both waiting and running, and one that starts during
